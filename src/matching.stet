@@ -1,0 +1,101 @@
+// Decides whether a process matches a query, in a logic that has a third answer for what couldn't
+// be read.
+import glob
+import ./process { Activity, Lineage, Process, Reading }
+import ./query { Comparison, Query, Test }
+
+pub type Verdict = yes | no | unknown
+
+table opposite(verdict: Verdict) -> Verdict {
+  :yes     => :no
+  :no      => :yes
+  :unknown => :unknown
+}
+
+table both(left: Verdict, right: Verdict) -> Verdict {
+  :no  | _    => :no
+  _    | :no  => :no
+  :yes | :yes => :yes
+  _    | _    => :unknown
+}
+
+table either(left: Verdict, right: Verdict) -> Verdict {
+  :yes | _    => :yes
+  _    | :yes => :yes
+  :no  | :no  => :no
+  _    | _    => :unknown
+}
+
+// Returns the verdict on the first process of the lineage. The lineage is empty for the root's
+// parent, which is outside the tree, so nothing is known about it.
+pub fn judge(query: Query, lineage: Lineage) -> Verdict {
+  if lineage.is_empty() { return :unknown }
+  match query {
+    :check(test) => judge_test(test, lineage[0].value)
+    :parent(inner) => judge(inner, lineage[1..])
+    :ancestor(inner) => judge_any(inner, lineage[1..])
+    :negation(inner) => opposite(judge(inner, lineage))
+    :both(left, right) => both(judge(left, lineage), judge(right, lineage))
+    :either(left, right) => either(judge(left, lineage), judge(right, lineage))
+  }
+}
+
+// Returns whether any process of the lineage matches.
+fn judge_any(query: Query, lineage: Lineage) -> Verdict {
+  var verdict = Verdict.no
+  for at in 0..lineage.size { verdict = either(verdict, judge(query, lineage[at..])) }
+  verdict
+}
+
+fn judge_test(test: Test, process: Process) -> Verdict {
+  match test {
+    :pid(pid) => verdict_of(process.pid == pid)
+    :age(comparison, limit) => verdict_of(compare(process.age.micros(), comparison, limit.micros()))
+    :folder_is(path) => ask(process.folder, folder => folder == path)
+    :folder_under(path) => ask(process.folder, folder => is_under(folder, path))
+    :argument_is(text) => ask(process.arguments, arguments => arguments.has(text))
+    :argument_like(pattern) => ask(process.arguments, arguments => {
+      arguments.any(argument => glob.matches_wildcard(pattern, argument))
+    })
+    :program_is(name) => ask(process.program_path, path => is_program(path, name))
+    :active => ask(process.activity, activity => activity.has_run)
+    :cpu(comparison, percent) =>
+      ask(process.activity, activity => { compare_cpu(activity, comparison, percent) })
+  }
+}
+
+inline fn ask<T>(reading: Reading<T>, question: fn(T) -> Bool) -> Verdict {
+  match reading {
+    :known(value) => verdict_of(question(value))
+    :unreadable(_) => :unknown
+  }
+}
+
+fn verdict_of(answer: Bool) -> Verdict {
+  if answer { :yes } else { :no }
+}
+
+fn compare(value: i128, comparison: Comparison, limit: i128) -> Bool {
+  match comparison {
+    :above => value > limit
+    :below => value < limit
+  }
+}
+
+fn compare_cpu(activity: Activity, comparison: Comparison, percent: u32) -> Bool {
+  compare(i128(activity.cpu.micros()) * 100, comparison, i128(activity.watched.micros()) * percent)
+}
+
+// Both paths are absolute and have their links resolved, so only "/" ends with a slash.
+fn is_under(folder: Str, top: Str) -> Bool {
+  // /srv/app-old isn't under /srv/app.
+  claim result
+    == (folder == top or (folder.starts_with(top) and (top == "/" or folder[top.size] == '/')))
+
+  rest = folder.strip_prefix(top) else return false
+  rest.is_empty() or top == "/" or rest.starts_with("/")
+}
+
+fn is_program(path: Str, name: Str) -> Bool {
+  if name.has('/') { path == name } else { path.cut_last('/').1 == name }
+}

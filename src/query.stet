@@ -1,0 +1,26 @@
+// The description of the processes that the operator is looking for.
+
+pub type Query =
+  | check(Test)
+  | parent(Query)
+  | ancestor(Query)
+  | negation(Query)
+  | both(Query, Query)
+  | either(Query, Query)
+
+// A question about one property of one process.
+pub type Test =
+  | pid(Int)
+  | age(Comparison, Duration)
+  | folder_is(Text)
+  | folder_under(Text)
+  | argument_is(Text)
+  | argument_like(Text)
+  | program_is(Text)  // a whole path, or else the whole of a file's name
+  | active
+  | cpu(Comparison, percent: u32)
+
+pub table Comparison | symbol: Str {
+  above              | ">"
+  below              | "<"
+}
