@@ -1,5 +1,7 @@
 // Decides whether a process matches a query, in a logic that has a third answer for what couldn't
 // be read.
+part proofs/unknowns
+
 import glob
 import ./process { Activity, Lineage, Process, Reading }
 import ./query { Comparison, Query, Test }
@@ -29,6 +31,9 @@ table either(left: Verdict, right: Verdict) -> Verdict {
 // Returns the verdict on the first process of the lineage. The lineage is empty for the root's
 // parent, which is outside the tree, so nothing is known about it.
 pub fn judge(query: Query, lineage: Lineage) -> Verdict {
+  claim (result == :yes) == shows(lineage, query, true)
+  claim (result == :no) == shows(lineage, query, false)
+
   if lineage.is_empty() { return :unknown }
   match query {
     :check(test) => judge_test(test, lineage[0].value)
@@ -42,12 +47,17 @@ pub fn judge(query: Query, lineage: Lineage) -> Verdict {
 
 // Returns whether any process of the lineage matches.
 fn judge_any(query: Query, lineage: Lineage) -> Verdict {
+  claim (result == :yes) == any at in 0..lineage.size { shows(lineage[at..], query, true) }
+  claim (result == :no) == every at in 0..lineage.size { shows(lineage[at..], query, false) }
+
   var verdict = Verdict.no
   for at in 0..lineage.size { verdict = either(verdict, judge(query, lineage[at..])) }
   verdict
 }
 
 fn judge_test(test: Test, process: Process) -> Verdict {
+  claim (result == :unknown) == not is_readable(test, process)
+
   match test {
     :pid(pid) => verdict_of(process.pid == pid)
     :age(comparison, limit) => verdict_of(compare(process.age.micros(), comparison, limit.micros()))

@@ -1,0 +1,82 @@
+// What a query means, and why a property that can't be read never makes a process match.
+part of matching
+
+// Whether what was seen of the lineage establishes that the query has this answer. Nothing is
+// established by the mere lack of evidence for the other answer.
+pub spec fn shows(lineage: Lineage, query: Query, answer: Bool) -> Bool {
+  if lineage.is_empty() { return false }
+  above = lineage[1..]
+  match query {
+    :check(test) => judge_test(test, lineage[0].value) == verdict_of(answer)
+    :parent(inner) => shows(above, inner, answer)
+    :ancestor(inner) if answer => any at in 0..above.size { shows(above[at..], inner, true) }
+    :ancestor(inner) => every at in 0..above.size { shows(above[at..], inner, false) }
+    :negation(inner) => shows(lineage, inner, not answer)
+    :both(a, b) if answer => shows(lineage, a, true) and shows(lineage, b, true)
+    :both(a, b) => shows(lineage, a, false) or shows(lineage, b, false)
+    :either(a, b) if answer => shows(lineage, a, true) or shows(lineage, b, true)
+    :either(a, b) => shows(lineage, a, false) and shows(lineage, b, false)
+  }
+}
+
+spec fn is_readable(test: Test, process: Process) -> Bool {
+  match test {
+    :pid(_) | :age(_, _) => true
+    :folder_is(_) | :folder_under(_) => process.folder is :known(_)
+    :argument_is(_) | :argument_like(_) => process.arguments is :known(_)
+    :program_is(_) => process.program_path is :known(_)
+    :active | :cpu(_, _) => process.activity is :known(_)
+  }
+}
+
+// Whether `seen` is `actual`, except that any of its properties may have been unreadable.
+pub spec fn is_view_of(seen: Process, actual: Process) -> Bool {
+  seen.pid == actual.pid
+    and seen.age == actual.age
+    and (seen.program_path is :unreadable(_) or seen.program_path == actual.program_path)
+    and (seen.folder is :unreadable(_) or seen.folder == actual.folder)
+    and (seen.arguments is :unreadable(_) or seen.arguments == actual.arguments)
+    and (seen.activity is :unreadable(_) or seen.activity == actual.activity)
+}
+
+pub spec fn are_views_of(seen: Lineage, actual: Lineage) -> Bool {
+  seen.size == actual.size
+    and every at in 0..seen.size { is_view_of(seen[at].value, actual[at].value) }
+}
+
+// A process that matches would match whatever its unreadable properties, and those of its
+// ancestors, really are.
+pub proof fn unknowns_never_make_a_match(query: Query, seen: Lineage, actual: Lineage) {
+  require are_views_of(seen, actual)
+  claim if judge(query, seen) == :yes { judge(query, actual) == :yes }
+
+  answer_stands(query, seen, actual, true)
+}
+
+proof fn answer_stands(query: Query, seen: Lineage, actual: Lineage, answer: Bool) {
+  require are_views_of(seen, actual)
+  claim if shows(seen, query, answer) { shows(actual, query, answer) }
+
+  if seen.is_empty() { return }
+  match query {
+    :check(test) => test_stands(test, seen[0].value, actual[0].value)
+    :parent(inner) => answer_stands(inner, seen[1..], actual[1..], answer)
+    :ancestor(inner) => {
+      prove every at in 0..seen.size - 1 {
+        if shows(seen[1..][at..], inner, answer) { shows(actual[1..][at..], inner, answer) }
+      } by {
+        answer_stands(inner, seen[1..][at..], actual[1..][at..], answer)
+      }
+    }
+    :negation(inner) => answer_stands(inner, seen, actual, not answer)
+    :both(a, b) | :either(a, b) => {
+      answer_stands(a, seen, actual, answer)
+      answer_stands(b, seen, actual, answer)
+    }
+  }
+}
+
+proof fn test_stands(test: Test, seen: Process, actual: Process) {
+  require is_view_of(seen, actual)
+  claim judge_test(test, seen) == :unknown or judge_test(test, seen) == judge_test(test, actual)
+}
