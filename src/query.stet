@@ -10,8 +10,8 @@ pub type Query =
 
 // A question about one property of one process.
 pub type Test =
-  | pid(Int)
-  | age(Comparison, Duration)
+  | pid(Pid)
+  | age(Comparison, Age)
   | folder_is(Text)
   | folder_under(Text)
   | argument_is(Text)
@@ -19,6 +19,9 @@ pub type Test =
   | program_is(Text)  // a whole path, or else the whole of a file's name
   | active
   | cpu(Comparison, percent: u32)
+
+pub type Pid = Int where it > 0
+pub type Age = Duration where it >= 0s
 
 pub table Comparison | symbol: Str {
   above              | ">"
