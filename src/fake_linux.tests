@@ -1,0 +1,47 @@
+// Keeps a /proc on the fake disk, laid out as Linux lays it out.
+import file_details
+import io
+import system
+
+pub data Task {
+  pid: Int,
+  parent: Int = 10,
+  program: Text = "/usr/bin/sleep",
+  name: Text? = none,  // the program's file name by default
+  arguments: List<Text> = ["sleep", "600"],
+  folder: Text = "/srv/app",
+  started: Int? = none,  // the pid by default, so that a child is younger than its parent
+  state: Text = "S",
+  threads: Int = 1,
+  cpu_ticks: Int = 0,
+}
+
+pub fn stat_line(task: Task) -> Text {
+  name = task.name else copy (task.program.cut_last('/').1 else "")
+  flags = if task.state == "Z" { 4194308 } else { 4194304 }
+  "{task.pid} ({name}) {task.state} {task.parent} 10 10 0 -1 {flags} 140 0 0 0 {task.cpu_ticks} 0 "
+    + "0 0 20 0 {task.threads} 0 {task.started else task.pid} 2990080 420 18446744073709551615\n"
+}
+
+// Adds the process, in place of any that has its pid.
+pub fn spawn(task: Task) {
+  reap(task.pid)
+  write("/proc/{task.pid}/stat", stat_line(task))
+  write("/proc/{task.pid}/cmdline", task.arguments.map(argument => "{argument}\0").join(""))
+
+  if not io.exists(system.any_path(task.program)) { write(task.program, "") }
+  io.make_folders(system.any_path(task.folder))
+  link(task.program, "/proc/{task.pid}/exe")
+  link(task.folder, "/proc/{task.pid}/cwd")
+}
+
+pub fn reap(pid: Int) { io.remove_tree(system.any_path("/proc/{pid}")) }
+
+pub fn write(path: Str, contents: Str) {
+  io.make_folders(system.any_path("{path.cut_last('/').0}/"))
+  io.save(system.any_path(path), system.raw_name_bytes(contents))
+}
+
+pub fn link(target: Str, at: Str) {
+  file_details.make_symlink(system.any_path(target), system.any_path(at))
+}

@@ -1,0 +1,131 @@
+// Reads processes from /proc. Any of them may exit, exec or be replaced between two reads.
+import file_details
+import io
+import system
+import unix
+import ./process { Process, Program, Reading, Reason }
+
+// The unit of the times in /proc, which Linux keeps the same whatever its own timer's rate.
+const tick = 10ms
+
+// PF_EXITING, which is set from the start of an exit until the zombie is reaped.
+const exiting_flag = 4
+
+pub type Sighting<T> = running(T) | gone | hidden(Reason)
+
+// The parts of /proc/PID/stat that are used.
+pub data Stat { pid: Int, name: Text, parent: Int, started: Int, cpu: Duration, has_exited: Bool }
+
+pub fn list_pids() -> List<Int> {
+  io.list_names("/proc").filter_map(name => name.parse_digits(10))
+}
+
+// A zombie counts as gone.
+pub fn stat(pid: Int) -> Sighting<Stat> {
+  bytes = io.read("/proc/{pid}/stat") catch e {
+    return if is_gone("/proc/{pid}") { :gone } else { :hidden(reason_for(e)) }
+  }
+
+  found = parse_stat(bytes) else return :hidden(:failed)
+  if found.has_exited { :gone } else { :running(found) }
+}
+
+// The kernel has several errors for a task that exits during a read, so look for the task itself.
+fn is_gone(folder: Path) -> Bool {
+  not (io.exists(folder) catch _ { true })
+}
+
+fn parse_stat(bytes: [u8]) -> Stat? {
+  // A process chooses its name, which may hold spaces and parentheses.
+  (head, some(rest)) = bytes.cut('(') else return none
+  (name, some(tail)) = rest.cut_last(')') else return none
+  fields = tail.words().list()
+
+  // A main thread that exits before the others is a zombie, though its process still runs.
+  is_exiting = (try stat_field(fields, 9)) & exiting_flag != 0
+  Stat {
+    pid: try head.trim().parse_digits(10),
+    name: system.decode_file_name(name),
+    parent: try stat_field(fields, 4),
+    started: try stat_field(fields, 22),
+    cpu: tick * (try stat_field(fields, 14)) + tick * (try stat_field(fields, 15)),
+    has_exited: is_exiting and (try stat_field(fields, 20)) <= 1,
+  }
+}
+
+// `number` is the field's in proc_pid_stat(5), where the first one after the name is 3.
+fn stat_field(fields: [[u8]], number: Int) -> Int? { (try fields.get(number - 3)).parse_digits(10) }
+
+// Reads all but the process's activity. Its start time and program are read before and after the
+// rest, so that the properties of two processes or two programs are never mixed.
+pub fn inspect(pid: Int) -> Sighting<Process> {
+  first = match stat(pid) {
+    :running(found) => found
+    :gone => return :gone
+    :hidden(reason) => return :hidden(reason)
+  }
+
+  var process = Process {
+    pid,
+    started: first.started,
+    name: first.name,
+    age: since_boot() - tick * first.started,
+    program: read_program(pid, first.name),
+    program_path: read_link("/proc/{pid}/exe"),
+    folder: read_link("/proc/{pid}/cwd"),
+    arguments: read_arguments(pid),
+    activity: :unreadable(:not_watched),
+  }
+
+  last = match stat(pid) {
+    :running(found) if found.started == first.started => found
+    :running(_) | :gone => return :gone
+    :hidden(reason) => return :hidden(reason)
+  }
+
+  if read_program(pid, last.name) != process.program {
+    process.program = :unreadable(:unsteady)
+    process.program_path = :unreadable(:unsteady)
+    process.arguments = :unreadable(:unsteady)
+  }
+
+  :running(process)
+}
+
+fn since_boot() -> Duration { 1us * (unix.Process.read_clock(:since_boot) / 1000) }
+
+fn read_program(pid: Int, name: Str) -> Reading<Program> {
+  link: Path = "/proc/{pid}/exe"
+  found = file_details.metadata(link.any_links(), true) catch e {
+    return :unreadable(reason_for(e))
+  }
+
+  file = found else return :unreadable(:missing)
+  :known(Program { name, device: file.device, inode: file.inode })
+}
+
+// This fails unless the path that the kernel gives still leads to the same file, so a deleted
+// "app" is never taken for one named "app (deleted)".
+fn read_link(link: Path) -> Reading<Text> {
+  path = io.real_path(link.any_links()) catch e { return :unreadable(reason_for(e)) }
+  :known(path)
+}
+
+fn read_arguments(pid: Int) -> Reading<List<Text>> {
+  bytes = io.read("/proc/{pid}/cmdline") catch e { return :unreadable(reason_for(e)) }
+
+  // The kernel shows nothing during an exec, which doesn't mean that there are no arguments.
+  if bytes.is_empty() { return :unreadable(:empty) }
+
+  // A process that has rewritten its arguments may have left no NUL at their end.
+  joined = bytes.strip_suffix("\0") else bytes[..]
+  :known(joined.split(0).map(argument => system.decode_file_name(argument)))
+}
+
+fn reason_for(error: io.Error) -> Reason {
+  match error.reason {
+    :denied => :denied
+    :missing => :missing
+    else => :failed
+  }
+}

@@ -1,0 +1,87 @@
+import io
+import sim
+import system { FakeDisk }
+import unix { FakeProcess }
+import ./fake_linux { Task, spawn, write }
+
+with Fs, Disk, FileInfo, FileControl = FakeDisk.new(), unix.Process = FakeProcess.new()
+
+fn inspected(pid: Int) -> Process {
+  :running(process) = inspect(pid) else panic("the process should be running")
+  process
+}
+
+test "a real stat line is read" {
+  line = "2392 (sl) S 2380 2380 1522 0 -1 4194304 140 0 0 0 7 5 90 90 20 0 1 0 12796 2990080 420\n"
+  expect parse_stat(line)
+    == Stat { pid: 2392, name: "sl", parent: 2380, started: 12796, cpu: 120ms, has_exited: false }
+  expect parse_stat(line[..40]) is none
+}
+
+test "a process can't forge its parent with its name" {
+  spawn(Task { pid: 30, parent: 20, name: "a) S 1 (\n" })
+  expect stat(30) is :running(Stat { parent: 20, name: "a) S 1 (\n", .. })
+}
+
+test "each property is read" {
+  sim.set_max_delay(0ms)  // The age is compared exactly, so reads must take no time.
+  spawn(Task { pid: 30, arguments: ["sleep", "", "a b"] })
+  write("/proc/uptime", "")
+  expect list_pids() == [30]
+
+  process = inspected(30)
+  expect process.started == 30 and process.age == since_boot() - 300ms
+  expect process.program is :known(Program { name: "sleep", .. })
+  expect process.program_path == :known("/usr/bin/sleep")
+  expect process.folder == :known("/srv/app")
+  expect process.arguments == :known(["sleep", "", "a b"])
+}
+
+test "a zombie is gone, unless other threads are still running" {
+  spawn(Task { pid: 30, state: "Z" })
+  spawn(Task { pid: 31, state: "Z", threads: 2 })
+  expect inspect(29) is :gone and inspect(30) is :gone
+  expect inspect(31) is :running(_)
+}
+
+test "a process that can't be read isn't taken to be gone" {
+  spawn(Task { pid: 30 })
+  Fs.denied = ["/proc/30/stat"]
+  expect inspect(30) is :hidden(:denied)
+}
+
+test "what can't be read is unknown" {
+  spawn(Task { pid: 30, arguments: [] })
+  io.remove("/srv/app")
+  Fs.denied = ["/proc/30/exe"]
+
+  process = inspected(30)
+  expect process.arguments == :unreadable(:empty)
+  expect process.folder == :unreadable(:missing)
+  expect process.program == :unreadable(:denied) and process.program_path == :unreadable(:denied)
+}
+
+test "a rewritten command line is one argument" {
+  spawn(Task { pid: 30 })
+  write("/proc/30/cmdline", "nginx: worker")
+  expect inspected(30).arguments == :known(["nginx: worker"])
+}
+
+// Has the next reading of a stat file show this, before the disk's own is seen.
+fn first_seen_as(task: Task) {
+  Fs.read.answer_next(:ok(fake_linux.stat_line(task).into_bytes()))
+}
+
+test "a process whose pid is reused while it's read is gone" {
+  spawn(Task { pid: 30, started: 99 })
+  first_seen_as(Task { pid: 30, started: 30 })
+  expect inspect(30) is :gone
+}
+
+test "a process that execs while it's read has an unknown program and arguments" {
+  spawn(Task { pid: 30 })
+  first_seen_as(Task { pid: 30, name: "sh" })
+
+  process = inspected(30)
+  expect process.program == :unreadable(:unsteady) and process.arguments == :unreadable(:unsteady)
+}
