@@ -1,0 +1,63 @@
+// Looks at every process in a tree.
+import unix
+import ./process { Process }
+import ./procfs { Stat }
+import ./tree
+
+pub type Survey {
+  // The processes of the tree by pid, with the root first and each one after its parent.
+  pub readonly members: Map<Int, Frozen<Process>>,
+
+  // The parent of each member but the root.
+  parents: Map<Int, Int>,
+
+  // This program's own process, and all that it runs under.
+  pub readonly callers: Set<Int>,
+
+  // How many processes on the machine couldn't be read, and so couldn't be placed in or out of the
+  // tree.
+  pub readonly hidden: Int,
+}
+
+// The survey has no members if the root isn't running.
+pub fn look(root: Int) -> Survey {
+  (listing, hidden) = list_processes()
+  callers = tree.chain(listing, unix.Process.pid())
+  var survey = Survey { members: Map(), parents: Map(), callers, hidden }
+  for listed in tree.members(listing, root) {
+    // If its parent has exited since the listing, it has been orphaned.
+    if listed.pid != root and not survey.members.has(listed.parent) { continue }
+
+    :running(process) = procfs.inspect(listed.pid) else continue
+    if process.started != listed.started { continue }
+
+    survey.members[listed.pid] = Frozen.of(process)
+    if listed.pid != root { survey.parents[listed.pid] = listed.parent }
+  }
+
+  survey
+}
+
+fn list_processes() -> (Map<Int, Stat>, Int) {
+  var listing = Map<Int, Stat>(), hidden = 0
+  for pid in procfs.list_pids() {
+    match procfs.stat(pid) {
+      :running(stat) => listing[pid] = stat
+      :gone => {}
+      :hidden(_) => hidden += 1
+    }
+  }
+
+  (listing, hidden)
+}
+
+// Returns the process, followed by the ancestors that its pid had in the survey.
+pub fn Survey.lineage(self, take process: Frozen<Process>) -> List<Frozen<Process>> {
+  var pid = process.pid, lineage: List<Frozen<Process>> = [process]
+  while @parents.get(pid) is some(parent) {
+    lineage.push(@members.get(parent) else panic("a member's parent is a member"))
+    pid = parent
+  }
+
+  lineage
+}
