@@ -28,6 +28,7 @@ pub fn spawn(task: Task) {
   reap(task.pid)
   write("/proc/{task.pid}/stat", stat_line(task))
   write("/proc/{task.pid}/cmdline", task.arguments.map(argument => "{argument}\0").join(""))
+  for thread in 0..task.threads { set_thread(task.pid, task.pid + thread, task.state, 0) }
 
   if not io.exists(system.any_path(task.program)) { write(task.program, "") }
   io.make_folders(system.any_path(task.folder))
@@ -35,7 +36,16 @@ pub fn spawn(task: Task) {
   link(task.folder, "/proc/{task.pid}/cwd")
 }
 
-pub fn reap(pid: Int) { io.remove_tree(system.any_path("/proc/{pid}")) }
+pub fn set_thread(pid: Int, thread: Int, state: Str, switches: Int) {
+  write(
+    "/proc/{pid}/task/{thread}/status",
+    "Name:\tsleep\nState:\t{state} (x)\n"
+      + "voluntary_ctxt_switches:\t{switches}\nnonvoluntary_ctxt_switches:\t3\n",
+  )
+}
+
+pub fn reap(pid: Int) { remove("/proc/{pid}") }
+pub fn remove(path: Str) { io.remove_tree(system.any_path(path)) }
 
 pub fn write(path: Str, contents: Str) {
   io.make_folders(system.any_path("{path.cut_last('/').0}/"))

@@ -3,6 +3,7 @@ import file_details
 import io
 import system
 import unix
+import ./activity { Sample, Thread }
 import ./process { Process, Program, Reading, Reason }
 
 // The unit of the times in /proc, which Linux keeps the same whatever its own timer's rate.
@@ -90,6 +91,44 @@ pub fn inspect(pid: Int) -> Sighting<Process> {
   }
 
   :running(process)
+}
+
+pub fn sample(pid: Int) -> Reading<Sample> {
+  threads = read_threads(pid) catch e { return :unreadable(e) }
+  match stat(pid) {
+    :running(found) =>
+      :known(Sample { at: since_boot(), started: found.started, cpu: found.cpu, threads })
+    :gone => :unreadable(:not_watched)
+    :hidden(reason) => :unreadable(reason)
+  }
+}
+
+// The process's own status file counts only its main thread's switches.
+fn read_threads(pid: Int) -> Map<Text, Thread> {
+  var threads = Map<Text, Thread>()
+  ids = io.list_names("/proc/{pid}/task") catch e { fail reason_for(e) }
+  for id in ids {
+    status = io.read("/proc/{pid}/task/{id}/status") catch e {
+      if is_gone("/proc/{pid}/task/{id}") { continue }
+      fail reason_for(e)
+    }
+
+    threads[id] = parse_thread(status) else fail Reason.failed
+  }
+
+  threads
+}
+
+fn parse_thread(status: [u8]) -> Thread? {
+  Thread {
+    is_runnable: (try status_field(status, "State")).starts_with("R"),
+    sleeps: try (try status_field(status, "voluntary_ctxt_switches")).parse_digits(10),
+    preemptions: try (try status_field(status, "nonvoluntary_ctxt_switches")).parse_digits(10),
+  }
+}
+
+fn status_field(status: [u8], name: Str) -> [u8]? {
+  (try status.cut_bytes("\n{name}:").1).cut('\n').0.trim()
 }
 
 fn since_boot() -> Duration { 1us * (unix.Process.read_clock(:since_boot) / 1000) }

@@ -1,6 +1,8 @@
 // Looks at every process in a tree.
+import tasks
 import unix
-import ./process { Process }
+import ./activity { Sample, Window }
+import ./process { Activity, Process, Reading }
 import ./procfs { Stat }
 import ./tree
 
@@ -19,8 +21,13 @@ pub type Survey {
   pub readonly hidden: Int,
 }
 
-// The survey has no members if the root isn't running.
-pub fn look(root: Int) -> Survey {
+pub data Interrupted {}
+
+// With a window, it first watches the tree for that long, to measure each process's activity. The
+// survey has no members if the root isn't running.
+pub fn look(root: Int, window: Window? = none) -> Survey {
+  earlier = if window is some(time) { sample_and_wait(root, time) } else { Map() }
+
   (listing, hidden) = list_processes()
   callers = tree.chain(listing, unix.Process.pid())
   var survey = Survey { members: Map(), parents: Map(), callers, hidden }
@@ -28,14 +35,30 @@ pub fn look(root: Int) -> Survey {
     // If its parent has exited since the listing, it has been orphaned.
     if listed.pid != root and not survey.members.has(listed.parent) { continue }
 
+    measured: Reading<Activity> = if earlier.get(listed.pid) is some(before) {
+      activity.between(before, procfs.sample(listed.pid))
+    } else {
+      :unreadable(:not_watched)
+    }
+
     :running(process) = procfs.inspect(listed.pid) else continue
     if process.started != listed.started { continue }
 
-    survey.members[listed.pid] = Frozen.of(process)
+    survey.members[listed.pid] = Frozen.of(Process { ..process, activity: measured })
     if listed.pid != root { survey.parents[listed.pid] = listed.parent }
   }
 
   survey
+}
+
+fn sample_and_wait(root: Int, window: Window) -> Map<Int, Reading<Sample>> {
+  var samples = Map<Int, Reading<Sample>>()
+  for listed in tree.members(list_processes().0, root) {
+    samples[listed.pid] = procfs.sample(listed.pid)
+  }
+
+  if tasks.sleep(window) != :woke { fail Interrupted {} }
+  samples
 }
 
 fn list_processes() -> (Map<Int, Stat>, Int) {

@@ -1,6 +1,8 @@
+import sim
 import system { FakeDisk }
+import tasks
 import unix { FakeProcess }
-import ./fake_linux { Task, spawn }
+import ./fake_linux { Task, set_thread, spawn, stat_line, write }
 
 with Fs, Disk, FileInfo, FileControl = FakeDisk.new(), unix.Process = FakeProcess.new()
 
@@ -36,8 +38,58 @@ test "a process that's replaced after the listing is left out, with its children
   spawn(Task { pid: 20, parent: 1, started: 99 })
   spawn(Task { pid: 30, parent: 20 })
   for task in [Task { pid: 10, parent: 1 }, Task { pid: 20, parent: 10 }] {
-    Fs.read.answer_next(:ok(fake_linux.stat_line(task).into_bytes()))
+    Fs.read.answer_next(:ok(stat_line(task).into_bytes()))
   }
 
   expect look(10).members.keys() == [10]
+}
+
+// Surveys process 10's tree for a second, and makes a change halfway through.
+fn activity_during(pid: Int, change: fn()) -> Reading<Activity> {
+  sim.set_max_delay(0ms)  // The window is compared exactly, so reads must take no time.
+  spawn(Task { pid: 10, parent: 1 })
+  spawn(Task { pid: 20, threads: 2, cpu_ticks: 500 })
+
+  (survey, _) = tasks.all(
+    () => look(10, 1s),
+    () => {
+      _ = tasks.sleep(500ms)
+      change()
+    },
+  )
+
+  survey.member(pid).activity
+}
+
+test "a process that did nothing is idle, whatever it did before" {
+  expect activity_during(20, () => {}) == :known(Activity { watched: 1s, cpu: 0s, has_run: false })
+}
+
+test "CPU time is measured over the window" {
+  expect activity_during(20, () => write("/proc/20/stat", stat_line(Task {
+    pid: 20,
+    cpu_ticks: 530,
+  }))) == :known(Activity { watched: 1s, cpu: 300ms, has_run: true })
+}
+
+test "a thread that wakes, starts or exits is activity, though it uses no CPU time" {
+  expect activity_during(20, () => match each(0..3) {
+    0 => set_thread(20, 21, "S", 1)
+    1 => set_thread(20, 22, "S", 0)
+    else => fake_linux.remove("/proc/20/task/21")
+  }) == :known(Activity { watched: 1s, cpu: 0s, has_run: true })
+}
+
+test "a process that's waiting for a processor throughout is active" {
+  spawn(Task { pid: 10, parent: 1, state: "R" })
+  expect look(10, 1s).member(10).activity is :known(Activity { has_run: true, .. })
+}
+
+test "the activity of a process that started meanwhile is unknown, even under a watched pid" {
+  pid = each(20, 21)
+  expect activity_during(pid, () => spawn(Task { pid, started: 99 })) == :unreadable(:not_watched)
+}
+
+test "activity is unknown if one thread can't be read" {
+  expect activity_during(20, () => Fs.denied = ["/proc/20/task/21/status"]) == :unreadable(:denied)
 }
