@@ -1,0 +1,54 @@
+import ./samples { hidden, lineage_of, running, worker }
+
+fn explained(text: Str, processes: [Process]) -> Text {
+  explain(syntax.parse(text), lineage_of(processes)).join("\n")
+}
+
+test "each test is shown with its answer and what was seen" {
+  query = "age > 1h and not folder under /tmp and (arg is worker or program is python3 or cpu > 5%)"
+  expect explained(query, [worker()]) == """
+    no       age > 1h  (it's 10m old)
+    yes      not folder under /tmp  (it's in /srv/app)
+    yes      any of:
+    no         arg is worker  (it has python3 worker.py --queue=mail)
+    yes        program is python3  (it runs /usr/bin/python3)
+    yes        cpu > 5%  (it ran, and used 250ms of CPU time in 1s)
+    """
+}
+
+test "an unknown answer says what couldn't be read" {
+  expect explained("not (pid is 30 and folder is /srv)", [hidden(30)]) == """
+    unknown  not:
+    unknown    all of:
+    yes          pid is 30  (it's 30)
+    unknown      folder is /srv  (unreadable: access was denied)
+    """
+}
+
+test "parentage names the relative that decided it" {
+  query = "parent not active and ancestor program is make and ancestor program is sshd"
+    + " and ancestor pid is 5"
+  expect explained(query, [worker(), running(20, "sh"), hidden(15), running(10, "make")]) == """
+    yes      parent 20 sh:
+    yes        not active  (it didn't run in 1s)
+    yes      ancestor 10 make:
+    yes        program is make  (it runs /usr/bin/make)
+    unknown  ancestor 15 secret:
+    unknown    program is sshd  (unreadable: access was denied)
+    no       ancestor pid is 5  (it's under 20 sh, 15 secret, 10 make)
+    """
+}
+
+test "the root has no relatives in the tree" {
+  expect explained("parent active and ancestor active", [worker()]) == """
+    unknown  parent active  (outside the tree)
+    no       ancestor active  (it's the root)
+    """
+}
+
+test "a description has the whole command line, with its words apart" {
+  process = Process { ..worker(), arguments: :known(["sh", "-c", "a b\n"]), age: 90.5s }
+  expect describe(lineage_of([process, running(20, "sh")])).join("\n")
+    == `command  sh -c "a b\x0a"`
+      + "\nprogram  /usr/bin/python3\nfolder   /srv/app\nage      1m30s\nparent   20 sh"
+}
