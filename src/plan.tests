@@ -1,0 +1,61 @@
+const sample = """
+  # A comment may come first.
+  sigplan 1
+  boot b0bc7ecb
+  root 10 started 100
+  signal HUP
+  watch 2s
+  where not active
+
+  target 30 "Web Content" started 300 device 8 inode 77
+  #   yes      not active
+    # target 31 sleep started 310 device 8 inode 78
+
+  """
+
+test "a plan is read, without the targets that are commented out" {
+  query: Query = :negation(:check(:active))
+  program = Program { name: "Web Content", device: 8, inode: 77 }
+  expect parse(sample.replace("\n", each("\n", "\r\n"))) == Plan {
+    terms: Terms { boot: "b0bc7ecb", root: 10, root_started: 100, signal: :hup, window: 2s, query },
+    targets: [Target { pid: 30, started: 300, program }],
+  }
+}
+
+fn refusal(from: Str, to: Str) -> Text {
+  _ = parse(sample.replace(from, to)) catch e { return e.message }
+  "accepted"
+}
+
+const target_form = "expected `target PID NAME started TICKS device NUMBER inode NUMBER`"
+
+test "a mistake anywhere makes the plan invalid" {
+  expect refusal("sigplan 1", "sigplan 2") == "it doesn't begin with `sigplan 1`"
+  expect refusal(sample, "sigplan 1") == "it ends before its `where` line"
+  expect refusal("root 10", "root 0") == "line 4: expected `root PID started TICKS`"
+  expect refusal("HUP", "HOP") == "line 5: expected `signal NAME`"
+  expect refusal("2s", "1ms") == "line 6: expected `watch TIME`"
+  expect refusal("where not active", "") == "line 9: expected `where QUERY`"
+  expect refusal("where not active", "where active active")
+    == "line 7: expected `and` or `or`, but found active"
+  expect refusal("target 30", each("target 1", "target 0", "target -30")) == "line 9: {target_form}"
+  expect refusal("inode 77", "inode 77 # not this one") == "line 9: {target_form}"
+  expect refusal("#   yes      not active", "signal KILL") == "line 10: {target_form}"
+  expect refusal("# target 31", "target 30") == "line 11: process 30 is listed twice"
+  expect parse([0xff]) fails InvalidPlan { message: "it isn't UTF-8 text" }
+}
+
+test parse_signal {
+  "TERM"    => some(:term)
+  "SIGKILL" => some(:kill)
+  "usr1"    => some(:usr1)
+  "9"       => some(:kill)
+  "0"       => none
+  "SIG"     => none
+}
+
+test "a plan reads back, whatever its comments say" (terms: Terms, target: Target, remark: Text) {
+  forged = format_target(Target { ..target, pid: 2 })
+  text = format_terms(terms) + format_comment("{remark}\n{forged}") + format_target(target)
+  expect parse(text) == Plan { terms, targets: [target] }
+}
