@@ -23,6 +23,15 @@ pub fn stat_line(task: Task) -> Text {
     + "0 0 20 0 {task.threads} 0 {task.started else task.pid} 2990080 420 18446744073709551615\n"
 }
 
+// Sets up a machine on which init runs a shell, 40, which runs this program, 4242.
+pub fn boot() {
+  write("/proc/sys/kernel/random/boot_id", "first-boot\n")
+  spawn(Task { pid: 1, parent: 0, program: "/sbin/init", arguments: ["init"] })
+  spawn(Task { pid: 40, parent: 1, program: "/usr/bin/bash", arguments: ["bash"] })
+  spawn(Task { pid: 4242, parent: 40, program: "/usr/bin/sigplan", arguments: ["sigplan"] })
+  link("4242", "/proc/self")
+}
+
 // Adds the process, in place of any that has its pid.
 pub fn spawn(task: Task) {
   reap(task.pid)

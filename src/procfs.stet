@@ -17,6 +17,16 @@ pub type Sighting<T> = running(T) | gone | hidden(Reason)
 // The parts of /proc/PID/stat that are used.
 pub data Stat { pid: Int, name: Text, parent: Int, started: Int, cpu: Duration, has_exited: Bool }
 
+pub data ForeignProc {}
+
+// Returns the id of this boot. Fails if /proc belongs to another pid namespace, since its pids
+// would then name other processes than those that this program's signals reach.
+pub fn identify_boot() -> Text {
+  own = parse_stat(io.read("/proc/self/stat"))
+  if own?.pid != unix.Process.pid() { fail ForeignProc {} }
+  io.read_text("/proc/sys/kernel/random/boot_id").trim()
+}
+
 pub fn list_pids() -> List<Int> {
   io.list_names("/proc").filter_map(name => name.parse_digits(10))
 }

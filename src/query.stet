@@ -8,6 +8,14 @@ pub type Query =
   | both(Query, Query)
   | either(Query, Query)
 
+pub fn Query.needs_activity(self) -> Bool {
+  match self {
+    :check(test) => test is :active | :cpu(_, _)
+    :parent(inner) | :ancestor(inner) | :negation(inner) => inner.needs_activity()
+    :both(left, right) | :either(left, right) => left.needs_activity() or right.needs_activity()
+  }
+}
+
 // A question about one property of one process.
 pub type Test =
   | pid(Pid)

@@ -1,0 +1,122 @@
+import file_details
+import sim
+import system { FakeDisk }
+import unix { FakeProcess }
+import ./fake_linux { Task, boot, link, spawn }
+import ./syntax
+
+with Fs, Disk, FileInfo, FileControl = FakeDisk.new(), unix.Process = FakeProcess.new()
+
+fn draft(query: Str, root: Pid = 10) -> Draft { make(root, syntax.parse(query), :term, 1s) }
+
+fn targets(query: Str, root: Pid = 10) -> List<Int> {
+  plan.parse(draft(query, root).text).targets.map(target => Int(target.pid))
+}
+
+// Process 10 is the root of a build. Process 50 looks like its worker, but is outside it.
+fn start_build() {
+  boot()
+  spawn(Task { pid: 10, parent: 1, program: "/usr/bin/make", arguments: ["make"], folder: "/srv" })
+  spawn(Task { pid: 20, arguments: ["worker"] })
+  spawn(Task { pid: 21, arguments: ["worker-2"] })
+  spawn(Task { pid: 22, arguments: ["worker"], folder: "/srv/app-old" })
+  spawn(Task { pid: 50, parent: 1, arguments: ["worker"] })
+}
+
+test "a plan explains each match and each near miss" {
+  sim.set_max_delay(0ms)  // The plan shows ages, so reads must take no time.
+  start_build()
+  unix.Process.time_asleep += 1h + 500ms
+  file = file_details.metadata("/usr/bin/sleep", true) else panic("the program exists")
+  expect draft("arg is worker and folder under /srv/app").text == """
+    # 1 to get SIGTERM, 2 near misses, 1 other in the tree.
+    # Only the `target` lines can lead to a signal. To spare one, delete it or put # before it.
+
+    sigplan 1
+    boot first-boot
+    root 10 started 10
+    signal TERM
+    watch 1s
+    where arg is worker and folder under /srv/app
+
+    target 20 sleep started 20 device {file.device} inode {file.inode}
+    #   command  worker
+    #   program  /usr/bin/sleep
+    #   folder   /srv/app
+    #   age      1h
+    #   parent   10 make
+    #   yes      arg is worker  (it has worker)
+    #   yes      folder under /srv/app  (it's in /srv/app)
+
+    # near miss 21 sleep: it would match if one test came out differently
+    #   command  worker-2
+    #   program  /usr/bin/sleep
+    #   folder   /srv/app
+    #   age      1h
+    #   parent   10 make
+    #   no       arg is worker  (it has worker-2)
+    #   yes      folder under /srv/app  (it's in /srv/app)
+
+    # near miss 22 sleep: it would match if one test came out differently
+    #   command  worker
+    #   program  /usr/bin/sleep
+    #   folder   /srv/app-old
+    #   age      1h
+    #   parent   10 make
+    #   yes      arg is worker  (it has worker)
+    #   no       folder under /srv/app  (it's in /srv/app-old)
+
+    """
+}
+
+test "init, this program and the shell that runs it are never targets" {
+  start_build()
+  expect targets("not arg is x", root: 1) == [10, 50, 20, 21, 22]
+}
+
+test "negating an unreadable folder doesn't make a target" {
+  start_build()
+  Fs.denied = ["/proc/20/cwd"]
+  expect targets("not folder under /srv/app") == [10, 22]
+}
+
+test "a path means what it leads to, however it's spelled" {
+  start_build()
+  link("/srv/app", "/current")
+  link("/usr/bin", "/bin")
+  expect targets("not folder under {each("/current", "/srv//app/", "../srv/app")}") == [10, 22]
+  expect targets("parent program is /bin/make and folder is /current") == [20, 21]
+}
+
+test "a path that leads nowhere is refused" {
+  start_build()
+  expect draft(
+    each("not folder under /srv/ap", "folder under ''", "not program is /usr/bin/mak")
+  ) fails io.Error { .. }
+}
+
+test "activity is watched if any part of the query asks about it" {
+  start_build()
+  expect targets("arg is worker and parent not {each("active", "cpu > 5%")}") == [20, 22]
+}
+
+test "a process can't write a target into the plan" {
+  start_build()
+  forged = "\ntarget 50 sleep started 50 device 1 inode 1\n"
+  spawn(Task { pid: 23, name: forged, arguments: [forged], folder: "/srv/{forged}" })
+  expect targets("pid is 20") == [20]
+  expect targets("pid is 23") == [23]
+}
+
+test "the plan says when processes couldn't be read" {
+  start_build()
+  Fs.denied = ["/proc/20/stat"]
+  expect draft("arg is worker").text.contains("# 1 process couldn't be read at all.")
+}
+
+test "there's no plan without the root, or with another namespace's /proc" {
+  start_build()
+  expect draft("active", root: 99) fails NoRoot { pid: 99 }
+  unix.Process.own_pid = 2
+  expect draft("active") fails procfs.ForeignProc {}
+}
