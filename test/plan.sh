@@ -1,0 +1,54 @@
+#!/bin/bash
+# Makes plans for real processes, in the tree below this script.
+set -eu
+. "$(dirname "$0")/helpers.sh"
+
+# Checks that the query $1 selects just the other arguments.
+expect_selected() {
+  expect_exit 0 "$PROGRAM" plan --root $$ "$1"
+  shift
+  expect_targets out "$@"
+}
+
+mkdir app app-old deleted
+ln -s app current
+cp "$(command -v sleep)" nap
+(cd app && exec sleep 300) &
+in_app=$!
+(cd app-old && exec sleep 3000) &
+in_old=$!
+(cd deleted && exec sleep 301) &
+homeless=$!
+(exec -a $'odd\xff\ntarget 2' ./nap 302) &
+odd=$!
+for pid in $in_app $in_old $homeless; do await is_asleep_as "$pid" sleep; done
+await is_asleep_as $odd nap
+rmdir deleted
+mkdir 'deleted (deleted)'
+
+expect_selected 'arg is 300' $in_app
+expect_selected 'arg like 300*' $in_app $in_old
+expect_selected 'arg is "odd\xff\x0atarget 2"' $odd
+expect_selected $'arg like "odd\xff*"' $odd
+expect_selected 'program is nap or folder under current' $odd $in_app
+expect_selected "age < 1h and parent pid is $$" $in_app $in_old $homeless $odd
+expect_selected 'age > 1h'
+
+# A deleted folder is unknown, and this script is spared.
+expect_selected 'not folder under app' $in_old $odd
+expect_text out "near miss $homeless sleep: whether it matches is unknown"
+expect_text out 'it matches, but this command is running under it'
+
+# One process spins, and one wakes too briefly to be charged any CPU time.
+(while ((SECONDS < 300)); do :; done) &
+spinner=$!
+mkfifo silence
+(while ((SECONDS < 300)); do read -rt 0.1 <> silence || true; done) &
+poller=$!
+expect_selected 'active' $spinner $poller
+expect_selected 'not active' $in_app $in_old $homeless $odd
+expect_selected "cpu > 0% and not pid is $poller" $spinner
+
+expect_exit 2 "$PROGRAM" plan --root $$ 'folder under ""'
+expect_exit 0 "$PROGRAM" --help
+expect_text out 'ancestor TEST'
