@@ -74,6 +74,12 @@ fn list_processes() -> (Map<Int, Stat>, Int) {
   (listing, hidden)
 }
 
+// Returns the member that has this pid and start time.
+pub fn Survey.find(self, pid: Int, started: Int) -> Frozen<Process>? {
+  member = try @members.get(pid)
+  if member.started == started { member } else { none }
+}
+
 // Returns the process, followed by the ancestors that its pid had in the survey.
 pub fn Survey.lineage(self, take process: Frozen<Process>) -> List<Frozen<Process>> {
   var pid = process.pid, lineage: List<Frozen<Process>> = [process]

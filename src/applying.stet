@@ -1,0 +1,74 @@
+// Applies a plan. This is the only module that may send a signal.
+import system { FsError }
+import unix { ProcessControl }
+import ./matching { judge }
+import ./plan { Plan, Terms }
+import ./process { Process }
+import ./procfs
+import ./selection { Target }
+import ./survey { Survey }
+
+pub type Outcome = signaled | gone | changed(Change) | failed(FsError)
+
+// Why an entry is skipped, though a process has its pid.
+pub table Change  | explanation: Str {
+  start_time      | "its pid now belongs to a process with another start time"
+  program         | "it's running another program"
+  unknown_program | "its program can't be read"
+  hidden          | "it can't be read"
+  left_tree       | "it's no longer in the tree"
+  caller          | "this command is running under it"
+  no_match        | "it no longer matches"
+  undecided       | "whether it still matches is unknown"
+}
+
+pub data OtherBoot {}
+
+// Returns an outcome for each of the plan's targets, in order.
+pub fn apply(plan: Plan) -> List<Outcome> {
+  terms = plan.terms
+  if procfs.identify_boot() != terms.boot { fail OtherBoot {} }
+
+  // Parentage and activity are settled before the first signal. Otherwise a signal that ends a
+  // parent would orphan the children that are listed after it, and so spare them.
+  seen = survey.look(terms.root, if terms.query.needs_activity() { terms.window } else { none })
+
+  var outcomes = List<Outcome>()
+  for target in plan.targets { outcomes.push(apply_entry(target, terms, seen)) }
+  outcomes
+}
+
+fn apply_entry(target: Target, terms: Terms, seen: Survey) -> Outcome {
+  process = match procfs.inspect(target.pid) {
+    :running(found) => found
+    :gone => return :gone
+    :hidden(_) => return :changed(:hidden)
+  }
+
+  if find_change(target, process, terms, seen) is some(change) { return :changed(change) }
+
+  // This can't reach a process that has taken over the pid since it was inspected.
+  match ProcessControl.signal_exact(target.pid, target.started, terms.signal) {
+    :done => :signaled
+    :failed(:missing) => :gone
+    :failed(reason) => :failed(reason)
+  }
+}
+
+// Returns none if the process is still the target, and still matches.
+fn find_change(target: Target, process: Process, terms: Terms, seen: Survey) -> Change? {
+  if process.started != target.started { return :start_time }
+  :known(program) = process.program else return :unknown_program
+  if program != target.program { return :program }
+
+  _ = seen.find(terms.root, terms.root_started) else return :left_tree
+  member = seen.find(target.pid, target.started) else return :left_tree
+  if seen.callers.has(target.pid) { return :caller }
+
+  current = Process { ..process, activity: member.activity }
+  match judge(terms.query, seen.lineage(Frozen.of(current))) {
+    :yes => none
+    :no => :no_match
+    :unknown => :undecided
+  }
+}

@@ -1,0 +1,133 @@
+import io
+import system { FakeDisk }
+import unix { FakeProcess }
+import ./fake_linux { Task, boot, reap, spawn, write }
+import ./planning
+import ./syntax
+
+with Fs, Disk, FileInfo, FileControl = FakeDisk.new()
+with unix.Process, ProcessControl = FakeProcess { live_pids: [10, 20, 21, 22, 30, 40, 50] }
+
+fn worker(pid: Int) -> Task { Task { pid, arguments: ["worker"] } }
+
+const make = Task { pid: 10, parent: 1, program: "/usr/bin/make", arguments: ["make"] }
+
+// Starts the workers 20 and 21 under process 10, and plans to signal both.
+fn plan_for(query: Str = "arg is worker and not folder under /tmp") -> Plan {
+  boot()
+  for task in [make, worker(20), worker(21)] { spawn(task) }
+  io.make_folders("/tmp")
+  planned = plan.parse(planning.make(10, syntax.parse(query), :usr1, 1s).text)
+  expect planned.targets.map(target => Int(target.pid)) == [20, 21]
+  planned
+}
+
+fn signaled() -> List<Int> { ProcessControl.sent_signals.map(signal => signal.pid) }
+
+test "each target gets the plan's signal, and a newer match gets none" {
+  planned = plan_for()
+  spawn(worker(22))
+  expect apply(planned) == [:signaled, :signaled]
+  expect signaled() == [20, 21]
+  expect ProcessControl.sent_signals.all(signal => signal.what == :usr1 and not signal.group)
+}
+
+// What may happen to worker 20 while its plan is being reviewed.
+table Event      | outcome: Outcome {
+  exits          | :gone
+  is_a_zombie    | :gone
+  pid_is_reused  | :changed(:start_time)
+  execs_namesake | :changed(:program)
+  execs_script   | :changed(:program)
+  hides_program  | :changed(:unknown_program)
+  hides_wholly   | :changed(:hidden)
+  is_orphaned    | :changed(:left_tree)
+  runs_this      | :changed(:caller)
+  moves          | :changed(:no_match)
+  retitles       | :changed(:no_match)
+  hides_folder   | :changed(:undecided)
+}
+
+fn Event.happen(self) {
+  match self {
+    :exits => reap(20)
+    :is_a_zombie => spawn(Task { ..worker(20), state: "Z" })
+    :pid_is_reused => spawn(Task { ..worker(20), started: 99 })
+    :execs_namesake => spawn(Task { ..worker(20), program: "/opt/sleep" })
+    :execs_script => spawn(Task { ..worker(20), name: "backup.sh" })
+    :hides_program => Fs.denied = ["/proc/20/exe"]
+    :hides_wholly => Fs.denied = ["/proc/20/stat"]
+    :is_orphaned => spawn(Task { ..worker(20), parent: 1 })
+    :runs_this => spawn(Task { pid: 4242, parent: 20 })
+    :moves => spawn(Task { ..worker(20), folder: "/tmp" })
+    :retitles => spawn(Task { ..worker(20), arguments: ["leader"] })
+    :hides_folder => Fs.denied = ["/proc/20/cwd"]
+  }
+}
+
+test "an entry that's gone or changed is skipped, and the next is still signaled" {
+  planned = plan_for()
+  event = each(Event.all)
+  event.happen()
+  expect apply(planned) == [event.outcome, :signaled]
+  expect signaled() == [21]
+}
+
+test "nothing is in the tree once its root has gone, even if the root's pid is reused" {
+  planned = plan_for()
+  if each(true, false) { reap(10) } else { spawn(Task { ..make, started: 15 }) }
+  expect apply(planned) == [:changed(:left_tree), :changed(:left_tree)]
+  expect signaled().is_empty()
+}
+
+test "parentage is checked afresh" {
+  planned = plan_for("parent program is make")
+  spawn(Task { ..make, program: "/usr/bin/bash" })
+  expect apply(planned) == [:changed(:no_match), :changed(:no_match)]
+}
+
+test "activity is watched afresh" {
+  planned = plan_for("arg is worker and not active")
+  spawn(Task { ..worker(20), state: "R" })
+  expect apply(planned) == [:changed(:no_match), :signaled]
+}
+
+test "a plan from another boot is refused" {
+  planned = plan_for()
+  write("/proc/sys/kernel/random/boot_id", "second-boot\n")
+  expect apply(planned) fails OtherBoot {}
+  expect signaled().is_empty()
+}
+
+test "a pid that's reused between the check and the signal isn't signaled" {
+  planned = plan_for()
+  ProcessControl.start_times[20] = 99
+  expect apply(planned) == [:gone, :signaled]
+  expect signaled() == [21]
+}
+
+test "a signal that the kernel refuses isn't reported as sent" {
+  planned = plan_for()
+  ProcessControl.signal_exact.answer_next(:failed(:denied))
+  expect apply(planned) == [:failed(:denied), :signaled]
+}
+
+// Changes process 21 after the survey, as the signal to an earlier entry might.
+fn outcome_if_next_becomes(after: Task) -> Outcome {
+  planned = plan_for()
+  seen = survey.look(10)
+  spawn(after)
+  apply_entry(planned.targets[1], planned.terms, seen)
+}
+
+test "each entry is read again just before its own signal" {
+  (after, change) = each(
+    (Task { ..worker(21), program: "/usr/bin/psql" }, Change.program),
+    (Task { ..worker(21), folder: "/tmp" }, Change.no_match),
+  )
+  expect outcome_if_next_becomes(after) == :changed(change)
+}
+
+test "an entry that an earlier signal orphaned is still signaled" {
+  expect outcome_if_next_becomes(Task { ..worker(21), parent: 1 }) == :signaled
+}
