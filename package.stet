@@ -5,3 +5,6 @@ limits src/main.stet
   // The links in /proc lead to each process's folder and program, which may be anywhere.
   may read anything
   may edit $--out
+  only src/applying may use ProcessControl
+  only src/planning may use system.any_path
+  only src/procfs may use system.Path.any_links

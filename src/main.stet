@@ -4,10 +4,12 @@ import io
 import system
 import unix
 import ./activity { Window }
+import ./applying
 import ./plan
 import ./planning
 import ./procfs
 import ./query { Pid }
+import ./summary
 import ./survey
 import ./syntax
 import ./words { SyntaxError }
@@ -28,6 +30,7 @@ import ./words { SyntaxError }
 // Commands:
 type Command =
   | plan(query: Text, PlanOptions)  // write a plan, and signal nothing
+  | apply(plan: cli.File)  // signal the plan's targets that are still the same and still match
 
 Command is cli.Cli
 
@@ -63,6 +66,14 @@ fn run_plan(query_text: Str, options: PlanOptions) -> u8 {
   0
 }
 
+// Nothing is printed until the last signal, so that a slow reader can't let the checks go stale.
+fn run_apply(file: cli.File) -> u8 {
+  reviewed = plan.parse(io.read(file.path()))
+  outcomes = applying.apply(reviewed)
+  print(summary.format(reviewed, outcomes))
+  if outcomes.all(outcome => outcome is :signaled | :gone) { 0 } else { 1 }
+}
+
 fn print(text: Str) {
   io.write_stdout(text) catch cause { fail LostOutput { cause } }
 }
@@ -79,6 +90,9 @@ fn main() -> u8 {
       UnknownSignal(_) =>
         report(2, "--signal has to be a signal's name or number, such as TERM or 15")
       planning.NoRoot(e) => report(2, "process {e.pid} isn't running, or can't be read")
+      plan.InvalidPlan(e) => report(2, "the plan is invalid: {e.message}")
+      applying.OtherBoot(_) =>
+        report(2, "the plan is from another machine, or from before a reboot")
       procfs.ForeignProc(_) => report(2, "/proc belongs to another pid namespace")
       survey.Interrupted(_) => report(2, "the wait for activity was interrupted")
       io.Error(e) => report(2, "{e}")
@@ -90,5 +104,6 @@ fn main() -> u8 {
 fn run(command: Command) -> u8 {
   match command {
     :plan(query, options) => run_plan(query, options)
+    :apply(file) => run_apply(file)
   }
 }

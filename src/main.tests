@@ -6,7 +6,7 @@ import unix { FakeProcess }
 import ./fake_linux { Task, boot, spawn }
 
 with Fs, Disk, FileInfo, FileControl = FakeDisk.new()
-with unix.Process = FakeProcess.new()
+with unix.Process, unix.ProcessControl = FakeProcess { live_pids: [1, 10, 20, 21, 22, 40] }
 with Env = FakeEnv { trusts_arguments: true }, Log = FakeLog {}, Stdout, Console = FakeStdout {}
 
 data Run { exit_code: u8 = 0, output: Text = "", errors: Text = "" }
@@ -60,6 +60,59 @@ test "each mistake in a request for a plan is explained" {
   expect sigplan("plan -r 10 'folder under /nowhere'")
     == refusal(`"/nowhere": no such file or folder`)
   expect sigplan(each("plan active", "plan -r 0 active", "plan -r 10 -w 1ms active")).exit_code == 2
+}
+
+fn signaled() -> List<Int> { unix.ProcessControl.sent_signals.map(signal => signal.pid) }
+
+fn save_plan() {
+  start_workers()
+  expect sigplan("plan -r 10 -o p 'arg is worker'").exit_code == 0
+  expect signaled().is_empty()
+}
+
+test "applying a plan reports each entry" {
+  save_plan()
+  fake_linux.reap(20)
+  expect sigplan("apply p") == Run {
+    output: "gone     20 sleep\nsignaled 21 sleep\nSIGTERM: 1 signaled, 1 gone, 0 changed\n",
+  }
+}
+
+test "an entry that changed or failed gives exit code 1" {
+  save_plan()
+  spawn(Task { pid: 20 })
+  expect sigplan("apply p") == Run {
+    exit_code: 1,
+    output: "changed  20 sleep: it no longer matches\nsignaled 21 sleep\n"
+      + "SIGTERM: 1 signaled, 0 gone, 1 changed\n",
+  }
+
+  fake_linux.reap(20)
+  unix.ProcessControl.signal_exact.answer_next(:failed(:denied))
+  expect sigplan("apply p") == Run {
+    exit_code: 1,
+    output: "gone     20 sleep\nfailed   21 sleep: access is denied\n"
+      + "SIGTERM: 0 signaled, 1 gone, 0 changed, 1 failed\n",
+  }
+}
+
+test "a target that the reviewer struck out is spared" {
+  save_plan()
+  io.save("p", io.read_text("p").replace("target 20", "# target 20"))
+  expect sigplan("apply p").exit_code == 0
+  expect signaled() == [21]
+}
+
+test "a plan that's missing, damaged or from another boot signals nothing" {
+  save_plan()
+  text = io.read_text("p")
+  io.save("damaged", text.replace("watch 1s", "watch"))
+  io.save("stale", text.replace("first-boot", "earlier-boot"))
+  expect sigplan("apply missing") == refusal(`"missing": no such file or folder`)
+  expect sigplan("apply damaged") == refusal("the plan is invalid: line 8: expected `watch TIME`")
+  expect sigplan("apply stale")
+    == refusal("the plan is from another machine, or from before a reboot")
+  expect signaled().is_empty()
 }
 
 test "lost output is an error" {
