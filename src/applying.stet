@@ -26,6 +26,16 @@ pub data OtherBoot {}
 
 // Returns an outcome for each of the plan's targets, in order.
 pub fn apply(plan: Plan) -> List<Outcome> {
+  claim if succeeds { result.size == plan.targets.size }
+  claim if succeeds {
+    result.count(outcome => outcome is :signaled)
+      == ProcessControl.signal_exact.calls.count(call => call.result is :done)
+  }
+
+  claim before ProcessControl.signal_exact(_, _, _) {
+    any procfs.identify_boot() returned boot { boot == plan.terms.boot }
+  }
+
   terms = plan.terms
   if procfs.identify_boot() != terms.boot { fail OtherBoot {} }
 
@@ -39,6 +49,21 @@ pub fn apply(plan: Plan) -> List<Outcome> {
 }
 
 fn apply_entry(target: Target, terms: Terms, seen: Survey) -> Outcome {
+  // The process has just been read, and has the start time and program that the plan gives.
+  claim before ProcessControl.signal_exact(pid, started, _) {
+    pid == target.pid
+      and started == target.started
+      and last procfs.inspect(pid) returned sighting
+      and sighting is :running(process)
+      and process.started == target.started
+      and process.program == :known(target.program)
+      and still_matches(target, process, terms, seen)
+  }
+
+  claim after find_change(_, _, _, _) returned none { ProcessControl.signal_exact called }
+  claim ProcessControl.signal_exact.calls.size <= 1
+  claim (result == :signaled) == (ProcessControl.signal_exact returned :done)
+
   process = match procfs.inspect(target.pid) {
     :running(found) => found
     :gone => return :gone
@@ -55,8 +80,26 @@ fn apply_entry(target: Target, terms: Terms, seen: Survey) -> Outcome {
   }
 }
 
+// Whether the process is in the plan's tree, and what can be read of it shows that it matches.
+spec fn still_matches(target: Target, process: Process, terms: Terms, seen: Survey) -> Bool {
+  seen.members.get(terms.root) is some(root)
+    and root.started == terms.root_started
+    and seen.members.get(target.pid) is some(member)
+    and member.started == target.started
+    and not seen.callers.has(target.pid)
+    and judge(terms.query, seen.lineage(Frozen.of(Process {
+      ..process,
+      activity: member.activity,
+    }))) == :yes
+}
+
 // Returns none if the process is still the target, and still matches.
 fn find_change(target: Target, process: Process, terms: Terms, seen: Survey) -> Change? {
+  claim (result is none)
+    == (process.started == target.started
+      and process.program == :known(target.program)
+      and still_matches(target, process, terms, seen))
+
   if process.started != target.started { return :start_time }
   :known(program) = process.program else return :unknown_program
   if program != target.program { return :program }

@@ -14,6 +14,23 @@ import ./survey
 import ./syntax
 import ./words { SyntaxError }
 
+// Every signal is the plan's own, and goes to a pid and start time that the plan lists.
+claim before unix.ProcessControl.signal_exact(pid, started, signal) {
+  any plan.parse(_) returned reviewed {
+    signal == reviewed.terms.signal
+      and reviewed.targets.any(target => target.pid == pid and target.started == started)
+  }
+}
+
+// Each entry is checked against the program and the query that the plan gives.
+claim before applying.apply_entry(target, terms, _) {
+  any plan.parse(_) returned reviewed { reviewed.targets.has(target) and terms == reviewed.terms }
+}
+
+// There's no other way to signal a process or to start one.
+claim never uses programs except [applying.apply_entry]
+claim never uses programs except [unix.ProcessControl.signal_exact]
+
 // Selects processes by their properties, and writes a plan for you to review before any is
 // signaled.
 //
@@ -52,6 +69,8 @@ data UnknownSignal {}
 data LostOutput { cause: io.Error }
 
 fn run_plan(query_text: Str, options: PlanOptions) -> u8 {
+  claim never uses programs
+
   query = syntax.parse(query_text)
   signal = plan.parse_signal(options.signal) else fail UnknownSignal {}
   draft = planning.make(options.root, query, signal, options.watch)

@@ -22,6 +22,11 @@ pub table Miss    | explanation: Str {
 // `callers` are the pids of this program and of all that it runs under.
 pub fn assess(query: Query, lineage: Lineage, callers: Set<Int>) -> Standing {
   require not lineage.is_empty()
+  claim (result is :target(_))
+    == (judge(query, lineage) == :yes
+      and lineage[0].pid > 1
+      and not callers.has(lineage[0].pid)
+      and lineage[0].program is :known(_))
 
   process = lineage[0].value
   match judge(query, lineage) {
