@@ -54,9 +54,7 @@ pub fn format_target(target: Target) -> Text {
 }
 
 // Processes choose much of what comments say, so a comment can't be left by a line break.
-pub fn format_comment(text: Str) -> Text {
-  if text.is_empty() { "#\n" } else { "# {printf.replace_control_chars(text)}\n" }
-}
+pub fn format_comment(text: Str) -> Text { "# {printf.replace_control_chars(text)}\n" }
 
 // Any line that isn't understood makes the whole plan invalid.
 pub fn parse(bytes: [u8]) -> Plan {

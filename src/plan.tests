@@ -33,6 +33,9 @@ test "a mistake anywhere makes the plan invalid" {
   expect refusal("sigplan 1", "sigplan 2") == "it doesn't begin with `sigplan 1`"
   expect refusal(sample, "sigplan 1") == "it ends before its `where` line"
   expect refusal("root 10", "root 0") == "line 4: expected `root PID started TICKS`"
+  expect refusal("started 100", "") == "line 4: expected `root PID started TICKS`"
+  expect refusal("boot b", "reboot b") == "line 3: expected `boot ID`"
+  expect refusal(`Content"`, "Content") == "line 9: a quote isn't closed"
   expect refusal("HUP", "HOP") == "line 5: expected `signal NAME`"
   expect refusal("2s", "1ms") == "line 6: expected `watch TIME`"
   expect refusal("where not active", "") == "line 9: expected `where QUERY`"

@@ -61,6 +61,24 @@ test "what can't be read is unknown" {
   expect process.program == :unreadable(:denied) and process.program_path == :unreadable(:denied)
 }
 
+test "a missing program, and denied arguments and threads, are unknown too" {
+  spawn(Task { pid: 30 })
+  io.remove("/usr/bin/sleep")
+  Fs.denied = ["/proc/30/cmdline", "/proc/30/task"]
+
+  process = inspected(30)
+  expect process.program == :unreadable(:missing) and process.arguments == :unreadable(:denied)
+  expect sample(30) == :unreadable(:denied)
+}
+
+test "files in a form that isn't understood are unreadable" {
+  spawn(Task { pid: 30 })
+  write("/proc/30/task/30/status", "Name:\tsleep\nState:\tS (sleeping)\n")
+  write("/proc/30/stat", each("", "30 (sleep", "30 (sleep) S 1"))
+  expect sample(30) == :unreadable(:failed)
+  expect inspect(30) is :hidden(:failed)
+}
+
 test "a rewritten command line is one argument" {
   spawn(Task { pid: 30 })
   write("/proc/30/cmdline", "nginx: worker")
