@@ -15,3 +15,26 @@
 5. Part of a name never matches, unless I wrote a wildcard.
 6. Making a plan signals nothing, and no process can write itself into a plan.
 7. Every entry is reported once, and as signaled only if its signal was sent.
+
+## Other rules
+- Parentage and activity are read once, before the first signal, so that ending a parent doesn't
+  spare its children. All else is read again just before each signal. Signals go in the plan's
+  order, which has parents first, and the report is printed after the last.
+- If the root has exited, every entry that's still running has left the tree.
+- The root's `parent` is unknown, and it has no `ancestor`.
+- A program is the same if its file's device and inode and the kernel's name for the process are.
+  So deleting or upgrading the file isn't a change, but a process that renames itself has changed.
+- A zombie is gone. A pid that another process has taken is reported as changed.
+- A deleted folder or program file has an unknown path, as does one that can't be reached from here.
+- Paths in a query are resolved when the plan is made, and one that leads nowhere is refused.
+- `*` or `?` in an unquoted value is refused, except after `arg like`. Between double quotes, `\"`,
+  `\\` and `\xNN` are escapes. Plans show control characters and invalid UTF-8 that way.
+- A query that's nested over 1,000 deep is refused.
+- With a query of one test, every process in the tree that fails it is a near miss.
+- The activity of a process that starts during the watch is unknown. CPU time is counted in steps of
+  10 ms, so in a watch of 1s, `cpu` can be off by about 2% of a core.
+- A plan is refused whole if it's from another boot, has a line that isn't understood, or lists a pid
+  twice. It doesn't expire, and applying it again signals again whatever still passes the checks.
+- A process that /proc lists but won't describe is left out of the tree, with all below it, and the
+  plan says how many there were. One that /proc hides altogether (`hidepid=2`) looks gone.
+- Both commands refuse a /proc that belongs to another pid namespace.
