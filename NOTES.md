@@ -29,7 +29,8 @@
 - Paths in a query are resolved when the plan is made, and one that leads nowhere is refused.
 - `*` or `?` in an unquoted value is refused, except after `arg like`. Between double quotes, `\"`,
   `\\` and `\xNN` are escapes. Plans show control characters and invalid UTF-8 that way.
-- A query that's nested over 1,000 deep is refused.
+- A query that's nested over 1,000 deep is refused. A plan's `where` line may be 2,000 deep, since it
+  adds parentheses wherever `and` meets `or`.
 - With a query of one test, every process in the tree that fails it is a near miss.
 - The activity of a process that starts during the watch is unknown. CPU time is counted in steps of
   10 ms, so in a watch of 1s, `cpu` can be off by about 2% of a core.

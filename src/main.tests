@@ -103,6 +103,15 @@ test "a target that the reviewer struck out is spared" {
   expect signaled() == [21]
 }
 
+test "a plan for a deeply nested query can be applied" {
+  start_workers()
+  query = "pid is 5 or age > 0s and (".repeat(600) + "age > 0s" + ")".repeat(600)
+  unix.Process.time_asleep += 1h
+  expect sigplan("plan -r 20 -o p '{query}'").exit_code == 0
+  expect sigplan("apply p").exit_code == 0
+  expect signaled() == [20]
+}
+
 test "a plan that's missing, damaged or from another boot signals nothing" {
   save_plan()
   text = io.read_text("p")

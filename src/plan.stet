@@ -113,7 +113,7 @@ fn parse_root(fields: [Str]) -> (Pid, Int)? {
 
 fn parse_query(line: Line) -> Query {
   text = line.text.strip_prefix("where ") else fail line.invalid("expected `where QUERY`")
-  syntax.parse(text) catch e { fail line.invalid(e.message) }
+  syntax.parse_formatted(text) catch e { fail line.invalid(e.message) }
 }
 
 fn parse_target(fields: [Str]) -> Target? {

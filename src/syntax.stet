@@ -4,39 +4,46 @@ import time
 import ./query { Age, Comparison, Pid, Query, Test }
 import ./words { SyntaxError, Word, quote }
 
+// A deeper query is refused, before it can overflow the stack.
+const max_nesting = 1000
+
 type Parser { words: List<Word>, at: Size = 0 }
 
-pub fn parse(text: Str) -> Query {
-  var parser = Parser { words: words.split(text) }
-  query = parser.alternatives() catch TooDeep(_) {
-    fail SyntaxError { message: "it's nested too deeply" }
-  }
+// Reads a query that the operator wrote.
+pub fn parse(text: Str) -> Query { parse_within(text, max_nesting) }
 
+// Reads what `format` wrote of such a query. Its parentheses can add a level to each of hers, as
+// `a or b and (c or d and e)` becomes `a or (b and (c or (d and e)))`.
+pub fn parse_formatted(text: Str) -> Query { parse_within(text, 2 * max_nesting) }
+
+fn parse_within(text: Str, levels: Int) -> Query {
+  var parser = Parser { words: words.split(text) }
+  query = parser.alternatives(levels)
   if parser.at < parser.words.size { fail parser.expected("`and` or `or`") }
   query
 }
 
-fn Parser.alternatives(edit self) -> Query {
-  var query = @requirements()
-  while @eat("or") { query = :either(query, @requirements()) }
+fn Parser.alternatives(edit self, levels: Int) -> Query {
+  var query = @requirements(levels)
+  while @eat("or") { query = :either(query, @requirements(levels)) }
   query
 }
 
-fn Parser.requirements(edit self) -> Query {
-  var query = @term()
-  while @eat("and") { query = :both(query, @term()) }
+fn Parser.requirements(edit self, levels: Int) -> Query {
+  var query = @term(levels)
+  while @eat("and") { query = :both(query, @term(levels)) }
   query
 }
 
-fn Parser.term(edit self) -> Query {
-  max_depth 1000  // A deeper query is refused, before it can overflow the stack.
+fn Parser.term(edit self, levels: Int) -> Query {
+  if levels <= 0 { fail SyntaxError { message: "it's nested too deeply" } }
 
-  if @eat("not") { return :negation(@term()) }
-  if @eat("parent") { return :parent(@term()) }
-  if @eat("ancestor") { return :ancestor(@term()) }
+  if @eat("not") { return :negation(@term(levels - 1)) }
+  if @eat("parent") { return :parent(@term(levels - 1)) }
+  if @eat("ancestor") { return :ancestor(@term(levels - 1)) }
   if not @eat("(") { return :check(@test()) }
 
-  inner = @alternatives()
+  inner = @alternatives(levels - 1)
   if not @eat(")") { fail @expected("`and`, `or` or `)`") }
   inner
 }
@@ -115,8 +122,8 @@ fn Parser.expected(self, wanted: Str) -> SyntaxError {
   SyntaxError { message: "expected {wanted}, but found {found}" }
 }
 
-// Returns one line that `parse` reads back. Where `and` and `or` meet, it has parentheses, so that
-// a reviewer sees how the query was understood.
+// Returns one line that `parse_formatted` reads back. Where `and` and `or` meet, it has
+// parentheses, so that a reviewer sees how the query was understood.
 pub fn format(query: Query) -> Text {
   match query {
     :check(test) => format_test(test)

@@ -46,4 +46,19 @@ test "a query that's too deep is refused" {
   expect reformat(each("(", "not ").repeat(100_000)) == "it's nested too deeply"
 }
 
+// Returns a query that's nested this deep, and whose written form is twice as deep.
+fn nested(levels: Int) -> Text {
+  step = "active or active and "
+  "{step}(".repeat(levels - 1) + "{step}active" + ")".repeat(levels - 1)
+}
+
+test "the deepest query reads back, though writing it adds parentheses" {
+  query = parse(nested(1000))
+  expect parse_formatted(format(query)) == query
+  expect reformat(nested(1001)) == "it's nested too deeply"
+  expect parse_formatted("({format(query)})") fails SyntaxError {
+    message: "it's nested too deeply",
+  }
+}
+
 test "a query reads back as it was written" (query: Query) { expect parse(format(query)) == query }

@@ -39,6 +39,12 @@ expect_selected 'not folder under app' $in_old $odd
 expect_text out "near miss $homeless sleep: whether it matches is unknown"
 expect_text out 'it matches, but this command is running under it'
 
+# A deep query gains parentheses when it's written, and its plan still has to be read.
+deep="$(printf 'pid is 1 or age < 1h and (%.0s' $(seq 999))pid is $in_app$(printf ')%.0s' $(seq 999))"
+expect_exit 0 "$PROGRAM" plan --root $in_app --signal CONT --out deep "$deep"
+expect_exit 0 "$PROGRAM" apply deep
+expect_text out "signaled $in_app sleep"
+
 # One process spins, and one wakes too briefly to be charged any CPU time.
 (while ((SECONDS < 300)); do :; done) &
 spinner=$!
