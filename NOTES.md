@@ -29,6 +29,7 @@
 - Paths in a query are resolved when the plan is made, and one that leads nowhere is refused.
 - `*` or `?` in an unquoted value is refused, except after `arg like`. Between double quotes, `\"`,
   `\\` and `\xNN` are escapes. Plans show control characters and invalid UTF-8 that way.
+- In the pattern of `arg like`, a backslash makes the next character literal.
 - A query that's nested over 1,000 deep is refused. A plan's `where` line may be 2,000 deep, since it
   adds parentheses wherever `and` meets `or`.
 - With a query of one test, every process in the tree that fails it is a near miss.

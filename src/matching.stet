@@ -1,6 +1,6 @@
 // Decides whether a process matches a query, in a logic that has a third answer for what couldn't
 // be read.
-part proofs/unknowns
+part proofs/meaning, proofs/unknowns, proofs/whole_names
 
 import glob
 import ./process { Activity, Lineage, Process, Reading }
@@ -57,6 +57,7 @@ fn judge_any(query: Query, lineage: Lineage) -> Verdict {
 
 fn judge_test(test: Test, process: Process) -> Verdict {
   claim (result == :unknown) == not is_readable(test, process)
+  claim (result == :yes) == passes(test, process)
 
   match test {
     :pid(pid) => verdict_of(process.pid == pid)
@@ -107,5 +108,7 @@ fn is_under(folder: Str, top: Str) -> Bool {
 }
 
 fn is_program(path: Str, name: Str) -> Bool {
+  claim result == if name.has('/') { path == name } else { path.ends_with("/" + name) }
+
   if name.has('/') { path == name } else { path.cut_last('/').1 == name }
 }

@@ -23,6 +23,8 @@ test on_worker {
   :argument_like("w?rker.py")     => :yes
   :argument_like("worker")        => :no
   :argument_like("worker*mail")   => :no
+  :argument_like(`worker\.py`)    => :yes
+  :argument_like(`worker\*`)      => :no
   :program_is("python3")          => :yes
   :program_is("/usr/bin/python3") => :yes
   :program_is("python")           => :no

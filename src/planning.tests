@@ -88,6 +88,34 @@ test "a path means what it leads to, however it's spelled" {
   expect targets("parent program is /bin/make and folder is /current") == [20, 21]
 }
 
+test "a path is resolved wherever it stands in the query" {
+  start_build()
+  link("/srv/app", "/current")
+  shape = each("parent #", "ancestor #", "not #", "# and #", "# or #")
+  kind = each("folder is", "folder under", "program is")
+  written = plan.parse(draft(shape.replace("#", "{kind} /current")).text)
+  expect written.terms.query == syntax.parse(shape.replace("#", "{kind} /srv/app"))
+}
+
+test "a name selects no process whose own name has more before it or after it" {
+  boot()
+  spawn(Task { pid: 10, parent: 1 })
+  for at, name in ["job", each("job2", "job-2", "job 2", "job.", "myjob", "my job", "jo", "JOB")] {
+    spawn(Task { pid: 20 + at, program: "/bin/{name}", arguments: [name], folder: "/srv/{name}" })
+  }
+
+  expect targets(
+    each(
+      "arg is job",
+      "arg like job",
+      "program is job",
+      "program is /bin/job",
+      "folder is /srv/job",
+      "folder under /srv/job",
+    )
+  ) == [20]
+}
+
 test "a path that leads nowhere is refused" {
   start_build()
   expect draft(

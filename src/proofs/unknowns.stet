@@ -1,33 +1,5 @@
-// What a query means, and why a property that can't be read never makes a process match.
+// Why a property that can't be read never makes a process match.
 part of matching
-
-// Whether what was seen of the lineage establishes that the query has this answer. Nothing is
-// established by the mere lack of evidence for the other answer.
-pub spec fn shows(lineage: Lineage, query: Query, answer: Bool) -> Bool {
-  if lineage.is_empty() { return false }
-  above = lineage[1..]
-  match query {
-    :check(test) => judge_test(test, lineage[0].value) == verdict_of(answer)
-    :parent(inner) => shows(above, inner, answer)
-    :ancestor(inner) if answer => any at in 0..above.size { shows(above[at..], inner, true) }
-    :ancestor(inner) => every at in 0..above.size { shows(above[at..], inner, false) }
-    :negation(inner) => shows(lineage, inner, not answer)
-    :both(a, b) if answer => shows(lineage, a, true) and shows(lineage, b, true)
-    :both(a, b) => shows(lineage, a, false) or shows(lineage, b, false)
-    :either(a, b) if answer => shows(lineage, a, true) or shows(lineage, b, true)
-    :either(a, b) => shows(lineage, a, false) and shows(lineage, b, false)
-  }
-}
-
-spec fn is_readable(test: Test, process: Process) -> Bool {
-  match test {
-    :pid(_) | :age(_, _) => true
-    :folder_is(_) | :folder_under(_) => process.folder is :known(_)
-    :argument_is(_) | :argument_like(_) => process.arguments is :known(_)
-    :program_is(_) => process.program_path is :known(_)
-    :active | :cpu(_, _) => process.activity is :known(_)
-  }
-}
 
 // Whether `seen` is `actual`, except that any of its properties may have been unreadable.
 pub spec fn is_view_of(seen: Process, actual: Process) -> Bool {
