@@ -33,11 +33,14 @@ pub fn list_pids() -> List<Int> {
 
 // A zombie counts as gone.
 pub fn stat(pid: Int) -> Sighting<Stat> {
+  claim if result is :running(found) { found.pid == pid and not found.has_exited }
+
   bytes = io.read("/proc/{pid}/stat") catch e {
     return if is_gone("/proc/{pid}") { :gone } else { :hidden(reason_for(e)) }
   }
 
   found = parse_stat(bytes) else return :hidden(:failed)
+  if found.pid != pid { return :hidden(:failed) }
   if found.has_exited { :gone } else { :running(found) }
 }
 

@@ -74,7 +74,10 @@ test "a missing program, and denied arguments and threads, are unknown too" {
 test "files in a form that isn't understood are unreadable" {
   spawn(Task { pid: 30 })
   write("/proc/30/task/30/status", "Name:\tsleep\nState:\tS (sleeping)\n")
-  write("/proc/30/stat", each("", "30 (sleep", "30 (sleep) S 1"))
+  write("/proc/30/stat", each("", "30 (sleep", "30 (sleep) S 1", fake_linux.stat_line(Task {
+    pid: 31,
+  })))
+
   expect sample(30) == :unreadable(:failed)
   expect inspect(30) is :hidden(:failed)
 }

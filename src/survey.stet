@@ -62,6 +62,8 @@ fn sample_and_wait(root: Int, window: Window) -> Map<Int, Reading<Sample>> {
 }
 
 fn list_processes() -> (Map<Int, Stat>, Int) {
+  claim if succeeds { tree.is_listing(result.0) }
+
   var listing = Map<Int, Stat>(), hidden = 0
   for pid in procfs.list_pids() {
     match procfs.stat(pid) {
