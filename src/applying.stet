@@ -36,6 +36,14 @@ pub fn apply(plan: Plan) -> List<Outcome> {
     any procfs.identify_boot() returned boot { boot == plan.terms.boot }
   }
 
+  // The tree is read afresh, and with the plan's own watch if the query asks about activity.
+  claim before apply_entry(_, _, seen) {
+    last survey.look(root, window) returned fresh
+      and identical(fresh, seen)
+      and root == plan.terms.root
+      and (window == plan.terms.window or not plan.terms.query.needs_activity())
+  }
+
   terms = plan.terms
   if procfs.identify_boot() != terms.boot { fail OtherBoot {} }
 
@@ -44,11 +52,19 @@ pub fn apply(plan: Plan) -> List<Outcome> {
   seen = survey.look(terms.root, if terms.query.needs_activity() { terms.window } else { none })
 
   var outcomes = List<Outcome>()
-  for target in plan.targets { outcomes.push(apply_entry(target, terms, seen)) }
+  for target in plan.targets {
+    invariant outcomes.count(outcome => outcome is :signaled)
+      == ProcessControl.signal_exact.calls.count(call => call.result is :done)
+
+    outcomes.push(apply_entry(target, terms, seen))
+  }
+
   outcomes
 }
 
 fn apply_entry(target: Target, terms: Terms, seen: Survey) -> Outcome {
+  proved require seen.root == terms.root
+
   // The process has just been read, and has the start time and program that the plan gives.
   claim before ProcessControl.signal_exact(pid, started, _) {
     pid == target.pid
@@ -82,7 +98,9 @@ fn apply_entry(target: Target, terms: Terms, seen: Survey) -> Outcome {
 
 // Whether the process is in the plan's tree, and what can be read of it shows that it matches.
 spec fn still_matches(target: Target, process: Process, terms: Terms, seen: Survey) -> Bool {
-  seen.members.get(terms.root) is some(root)
+  process.pid == target.pid
+    and seen.root == terms.root
+    and seen.members.get(terms.root) is some(root)
     and root.started == terms.root_started
     and seen.members.get(target.pid) is some(member)
     and member.started == target.started
@@ -95,6 +113,7 @@ spec fn still_matches(target: Target, process: Process, terms: Terms, seen: Surv
 
 // Returns none if the process is still the target, and still matches.
 fn find_change(target: Target, process: Process, terms: Terms, seen: Survey) -> Change? {
+  proved require process.pid == target.pid and seen.root == terms.root
   claim (result is none)
     == (process.started == target.started
       and process.program == :known(target.program)

@@ -73,6 +73,8 @@ fn stat_field(fields: [[u8]], number: Int) -> Int? { (try fields.get(number - 3)
 // Reads all but the process's activity. Its start time and program are read before and after the
 // rest, so that the properties of two processes or two programs are never mixed.
 pub fn inspect(pid: Int) -> Sighting<Process> {
+  claim if result is :running(process) { process.pid == pid }
+
   first = match stat(pid) {
     :running(found) => found
     :gone => return :gone

@@ -7,6 +7,8 @@ import ./procfs { Stat }
 import ./tree
 
 pub type Survey {
+  pub readonly root: Int,
+
   // The processes of the tree by pid, with the root first and each one after its parent.
   pub readonly members: Map<Int, Frozen<Process>>,
 
@@ -20,18 +22,57 @@ pub type Survey {
   // tree.
   pub readonly hidden: Int,
 }
+  claim every pid, member in @members { member.pid == pid and @parents.has(pid) == (pid != @root) }
+
+  // A parent is a member too, and isn't a younger process that has taken the parent's pid.
+  claim every pid, parent in @parents {
+    @members.get(pid) is some(below)
+      and @members.get(parent) is some(above)
+      and above.started <= below.started
+  }
 
 pub data Interrupted {}
 
 // With a window, it first watches the tree for that long, to measure each process's activity. The
 // survey has no members if the root isn't running.
 pub fn look(root: Int, window: Window? = none) -> Survey {
+  claim if succeeds { result.root == root }
+
+  // The processes are listed again after the wait.
+  claim after sample_and_wait(_, _) returned _ { list_processes called }
+
+  // Each member's start time and parent are those of the latest listing.
+  claim if succeeds {
+    last list_processes returned listed
+      and agrees_with(result, listed.0)
+      and last unix.Process.pid returned own
+      and result.callers == tree.chain(listed.0, own)
+  }
+
+  // Each member has the properties that were read of it.
+  claim if succeeds {
+    every _, member in result.members {
+      any procfs.inspect(_) returned sighting {
+        sighting is :running(process)
+          and member.value == Process { ..process, activity: member.activity }
+      }
+    }
+  }
+
   earlier = if window is some(time) { sample_and_wait(root, time) } else { Map() }
 
   (listing, hidden) = list_processes()
   callers = tree.chain(listing, unix.Process.pid())
-  var survey = Survey { members: Map(), parents: Map(), callers, hidden }
+  var survey = Survey { root, members: Map(), parents: Map(), callers, hidden }
   for listed in tree.members(listing, root) {
+    invariant agrees_with(survey, listing)
+    invariant every _, member in survey.members {
+      any procfs.inspect(_) returned sighting {
+        sighting is :running(process)
+          and member.value == Process { ..process, activity: member.activity }
+      }
+    }
+
     // If its parent has exited since the listing, it has been orphaned.
     if listed.pid != root and not survey.members.has(listed.parent) { continue }
 
@@ -51,6 +92,14 @@ pub fn look(root: Int, window: Window? = none) -> Survey {
   survey
 }
 
+spec fn agrees_with(survey: Survey, listing: Map<Int, Stat>) -> Bool {
+  every pid, member in survey.members {
+    listing.get(pid) is some(stat)
+      and member.started == stat.started
+      and (pid == survey.root or survey.parents.get(pid) == stat.parent)
+  }
+}
+
 fn sample_and_wait(root: Int, window: Window) -> Map<Int, Reading<Sample>> {
   var samples = Map<Int, Reading<Sample>>()
   for listed in tree.members(list_processes().0, root) {
@@ -63,6 +112,11 @@ fn sample_and_wait(root: Int, window: Window) -> Map<Int, Reading<Sample>> {
 
 fn list_processes() -> (Map<Int, Stat>, Int) {
   claim if succeeds { tree.is_listing(result.0) }
+  claim if succeeds {
+    every _, listed in result.0 {
+      any procfs.stat(_) returned sighting { sighting == :running(listed) }
+    }
+  }
 
   var listing = Map<Int, Stat>(), hidden = 0
   for pid in procfs.list_pids() {
@@ -82,8 +136,14 @@ pub fn Survey.find(self, pid: Int, started: Int) -> Frozen<Process>? {
   if member.started == started { member } else { none }
 }
 
-// Returns the process, followed by the ancestors that its pid had in the survey.
+// Returns the process, followed by the ancestors that its pid had in the survey, up to the root.
 pub fn Survey.lineage(self, take process: Frozen<Process>) -> List<Frozen<Process>> {
+  proved require @members.has(process.pid)
+  claim result.size > 0 and result[0] == process and result[result.size - 1].pid == @root
+  claim every at in 1..result.size {
+    @parents.get(result[at - 1].pid) is some(parent) and @members.get(parent) == result[at]
+  }
+
   var pid = process.pid, lineage: List<Frozen<Process>> = [process]
   while @parents.get(pid) is some(parent) {
     lineage.push(@members.get(parent) else panic("a member's parent is a member"))

@@ -61,6 +61,19 @@ fn activity_during(pid: Int, change: fn()) -> Reading<Activity> {
   survey.member(pid).activity
 }
 
+test "a process that's orphaned during the wait is out of the tree" {
+  spawn_family()
+  (survey, _) = tasks.all(
+    () => look(10, 1s),
+    () => {
+      _ = tasks.sleep(500ms)
+      spawn(Task { pid: 20, parent: 1 })
+    },
+  )
+
+  expect survey.members.keys() == [10, 21, 4242]
+}
+
 test "a process that did nothing is idle, whatever it did before" {
   expect activity_during(20, () => {}) == :known(Activity { watched: 1s, cpu: 0s, has_run: false })
 }
