@@ -1,7 +1,7 @@
 // Applies a plan. This is the only module that may send a signal.
 import system { FsError }
 import unix { ProcessControl }
-import ./matching { judge }
+import ./matching { Verdict, judge }
 import ./plan { Plan, Terms }
 import ./process { Process }
 import ./procfs
@@ -27,6 +27,24 @@ pub data OtherBoot {}
 // Returns an outcome for each of the plan's targets, in order.
 pub fn apply(plan: Plan) -> List<Outcome> {
   claim if succeeds { result.size == plan.targets.size }
+
+  // Each entry is handled once, in the plan's order, and its outcome goes in its own place.
+  claim before apply_entry(target, _, _) { plan.targets.get(apply_entry.calls.size) == target }
+  claim if succeeds {
+    apply_entry.calls.size == result.size
+      and every at, outcome in result { apply_entry.calls[at].result == outcome }
+  }
+
+  // If it fails, there's no report, so there mustn't have been a signal.
+  claim if fails { ProcessControl.signal_exact never called }
+
+  // An entry is only reported as signaled if its own signal was accepted, and no signal is hidden.
+  claim if succeeds {
+    every at, outcome in result {
+      if outcome == :signaled { was_signaled(plan.targets[at]) }
+    }
+  }
+
   claim if succeeds {
     result.count(outcome => outcome is :signaled)
       == ProcessControl.signal_exact.calls.count(call => call.result is :done)
@@ -52,7 +70,13 @@ pub fn apply(plan: Plan) -> List<Outcome> {
   seen = survey.look(terms.root, if terms.query.needs_activity() { terms.window } else { none })
 
   var outcomes = List<Outcome>()
-  for target in plan.targets {
+  for done, target in plan.targets {
+    invariant outcomes.size == done and apply_entry.calls.size == done
+    invariant every at, outcome in outcomes { apply_entry.calls[at].result == outcome }
+    invariant every at, outcome in outcomes {
+      if outcome == :signaled { was_signaled(plan.targets[at]) }
+    }
+
     invariant outcomes.count(outcome => outcome is :signaled)
       == ProcessControl.signal_exact.calls.count(call => call.result is :done)
 
@@ -60,6 +84,12 @@ pub fn apply(plan: Plan) -> List<Outcome> {
   }
 
   outcomes
+}
+
+spec fn was_signaled(target: Target) -> Bool {
+  any ProcessControl.signal_exact(pid, started, _) returned answer {
+    pid == target.pid and started == target.started and answer == :done
+  }
 }
 
 fn apply_entry(target: Target, terms: Terms, seen: Survey) -> Outcome {
@@ -79,6 +109,27 @@ fn apply_entry(target: Target, terms: Terms, seen: Survey) -> Outcome {
   claim after find_change(_, _, _, _) returned none { ProcessControl.signal_exact called }
   claim ProcessControl.signal_exact.calls.size <= 1
   claim (result == :signaled) == (ProcessControl.signal_exact returned :done)
+  claim ProcessControl.signal_exact.calls.count(call => call.result is :done)
+    == if result is :signaled { 1 } else { 0 }
+  claim if result == :signaled { was_signaled(target) }
+
+  // It's gone if /proc or the kernel says so. It has changed if it's there, and can't be shown to
+  // be the same and to match. Only in the remaining case is it sent anything.
+  claim last procfs.inspect(pid) returned sighting and pid == target.pid and match sighting {
+    :gone => result == :gone and ProcessControl.signal_exact never called
+    :hidden(_) => result == :changed(:hidden) and ProcessControl.signal_exact never called
+    :running(process) => if is_unchanged(target, process, terms, seen) {
+      last ProcessControl.signal_exact returned answer and match answer {
+        :done => result == :signaled
+        :failed(:missing) => result == :gone
+        :failed(reason) => result == :failed(reason)
+      }
+    } else {
+      result is :changed(change)
+        and has_changed(change, target, process, terms, seen)
+        and ProcessControl.signal_exact never called
+    }
+  }
 
   process = match procfs.inspect(target.pid) {
     :running(found) => found
@@ -96,28 +147,56 @@ fn apply_entry(target: Target, terms: Terms, seen: Survey) -> Outcome {
   }
 }
 
+spec fn is_unchanged(target: Target, process: Process, terms: Terms, seen: Survey) -> Bool {
+  process.started == target.started
+    and process.program == :known(target.program)
+    and still_matches(target, process, terms, seen)
+}
+
 // Whether the process is in the plan's tree, and what can be read of it shows that it matches.
 spec fn still_matches(target: Target, process: Process, terms: Terms, seen: Survey) -> Bool {
-  process.pid == target.pid
-    and seen.root == terms.root
-    and seen.members.get(terms.root) is some(root)
-    and root.started == terms.root_started
-    and seen.members.get(target.pid) is some(member)
-    and member.started == target.started
-    and not seen.callers.has(target.pid)
-    and judge(terms.query, seen.lineage(Frozen.of(Process {
-      ..process,
-      activity: member.activity,
-    }))) == :yes
+  not seen.callers.has(target.pid) and verdict_in_tree(target, process, terms, seen) == :yes
+}
+
+// Returns none if the process isn't in the plan's tree.
+spec fn verdict_in_tree(target: Target, process: Process, terms: Terms, seen: Survey) -> Verdict? {
+  if process.pid == target.pid
+      and seen.root == terms.root
+      and seen.members.get(terms.root) is some(root)
+      and root.started == terms.root_started
+      and seen.members.get(target.pid) is some(member)
+      and member.started == target.started {
+    judge(terms.query, seen.lineage(Frozen.of(Process { ..process, activity: member.activity })))
+  } else {
+    none
+  }
+}
+
+// Whether this reason for skipping the process is true.
+spec fn has_changed(
+  change: Change,
+  target: Target,
+  process: Process,
+  terms: Terms,
+  seen: Survey,
+) -> Bool {
+  match change {
+    :start_time => process.started != target.started
+    :program => process.program is :known(program) and program != target.program
+    :unknown_program => process.program is :unreadable(_)
+    :hidden => false
+    :left_tree => verdict_in_tree(target, process, terms, seen) is none
+    :caller => seen.callers.has(target.pid)
+    :no_match => verdict_in_tree(target, process, terms, seen) == :no
+    :undecided => verdict_in_tree(target, process, terms, seen) == :unknown
+  }
 }
 
 // Returns none if the process is still the target, and still matches.
 fn find_change(target: Target, process: Process, terms: Terms, seen: Survey) -> Change? {
   proved require process.pid == target.pid and seen.root == terms.root
-  claim (result is none)
-    == (process.started == target.started
-      and process.program == :known(target.program)
-      and still_matches(target, process, terms, seen))
+  claim (result is none) == is_unchanged(target, process, terms, seen)
+  claim if result is some(change) { has_changed(change, target, process, terms, seen) }
 
   if process.started != target.started { return :start_time }
   :known(program) = process.program else return :unknown_program

@@ -73,6 +73,14 @@ test "an entry that's gone or changed is skipped, and the next is still signaled
   expect signaled() == [21]
 }
 
+test "outcomes follow the plan's order, even if the reviewer has changed it" {
+  var planned = plan_for()
+  planned.targets.reverse()
+  event = each(Event.all)
+  event.happen()
+  expect apply(planned) == [:signaled, event.outcome]
+}
+
 test "nothing is in the tree once its root has gone, even if the root's pid is reused" {
   planned = plan_for()
   if each(true, false) { reap(10) } else { spawn(Task { ..make, started: 15 }) }
