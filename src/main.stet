@@ -87,9 +87,30 @@ fn run_plan(query_text: Str, options: PlanOptions) -> u8 {
 
 // Nothing is printed until the last signal, so that a slow reader can't let the checks go stale.
 fn run_apply(file: cli.File) -> u8 {
+  // The plan that's applied is the one in the file, and it's applied once.
+  claim before applying.apply(reviewed) {
+    not applying.apply called
+      and last io.read(path, _) returned contents
+      and path == file.path()
+      and last plan.parse(bytes) returned parsed
+      and bytes == contents
+      and parsed == reviewed
+  }
+
+  // What's printed is the report of what was done, and the exit code is 0 unless an entry was
+  // skipped or refused.
+  claim if succeeds {
+    last applying.apply(reviewed) returned outcomes
+      and io.printed() == summary.format(reviewed, outcomes).join("")
+      and result == if outcomes.any(outcome => outcome is :changed(_) | :failed(_)) { 1 } else { 0 }
+  }
+
+  // Any other failure comes before the first signal.
+  claim if fails and not fails LostOutput(_) { unix.ProcessControl.signal_exact never called }
+
   reviewed = plan.parse(io.read(file.path()))
   outcomes = applying.apply(reviewed)
-  print(summary.format(reviewed, outcomes))
+  print(summary.format(reviewed, outcomes).join(""))
   if outcomes.all(outcome => outcome is :signaled | :gone) { 0 } else { 1 }
 }
 

@@ -4,15 +4,33 @@ import ./plan { Plan }
 import ./selection { Target }
 import ./words { quote }
 
-pub fn format(applied: Plan, outcomes: [Outcome]) -> Text {
+// Returns a line for each entry, and then the totals.
+pub fn format(applied: Plan, outcomes: [Outcome]) -> List<Text> {
   require outcomes.size == applied.targets.size
+  claim result.size == outcomes.size + 1
+  claim every at, target in applied.targets { reports(result[at], target, outcomes[at]) }
 
-  var text = ""
-  for at, target in applied.targets { text.add(format_entry(target, outcomes[at])) }
-  text + "SIG{plan.signal_name(applied.terms.signal)}: {format_totals(outcomes)}\n"
+  var lines = List<Text>()
+  for at, target in applied.targets { lines.push(format_entry(target, outcomes[at])) }
+  lines.push("SIG{plan.signal_name(applied.terms.signal)}: {format_totals(outcomes)}\n")
+  lines
+}
+
+// Whether the line begins with the word for this outcome, and then this entry's pid.
+pub spec fn reports(line: [u8], target: Target, outcome: Outcome) -> Bool {
+  word = match outcome {
+    :signaled => "signaled "
+    :gone => "gone     "
+    :changed(_) => "changed  "
+    :failed(_) => "failed   "
+  }
+
+  line.starts_with(word + signed_decimal(target.pid) + " ") and line.ends_with("\n")
 }
 
 fn format_entry(target: Target, outcome: Outcome) -> Text {
+  claim reports(result, target, outcome)
+
   name = "{target.pid} {quote(target.program.name)}"
   match outcome {
     :signaled => "signaled {name}\n"
