@@ -38,6 +38,7 @@
   10 ms, so in a watch of 1s, `cpu` can be off by about 2% of a core.
 - A plan is refused whole if it's from another boot, has a line that isn't understood, or lists a pid
   twice. It doesn't expire, and applying it again signals again whatever still passes the checks.
+- In a plan, a line's first word and a target's pid are unquoted, and each is followed by a space.
 - A process that /proc lists but won't describe is left out of the tree, with all below it, and the
   plan says how many there were. One that /proc hides altogether (`hidepid=2`) looks gone.
 - Both commands refuse a /proc that belongs to another pid namespace.

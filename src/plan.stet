@@ -1,5 +1,7 @@
 // The plan's file. The text that the operator reviews is the text that's applied: its explanations
 // are comments, and only a `target` line can lead to a signal.
+part proofs/plan_lines
+
 import printf
 import time
 import unix { SignalKind }
@@ -11,6 +13,7 @@ import ./syntax
 import ./words { SyntaxError, quote }
 
 const first_line = "sigplan 1"
+const target_form = "PID NAME started TICKS device NUMBER inode NUMBER"
 
 // Pids and start times only mean something within one boot, which `boot` names.
 pub data Terms {
@@ -56,17 +59,37 @@ pub fn format_target(target: Target) -> Text {
 // Processes choose much of what comments say, so a comment can't be left by a line break.
 pub fn format_comment(text: Str) -> Text { "# {printf.replace_control_chars(text)}\n" }
 
+// The lines that begin with `target`, however they're indented. One that has been struck out begins
+// with # instead.
+pub spec fn target_lines(lines: [List<u8>]) -> [List<u8>] {
+  lines.filter(line => line.trim().starts_with("target"))
+}
+
+pub spec fn names(line: [u8], target: Target) -> Bool {
+  line.trim().starts_with("target " + signed_decimal(target.pid) + " ")
+}
+
+// Whether the `target` lines name just these processes, in this order.
+pub spec fn lists(lines: [List<u8>], targets: [Target]) -> Bool {
+  target_lines(lines).size == targets.size
+    and every at, target in targets { names(target_lines(lines)[at], target) }
+}
+
 // Any line that isn't understood makes the whole plan invalid.
 pub fn parse(bytes: [u8]) -> Plan {
-  text = bytes.utf8() else fail InvalidPlan { message: "it isn't UTF-8 text" }
-  var lines = List<Line>()
-  for index, line in text.lines() {
-    content = line.trim()
-    if not content.is_empty() and not content.starts_with("#") {
-      lines.push(Line { number: index + 1, text: content })
+  claim if succeeds {
+    bytes.utf8() is some(text) and lists(text.lines(), result.targets)
+  }
+
+  // No process is signaled twice.
+  claim if succeeds {
+    every later in 0..result.targets.size {
+      every at in 0..later { result.targets[at].pid != result.targets[later].pid }
     }
   }
 
+  text = bytes.utf8() else fail InvalidPlan { message: "it isn't UTF-8 text" }
+  lines = without_comments(text.lines())
   if lines.first()?.text != first_line {
     fail InvalidPlan { message: "it doesn't begin with `{first_line}`" }
   }
@@ -75,39 +98,59 @@ pub fn parse(bytes: [u8]) -> Plan {
     else fail InvalidPlan { message: "it ends before its `where` line" }
 
   terms = parse_terms(boot, root, signal, watch, query)
-  var targets = List<Target>(), pids = Set<Int>()
-  for line in lines[6..] {
-    target = line.read("target PID NAME started TICKS device NUMBER inode NUMBER", parse_target)
-    if pids.has(target.pid) { fail line.invalid("process {target.pid} is listed twice") }
-    pids.add(target.pid)
-    targets.push(target)
-  }
-
+  targets = parse_targets(lines[6..])
+  proof header_is_skipped(lines)
   Plan { terms, targets }
 }
 
+fn without_comments(all: [Str]) -> List<Line> {
+  claim result.filter(line => line.text.starts_with("target")).map(line => line.text)
+    == target_lines(all).map(line => line.trim())
+
+  var lines = List<Line>()
+  for index, line in all {
+    invariant lines.filter(kept => kept.text.starts_with("target")).map(kept => kept.text)
+      == target_lines(all[..index]).map(seen => seen.trim())
+
+    content = line.trim()
+    if not content.is_empty() and not content.starts_with("#") {
+      lines.push(Line { number: index + 1, text: content })
+    }
+  }
+
+  lines
+}
+
 fn parse_terms(boot: Line, root: Line, signal: Line, watch: Line, query: Line) -> Terms {
-  boot_id = boot.read("boot ID", fields => some(copy try value_of("boot", fields)))
-  (pid, started) = root.read("root PID started TICKS", parse_root)
+  claim if succeeds {
+    boot.text.starts_with("boot ")
+      and root.text.starts_with("root ")
+      and signal.text.starts_with("signal ")
+      and watch.text.starts_with("watch ")
+      and query.text.starts_with("where ")
+  }
+
+  boot_id = boot.read("boot", "ID", fields => some(copy try only(fields)))
+  (pid, started) = root.read("root", "PID started TICKS", parse_root)
   Terms {
     boot: boot_id,
     root: pid,
     root_started: started,
-    signal: signal.read("signal NAME", fields => parse_signal(try value_of("signal", fields))),
-    window: watch.read("watch TIME", fields => {
-      Window.of(try time.parse_duration(try value_of("watch", fields)))
+    signal: signal.read("signal", "NAME", fields => parse_signal(try only(fields))),
+    window: watch.read("watch", "TIME", fields => {
+      Window.of(try time.parse_duration(try only(fields)))
     }),
     query: parse_query(query),
   }
 }
 
-fn value_of(key: Str, fields: [Str]) -> Str? {
-  [first, value] = fields else return none
-  if first == key { value } else { none }
+fn only(fields: [Str]) -> Str? {
+  [value] = fields else return none
+  value
 }
 
 fn parse_root(fields: [Str]) -> (Pid, Int)? {
-  ["root", pid, "started", started] = fields else return none
+  [pid, "started", started] = fields else return none
   (try syntax.parse_pid(pid), try started.to_int())
 }
 
@@ -116,9 +159,40 @@ fn parse_query(line: Line) -> Query {
   syntax.parse_formatted(text) catch e { fail line.invalid(e.message) }
 }
 
+fn parse_targets(lines: [Line]) -> List<Target> {
+  claim if succeeds {
+    result.size == lines.size and every at, target in result {
+      lines[at].text.starts_with("target " + signed_decimal(target.pid) + " ")
+    }
+  }
+
+  claim if succeeds {
+    every later in 0..result.size {
+      every at in 0..later { result[at].pid != result[later].pid }
+    }
+  }
+
+  var targets = List<Target>(), pids = Set<Int>()
+  for line in lines {
+    invariant every earlier in targets { pids.has(earlier.pid) }
+
+    target = line.read("target", target_form, parse_target)
+
+    // Quotes and escapes could otherwise hide from a reviewer which process a line is for.
+    if not line.text.starts_with("target {target.pid} ") {
+      fail line.invalid("expected `target {target_form}`")
+    }
+
+    if pids.has(target.pid) { fail line.invalid("process {target.pid} is listed twice") }
+    pids.add(target.pid)
+    targets.push(target)
+  }
+
+  targets
+}
+
 fn parse_target(fields: [Str]) -> Target? {
-  ["target", pid, name, "started", started, "device", device, "inode", inode] =
-    fields else return none
+  [pid, name, "started", started, "device", device, "inode", inode] = fields else return none
   Target {
     pid: try TargetPid.of(try pid.parse_digits(10)),
     started: try started.to_int(),
@@ -128,9 +202,11 @@ fn parse_target(fields: [Str]) -> Target? {
 
 data Line { number: Int, text: Str }
 
-fn Line.read<T: Owned>(self, form: Str, convert: fn([Str]) -> T?) -> T {
-  fields = words.split(@text) catch e { fail @invalid(e.message) }
-  convert(fields.map(field => field.text())) else fail @invalid("expected `{form}`")
+// Converts the words that follow the keyword. `form` describes them, for an error.
+fn Line.read<T: Owned>(self, keyword: Str, form: Str, convert: fn([Str]) -> T?) -> T {
+  rest = @text.strip_prefix("{keyword} ") else fail @invalid("expected `{keyword} {form}`")
+  fields = words.split(rest) catch e { fail @invalid(e.message) }
+  convert(fields.map(field => field.text())) else fail @invalid("expected `{keyword} {form}`")
 }
 
 fn Line.invalid(self, message: Str) -> InvalidPlan {

@@ -27,7 +27,7 @@ fn refusal(from: Str, to: Str) -> Text {
   "accepted"
 }
 
-const target_form = "expected `target PID NAME started TICKS device NUMBER inode NUMBER`"
+const bad_target = "expected `target PID NAME started TICKS device NUMBER inode NUMBER`"
 
 test "a mistake anywhere makes the plan invalid" {
   expect refusal("sigplan 1", "sigplan 2") == "it doesn't begin with `sigplan 1`"
@@ -41,11 +41,16 @@ test "a mistake anywhere makes the plan invalid" {
   expect refusal("where not active", "") == "line 9: expected `where QUERY`"
   expect refusal("where not active", "where active active")
     == "line 7: expected `and` or `or`, but found active"
-  expect refusal("target 30", each("target 1", "target 0", "target -30")) == "line 9: {target_form}"
-  expect refusal("inode 77", "inode 77 # not this one") == "line 9: {target_form}"
-  expect refusal("#   yes      not active", "signal KILL") == "line 10: {target_form}"
+  expect refusal("target 30", each("target 1", "target 0", "target -30")) == "line 9: {bad_target}"
+  expect refusal("inode 77", "inode 77 # not this one") == "line 9: {bad_target}"
+  expect refusal("#   yes      not active", "signal KILL") == "line 10: {bad_target}"
   expect refusal("# target 31", "target 30") == "line 11: process 30 is listed twice"
   expect parse([0xff]) fails InvalidPlan { message: "it isn't UTF-8 text" }
+}
+
+test "a target line can't be disguised" {
+  disguised = each("'target' 30", `"\x74arget" 30`, `target "3\x30"`, "target 030")
+  expect refusal("target 30", disguised) == "line 9: {bad_target}"
 }
 
 test parse_signal {
