@@ -10,7 +10,7 @@ import ./process { Program }
 import ./query { Pid, Query }
 import ./selection { Target, TargetPid }
 import ./syntax
-import ./words { SyntaxError, quote }
+import ./words { SyntaxError, is_one_line, quote }
 
 const first_line = "sigplan 1"
 const target_form = "PID NAME started TICKS device NUMBER inode NUMBER"
@@ -29,7 +29,11 @@ pub data Plan { terms: Terms, targets: List<Target> }
 
 pub data InvalidPlan { message: Text }
 
-pub fn signal_name(signal: SignalKind) -> Text { signal.name.upper_ascii() }
+pub fn signal_name(signal: SignalKind) -> Text {
+  claim is_one_line(result)
+
+  signal.name.upper_ascii()
+}
 
 // Takes TERM, SIGTERM, term or 15.
 pub fn parse_signal(text: Str) -> SignalKind? {
@@ -38,26 +42,76 @@ pub fn parse_signal(text: Str) -> SignalKind? {
   SignalKind.from_name(name.trim_prefix("sig"))
 }
 
-pub fn format_terms(terms: Terms) -> Text {
-  """
-    {first_line}
-    boot {quote(terms.boot)}
-    root {terms.root} started {terms.root_started}
-    signal {signal_name(terms.signal)}
-    watch {syntax.format_duration(terms.window)}
-    where {syntax.format(terms.query)}
+// The text of a plan so far, and the targets that have been added to it.
+pub type Writer { pub readonly text: Text, pub readonly targets: List<Target> }
+  claim has_whole_lines(@text)
 
-    """
+  // Nothing else that's written, such as a process's name, makes a `target` line or hides one.
+  claim lists(@text.line_list(), @targets)
+
+pub fn Writer.new() -> Writer {
+  claim result.targets.is_empty()
+
+  Writer { text: "", targets: [] }
 }
 
-pub fn format_target(target: Target) -> Text {
-  program = target.program
-  "target {target.pid} {quote(program.name)} started {target.started} "
-    + "device {program.device} inode {program.inode}\n"
+pub fn Writer.add_terms(edit self, terms: Terms) {
+  claim @targets == old @targets
+
+  add_line(edit @text, first_line)
+  add_line(edit @text, "boot {quote(terms.boot)}")
+  add_line(edit @text, "root {terms.root} started {terms.root_started}")
+  add_line(edit @text, "signal {signal_name(terms.signal)}")
+  add_line(edit @text, "watch {syntax.format_duration(terms.window)}")
+  add_line(edit @text, "where {syntax.format(terms.query)}")
+}
+
+pub fn Writer.add_target(edit self, target: Target) {
+  claim @targets == old @targets + [target]
+
+  add_line(edit @text, format_target(target))
+  @targets.push(target)
 }
 
 // Processes choose much of what comments say, so a comment can't be left by a line break.
-pub fn format_comment(text: Str) -> Text { "# {printf.replace_control_chars(text)}\n" }
+pub fn Writer.add_comments(edit self, comments: [Text]) {
+  claim @targets == old @targets
+
+  for comment in comments {
+    add_line(edit @text, "# {printf.replace_control_chars(comment)}")
+  }
+}
+
+pub fn Writer.add_blank_line(edit self) {
+  claim @targets == old @targets
+
+  add_line(edit @text, "")
+}
+
+fn format_target(target: Target) -> Text {
+  claim is_one_line(result) and result.starts_with("target") and names(result, target)
+
+  program = target.program
+  "target {target.pid} {quote(program.name)} started {target.started} "
+    + "device {program.device} inode {program.inode}"
+}
+
+fn add_line(edit text: Text, line: Str) {
+  proved require has_whole_lines(text) and is_one_line(line)
+  proved require line.is_empty() or 'a' <= line[0] <= 'z' or line[0] == '#'
+  claim has_whole_lines(text)
+  claim target_lines(text.line_list())
+    == target_lines((old text).line_list()) + if line.starts_with("target") { [line] } else { [] }
+
+  proof one_more_line(text, line)
+  text.add(line)
+  text.push('\n')
+}
+
+// Whether the text ends with a line break, and can't be taken to begin with a byte order mark.
+spec fn has_whole_lines(text: [u8]) -> Bool {
+  text.is_empty() or (text[0] < 128 and text[text.size - 1] == '\n')
+}
 
 // The lines that begin with `target`, however they're indented. One that has been struck out begins
 // with # instead.

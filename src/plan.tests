@@ -64,6 +64,9 @@ test parse_signal {
 
 test "a plan reads back, whatever its comments say" (terms: Terms, target: Target, remark: Text) {
   forged = format_target(Target { ..target, pid: 2 })
-  text = format_terms(terms) + format_comment("{remark}\n{forged}") + format_target(target)
-  expect parse(text) == Plan { terms, targets: [target] }
+  var writer = Writer()
+  writer.add_terms(terms)
+  writer.add_comments(["{remark}\n{forged}\n"])
+  writer.add_target(target)
+  expect parse(writer.text) == Plan { terms, targets: [target] }
 }

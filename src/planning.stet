@@ -4,11 +4,11 @@ import system
 import unix { SignalKind }
 import ./activity { Window }
 import ./explanation
-import ./plan { Terms, format_comment }
+import ./plan { Terms, Writer }
 import ./process { Lineage }
 import ./procfs
 import ./query { Pid, Query, Test }
-import ./selection
+import ./selection { Target }
 import ./survey { Survey }
 
 pub data Draft { text: Text, summary: Text }
@@ -42,42 +42,58 @@ fn resolve_paths(query: Query) -> Query {
 fn real_path(path: Str) -> Text { io.real_path(system.any_path(path)) }
 
 fn write(terms: Terms, seen: Survey) -> Draft {
-  var targets = List<Text>(), near_misses = List<Text>(), others = 0
+  var matches = List<(Target, List<Text>)>(), near_misses = List<List<Text>>(), others = 0
   for pid, process in seen.members {
     if pid == unix.Process.pid() { continue }
 
     lineage = seen.lineage(process)
     match selection.assess(terms.query, lineage, seen.callers) {
-      :target(target) => targets.push(plan.format_target(target) + details(terms.query, lineage))
+      :target(target) => matches.push((target, details(terms.query, lineage)))
       :near_miss(miss) => {
         heading = "near miss {explanation.label(process.value)}: {miss.explanation}"
-        near_misses.push(format_comment(heading) + details(terms.query, lineage))
+        near_misses.push([heading] + details(terms.query, lineage))
       }
       :far => others += 1
     }
   }
 
-  summary = "{targets.size} to get SIG{plan.signal_name(terms.signal)}, "
+  summary = "{matches.size} to get SIG{plan.signal_name(terms.signal)}, "
     + "{near_misses.size.with_noun("near miss", "near misses")}, {others.with_noun("other", "others")} in the tree"
-  sections: List<Text> = [preface(summary, seen.hidden), plan.format_terms(terms)]
-  Draft { text: (sections + targets + near_misses).join("\n"), summary }
+
+  var writer = Writer()
+  writer.add_comments(preface(summary, seen.hidden))
+  writer.add_blank_line()
+  writer.add_terms(terms)
+  for (target, comments) in matches {
+    writer.add_blank_line()
+    writer.add_target(target)
+    writer.add_comments(comments)
+  }
+
+  for comments in near_misses {
+    writer.add_blank_line()
+    writer.add_comments(comments)
+  }
+
+  Draft { text: writer.text, summary }
 }
 
-fn preface(summary: Str, hidden: Int) -> Text {
-  var text = format_comment("{summary}.") + format_comment(
-    "Only the `target` lines can lead to a signal. To spare one, delete it or put # before it."
-  )
+fn preface(summary: Str, hidden: Int) -> List<Text> {
+  var comments: List<Text> = [
+    "{summary}.",
+    "Only the `target` lines can lead to a signal. To spare one, delete it or put # before it.",
+  ]
   if hidden > 0 {
-    text += format_comment(
+    comments.push(
       "{hidden.with_noun("process", "processes")} couldn't be read at all. "
         + "Any part of the tree at or below one is missing here."
     )
   }
 
-  text
+  comments
 }
 
-fn details(query: Query, lineage: Lineage) -> Text {
+fn details(query: Query, lineage: Lineage) -> List<Text> {
   lines = explanation.describe(lineage) + explanation.explain(query, lineage)
-  lines.map(line => format_comment("  {line}")).join("")
+  lines.map(line => "  {line}")
 }

@@ -2,7 +2,7 @@
 // then `and`, and then `or`.
 import time
 import ./query { Age, Comparison, Pid, Query, Test }
-import ./words { SyntaxError, Word, quote }
+import ./words { SyntaxError, Word, is_one_line, quote }
 
 // A deeper query is refused, before it can overflow the stack.
 const max_nesting = 1000
@@ -125,6 +125,8 @@ fn Parser.expected(self, wanted: Str) -> SyntaxError {
 // Returns one line that `parse_formatted` reads back. Where `and` and `or` meet, it has
 // parentheses, so that a reviewer sees how the query was understood.
 pub fn format(query: Query) -> Text {
+  claim is_one_line(result)
+
   match query {
     :check(test) => format_test(test)
     :parent(inner) => "parent {format_term(inner)}"
@@ -138,10 +140,14 @@ pub fn format(query: Query) -> Text {
 }
 
 fn format_term(query: Query) -> Text {
+  claim is_one_line(result)
+
   if query is :both(_, _) | :either(_, _) { "({format(query)})" } else { format(query) }
 }
 
 fn format_test(test: Test) -> Text {
+  claim is_one_line(result)
+
   match test {
     :pid(pid) => "pid is {pid}"
     :age(comparison, limit) => "age {comparison.symbol} {format_duration(limit)}"
@@ -157,8 +163,16 @@ fn format_test(test: Test) -> Text {
 
 // Writes 2h for what the library writes as 2h0m0s.
 pub fn format_duration(duration: Duration) -> Text {
+  claim is_one_line(result)
+
   var text = time.format_duration(duration)
+  proof duration_is_one_line(1000 * duration.micros())
   if text.ends_with("m0s") { text.truncate(text.size - 2) }
   if text.ends_with("h0m") { text.truncate(text.size - 2) }
   text
+}
+
+// The library writes a duration in digits and units.
+proof fn duration_is_one_line(nanoseconds: Int) {
+  claim is_one_line(time.duration_text(nanoseconds))
 }

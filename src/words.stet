@@ -12,12 +12,20 @@ const symbols = ascii_set("()<>")
 const word_ends = ascii_set("()<>\"' \t\r\n")
 const plain = ascii_set_where(c => c.is_letter() or c.is_digit() or "-_./=:,+@%".has(c))
 
+pub spec fn is_one_line(text: [u8]) -> Bool {
+  every byte in text { byte != '\n' and byte != '\r' }
+}
+
 // Returns the text as one word that `split` reads back, on one line and safe for a terminal.
 pub fn quote(text: Str) -> Text {
+  claim is_one_line(result)
+
   if not text.is_empty() and text.bytes.all(byte => plain.has(byte)) { return text }
 
   var word = "\""
   for char in text.chars {
+    invariant is_one_line(word)
+
     if char.is_unsafe_to_print() {
       for byte in system.raw_name_bytes("{char}") { word.add("\\x{byte.hex(2)}") }
     } else {

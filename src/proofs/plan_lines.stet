@@ -12,3 +12,17 @@ proof fn header_is_skipped(lines: [Line]) {
   filter_none(lines[..6], line => line.text.starts_with("target"))
   filter_all(lines[6..], line => line.text.starts_with("target"))
 }
+
+proof fn one_more_line(text: [u8], line: [u8]) {
+  require text.is_empty() or text[text.size - 1] == '\n'
+  require is_one_line(line)
+  claim (text + line + "\n").line_list() == text.line_list() + [line]
+  decreases text.size
+
+  if not text.is_empty() {
+    end = text.find_or_end('\n')
+    prove (text + line + "\n").find_or_end('\n') == end
+    prove (text + line + "\n")[end + 1..] == text[end + 1..] + line + "\n"
+    one_more_line(text[end + 1..], line)
+  }
+}
