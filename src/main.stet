@@ -71,6 +71,20 @@ data LostOutput { cause: io.Error }
 fn run_plan(query_text: Str, options: PlanOptions) -> u8 {
   claim never uses programs
 
+  // What's saved or printed is the draft for the root and the query that were asked for.
+  claim if succeeds {
+    last planning.make(root, asked, _, _) returned draft
+      and root == options.root
+      and syntax.parse(query_text) == asked
+      and if options.out is some(file) {
+        last io.save_new_private(path, text) returned _
+          and path == file.path()
+          and text == draft.text
+      } else {
+        io.printed() == draft.text
+      }
+  }
+
   query = syntax.parse(query_text)
   signal = plan.parse_signal(options.signal) else fail UnknownSignal {}
   draft = planning.make(options.root, query, signal, options.watch)

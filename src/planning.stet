@@ -4,18 +4,34 @@ import system
 import unix { SignalKind }
 import ./activity { Window }
 import ./explanation
-import ./plan { Terms, Writer }
-import ./process { Lineage }
+import ./matching { judge }
+import ./plan { Plan, Terms, Writer }
+import ./process { Lineage, Process }
 import ./procfs
 import ./query { Pid, Query, Test }
-import ./selection { Target }
+import ./selection { Target, identifies }
 import ./survey { Survey }
 
-pub data Draft { text: Text, summary: Text }
+// `contents` is the plan that the text is meant to give.
+pub type Draft { pub readonly text: Text, pub readonly contents: Plan, pub readonly summary: Text }
+  claim plan.lists(@text.lines(), @contents.targets)
 
 pub data NoRoot { pid: Pid }
 
 pub fn make(root: Pid, query: Query, signal: SignalKind, window: Window) -> Draft {
+  claim if succeeds {
+    result.contents.terms.root == root
+      and result.contents.terms.signal == signal
+      and result.contents.terms.window == window
+      and differs_only_in_paths(result.contents.terms.query, query)
+  }
+
+  claim if succeeds {
+    last survey.look(top, _) returned seen
+      and top == root
+      and are_the_matches(result.contents.targets, result.contents.terms.query, seen)
+  }
+
   boot = procfs.identify_boot()
   resolved = resolve_paths(query)
   seen = survey.look(root, if query.needs_activity() { window } else { none })
@@ -23,9 +39,33 @@ pub fn make(root: Pid, query: Query, signal: SignalKind, window: Window) -> Draf
   write(Terms { boot, root, root_started: top.started, signal, window, query: resolved }, seen)
 }
 
+// Whether the targets are the members that match and needn't be spared: all of them, and no others.
+spec fn are_the_matches(targets: [Target], query: Query, seen: Survey) -> Bool {
+  (every target in targets {
+    seen.members.get(target.pid) is some(member)
+      and identifies(target, member.value)
+      and is_wanted(member, query, seen)
+  })
+    and every _, member in seen.members {
+      if is_wanted(member, query, seen) {
+        any target in targets { identifies(target, member.value) }
+      }
+    }
+}
+
+spec fn is_wanted(member: Frozen<Process>, query: Query, seen: Survey) -> Bool {
+  seen.members.has(member.pid)
+    and member.pid > 1
+    and not seen.callers.has(member.pid)
+    and member.program is :known(_)
+    and judge(query, seen.lineage(member)) == :yes
+}
+
 // The kernel reports paths with their links resolved. Without this, `not folder under` a link or a
 // misspelled folder would match the very processes that it was meant to spare.
 fn resolve_paths(query: Query) -> Query {
+  claim if succeeds { differs_only_in_paths(result, query) }
+
   match query {
     :check(:folder_is(path)) => :check(:folder_is(real_path(path)))
     :check(:folder_under(path)) => :check(:folder_under(real_path(path)))
@@ -39,24 +79,68 @@ fn resolve_paths(query: Query) -> Query {
   }
 }
 
+spec fn differs_only_in_paths(a: Query, b: Query) -> Bool {
+  match (a, b) {
+    (:check(:folder_is(_)), :check(:folder_is(_))) => true
+    (:check(:folder_under(_)), :check(:folder_under(_))) => true
+    (:check(:program_is(_)), :check(:program_is(path))) if path.has('/') => true
+    (:check(x), :check(y)) => x == y
+    (:parent(x), :parent(y)) | (:ancestor(x), :ancestor(y)) | (:negation(x), :negation(y)) =>
+      differs_only_in_paths(x, y)
+    (:both(w, x), :both(y, z)) | (:either(w, x), :either(y, z)) =>
+      differs_only_in_paths(w, y) and differs_only_in_paths(x, z)
+    else => false
+  }
+}
+
 fn real_path(path: Str) -> Text { io.real_path(system.any_path(path)) }
 
-fn write(terms: Terms, seen: Survey) -> Draft {
-  var matches = List<(Target, List<Text>)>(), near_misses = List<List<Text>>(), others = 0
+// `others` counts the members that are neither matches nor near misses.
+data Findings {
+  matches: List<(Target, List<Text>)> = [],
+  near_misses: List<List<Text>> = [],
+  others: Int = 0,
+}
+
+// Sorts the tree's processes, and gives the comments for each match and each near miss.
+fn examine(query: Query, seen: Survey) -> Findings {
+  claim are_the_matches(result.matches.map(entry => entry.0), query, seen)
+
+  var found = Findings {}
   for pid, process in seen.members {
-    if pid == unix.Process.pid() { continue }
+    invariant every entry in found.matches {
+      seen.members.get(entry.0.pid) is some(member)
+        and identifies(entry.0, member.value)
+        and is_wanted(member, query, seen)
+    }
+
+    invariant every done, member in seen.members {
+      if not _rest.has(done) and is_wanted(member, query, seen) {
+        any entry in found.matches { identifies(entry.0, member.value) }
+      }
+    }
+
+    if pid == seen.own_pid { continue }
 
     lineage = seen.lineage(process)
-    match selection.assess(terms.query, lineage, seen.callers) {
-      :target(target) => matches.push((target, details(terms.query, lineage)))
+    match selection.assess(query, lineage, seen.callers) {
+      :target(target) => found.matches.push((target, details(query, lineage)))
       :near_miss(miss) => {
         heading = "near miss {explanation.label(process.value)}: {miss.explanation}"
-        near_misses.push([heading] + details(terms.query, lineage))
+        found.near_misses.push([heading] + details(query, lineage))
       }
-      :far => others += 1
+      :far => found.others += 1
     }
   }
 
+  found
+}
+
+fn write(terms: Terms, seen: Survey) -> Draft {
+  claim result.contents.terms == terms
+    and are_the_matches(result.contents.targets, terms.query, seen)
+
+  Findings { matches, near_misses, others } = examine(terms.query, seen)
   summary = "{matches.size} to get SIG{plan.signal_name(terms.signal)}, "
     + "{near_misses.size.with_noun("near miss", "near misses")}, {others.with_noun("other", "others")} in the tree"
 
@@ -64,18 +148,22 @@ fn write(terms: Terms, seen: Survey) -> Draft {
   writer.add_comments(preface(summary, seen.hidden))
   writer.add_blank_line()
   writer.add_terms(terms)
-  for (target, comments) in matches {
+  for at, (target, comments) in matches {
+    invariant writer.targets == matches[..at].map(entry => entry.0)
+
     writer.add_blank_line()
     writer.add_target(target)
     writer.add_comments(comments)
   }
 
   for comments in near_misses {
+    invariant writer.targets == matches.map(entry => entry.0)
+
     writer.add_blank_line()
     writer.add_comments(comments)
   }
 
-  Draft { text: writer.text, summary }
+  Draft { text: writer.text, contents: Plan { terms, targets: writer.targets }, summary }
 }
 
 fn preface(summary: Str, hidden: Int) -> List<Text> {

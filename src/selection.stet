@@ -1,6 +1,6 @@
 // Decides which processes go in a plan, and which came close.
 import ./matching { Verdict, judge }
-import ./process { Lineage, Program }
+import ./process { Lineage, Process, Program }
 import ./query { Query }
 
 // Process 1 is never signaled, since its death ends the machine or the container.
@@ -8,6 +8,12 @@ pub type TargetPid = Int where it > 1
 
 // All that's needed to recognize a process later.
 pub data Target { pid: TargetPid, started: Int, program: Program }
+
+pub spec fn identifies(target: Target, process: Process) -> Bool {
+  target.pid == process.pid
+    and target.started == process.started
+    and process.program == :known(target.program)
+}
 
 pub type Standing = target(Target) | near_miss(Miss) | far
 
@@ -27,6 +33,7 @@ pub fn assess(query: Query, lineage: Lineage, callers: Set<Int>) -> Standing {
       and lineage[0].pid > 1
       and not callers.has(lineage[0].pid)
       and lineage[0].program is :known(_))
+  claim if result is :target(target) { identifies(target, lineage[0].value) }
 
   process = lineage[0].value
   match judge(query, lineage) {

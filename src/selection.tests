@@ -1,4 +1,3 @@
-import ./process { Process }
 import ./samples { hidden, lineage_of, running, worker }
 import ./syntax
 

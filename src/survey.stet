@@ -15,13 +15,15 @@ pub type Survey {
   // The parent of each member but the root.
   parents: Map<Int, Int>,
 
-  // This program's own process, and all that it runs under.
+  // This program's own process, and a set of that and all that it runs under.
+  pub readonly own_pid: Int,
   pub readonly callers: Set<Int>,
 
   // How many processes on the machine couldn't be read, and so couldn't be placed in or out of the
   // tree.
   pub readonly hidden: Int,
 }
+  claim @callers.has(@own_pid)
   claim every pid, member in @members { member.pid == pid and @parents.has(pid) == (pid != @root) }
 
   // A parent is a member too, and isn't a younger process that has taken the parent's pid.
@@ -46,6 +48,7 @@ pub fn look(root: Int, window: Window? = none) -> Survey {
     last list_processes returned listed
       and agrees_with(result, listed.0)
       and last unix.Process.pid returned own
+      and result.own_pid == own
       and result.callers == tree.chain(listed.0, own)
   }
 
@@ -62,10 +65,11 @@ pub fn look(root: Int, window: Window? = none) -> Survey {
   earlier = if window is some(time) { sample_and_wait(root, time) } else { Map() }
 
   (listing, hidden) = list_processes()
-  callers = tree.chain(listing, unix.Process.pid())
-  var survey = Survey { root, members: Map(), parents: Map(), callers, hidden }
+  own_pid = unix.Process.pid()
+  callers = tree.chain(listing, own_pid)
+  var survey = Survey { root, members: Map(), parents: Map(), own_pid, callers, hidden }
   for listed in tree.members(listing, root) {
-    invariant agrees_with(survey, listing)
+    invariant agrees_with(survey, listing) and survey.own_pid == own_pid
     invariant every _, member in survey.members {
       any procfs.inspect(_) returned sighting {
         sighting is :running(process)
