@@ -32,11 +32,20 @@ pub fn make(root: Pid, query: Query, signal: SignalKind, window: Window) -> Draf
       and are_the_matches(result.contents.targets, result.contents.terms.query, seen)
   }
 
+  // This one holds because it's checked below.
+  claim if succeeds { plan.parse(result.text) == result.contents }
+
   boot = procfs.identify_boot()
   resolved = resolve_paths(query)
   seen = survey.look(root, if query.needs_activity() { window } else { none })
   top = seen.members.get(root) else fail NoRoot { pid: root }
-  write(Terms { boot, root, root_started: top.started, signal, window, query: resolved }, seen)
+  terms = Terms { boot, root, root_started: top.started, signal, window, query: resolved }
+  draft = write(terms, seen)
+
+  // A plan that `apply` would refuse or misread mustn't get as far as a review.
+  read_back = plan.parse(draft.text) catch e { panic("a written plan is valid: {e.message}") }
+  if read_back != draft.contents { panic("a plan reads back as it was written") }
+  draft
 }
 
 // Whether the targets are the members that match and needn't be spared: all of them, and no others.

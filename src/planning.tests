@@ -4,6 +4,7 @@ import system { FakeDisk }
 import unix { FakeProcess }
 import ./fake_linux { Task, boot, link, spawn }
 import ./syntax
+import ./words
 
 with Fs, Disk, FileInfo, FileControl = FakeDisk.new(), unix.Process = FakeProcess.new()
 
@@ -134,6 +135,16 @@ test "a process can't write a target into the plan" {
   spawn(Task { pid: 23, name: forged, arguments: [forged], folder: "/srv/{forged}" })
   expect targets("pid is 20") == [20]
   expect targets("pid is 23") == [23]
+}
+
+test "a plan reads back, whatever bytes a process or a query holds" (bytes: List<u8>) {
+  start_build()
+  text = system.decode_file_name(bytes.filter(byte => byte != 0))
+  spawn(Task { pid: 23, name: text, arguments: ["odd", text] })
+  made = draft("arg is odd and arg is {words.quote(text)}")
+  expect plan.parse(made.text) == made.contents
+  expect made.contents.targets.map(target => (Int(target.pid), copy target.program.name))
+    == [(23, text)]
 }
 
 test "the plan says when processes couldn't be read" {

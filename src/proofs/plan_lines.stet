@@ -26,3 +26,24 @@ proof fn one_more_line(text: [u8], line: [u8]) {
     one_more_line(text[end + 1..], line)
   }
 }
+
+// Whatever is read from a plan that was written is for the processes that it was written for.
+pub proof fn no_process_is_forged(lines: [List<u8>], written: [Target], read_back: [Target]) {
+  require lists(lines, written), lists(lines, read_back)
+  claim read_back.size == written.size
+  claim every at, target in read_back { target.pid == written[at].pid }
+
+  prove every at, target in read_back { target.pid == written[at].pid } by {
+    line_names_one_pid(target_lines(lines)[at], target, written[at])
+  }
+}
+
+proof fn line_names_one_pid(line: [u8], a: Target, b: Target) {
+  require names(line, a), names(line, b)
+  claim a.pid == b.pid
+
+  rest = line.trim()[7..]
+  prove rest.find_or_end(' ') == signed_decimal(a.pid).size
+  prove rest.find_or_end(' ') == signed_decimal(b.pid).size
+  prove signed_decimal(a.pid) == signed_decimal(b.pid)
+}
