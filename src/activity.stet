@@ -13,6 +13,10 @@ pub data Sample { at: Duration, started: Int, cpu: Duration, threads: Map<Text, 
 pub data Thread { is_runnable: Bool, sleeps: Int, preemptions: Int }
 
 pub fn between(first: Reading<Sample>, last: Reading<Sample>) -> Reading<Activity> {
+  // A process never seems idle just because it couldn't be watched.
+  claim (result is :known(_))
+    == (first is :known(before) and last is :known(after) and before.started == after.started)
+
   match (first, last) {
     (:unreadable(reason), _) | (_, :unreadable(reason)) => :unreadable(reason)
     (:known(before), :known(after)) if before.started == after.started => :known(Activity {

@@ -124,6 +124,13 @@ test "a plan that's missing, damaged or from another boot signals nothing" {
   expect signaled().is_empty()
 }
 
+test "a /proc from another pid namespace signals nothing" {
+  save_plan()
+  unix.Process.own_pid = 2
+  expect sigplan("apply p") == refusal("/proc belongs to another pid namespace")
+  expect signaled().is_empty()
+}
+
 test "lost output is an error" {
   start_workers()
   Stdout.lost = true

@@ -35,6 +35,12 @@ pub fn list_pids() -> List<Int> {
 pub fn stat(pid: Int) -> Sighting<Stat> {
   claim if result is :running(found) { found.pid == pid and not found.has_exited }
 
+  // A process that can't be read isn't taken to be gone.
+  claim (result is :gone)
+    == (io.exists returned false or any parse_stat(_) returned parsed {
+      parsed is some(found) and found.pid == pid and found.has_exited
+    })
+
   bytes = io.read("/proc/{pid}/stat") catch e {
     return if is_gone("/proc/{pid}") { :gone } else { :hidden(reason_for(e)) }
   }
@@ -74,6 +80,22 @@ fn stat_field(fields: [[u8]], number: Int) -> Int? { (try fields.get(number - 3)
 // rest, so that the properties of two processes or two programs are never mixed.
 pub fn inspect(pid: Int) -> Sighting<Process> {
   claim if result is :running(process) { process.pid == pid }
+  claim if result is :running(process) {
+    every stat(asked) returned sighting {
+      asked == pid and sighting is :running(found) and found.started == process.started
+    } and stat.calls.size == 2
+  }
+
+  // Each property is what its own reading gave, or else is unknown.
+  claim if result is :running(process) {
+    (any read_link(_) returned path { path == process.folder })
+      and (process.program is :unreadable(_)
+        or every read_program(_, _) returned program { program == process.program })
+      and (process.program_path is :unreadable(_)
+        or any read_link(_) returned path { path == process.program_path })
+      and (process.arguments is :unreadable(_)
+        or any read_arguments(_) returned arguments { arguments == process.arguments })
+  }
 
   first = match stat(pid) {
     :running(found) => found
@@ -149,6 +171,12 @@ fn status_field(status: [u8], name: Str) -> [u8]? {
 fn since_boot() -> Duration { 1us * (unix.Process.read_clock(:since_boot) / 1000) }
 
 fn read_program(pid: Int, name: Str) -> Reading<Program> {
+  claim if result is :known(program) {
+    last file_details.metadata returned found
+      and found is some(file)
+      and program == Program { name, device: file.device, inode: file.inode }
+  }
+
   link: Path = "/proc/{pid}/exe"
   found = file_details.metadata(link.any_links(), true) catch e {
     return :unreadable(reason_for(e))
@@ -161,11 +189,21 @@ fn read_program(pid: Int, name: Str) -> Reading<Program> {
 // This fails unless the path that the kernel gives still leads to the same file, so a deleted
 // "app" is never taken for one named "app (deleted)".
 fn read_link(link: Path) -> Reading<Text> {
+  claim if result is :known(known) { last io.real_path returned real and real == known }
+
   path = io.real_path(link.any_links()) catch e { return :unreadable(reason_for(e)) }
   :known(path)
 }
 
 fn read_arguments(pid: Int) -> Reading<List<Text>> {
+  // The arguments are all that was read, and are cut at its NULs and nowhere else.
+  claim if result is :known(arguments) {
+    last io.read returned contents
+      and not contents.is_empty()
+      and arguments.map(argument => system.raw_name_bytes(argument))
+        == (contents.strip_suffix("\0") else contents).parts(0)
+  }
+
   bytes = io.read("/proc/{pid}/cmdline") catch e { return :unreadable(reason_for(e)) }
 
   // The kernel shows nothing during an exec, which doesn't mean that there are no arguments.

@@ -99,10 +99,42 @@ test "a process whose pid is reused while it's read is gone" {
   expect inspect(30) is :gone
 }
 
+test "a process that's hidden while it's read isn't taken to be gone" {
+  spawn(Task { pid: 30 })
+  first_seen_as(Task { pid: 30 })
+  Fs.denied = ["/proc/30/stat"]
+  expect inspect(30) is :hidden(:denied)
+}
+
+test "a process isn't taken to be gone if even its folder can't be looked at" {
+  spawn(Task { pid: 30 })
+  Fs.denied = ["/proc/30", "/proc/30/stat"]
+  expect inspect(30) is :hidden(:denied)
+}
+
+test "there's no sample of a process that exits or hides after its threads are read" {
+  spawn(Task { pid: 30, state: "Z" })
+  spawn(Task { pid: 31 })
+  Fs.denied = ["/proc/31/stat"]
+  expect sample(30) == :unreadable(:not_watched) and sample(31) == :unreadable(:denied)
+}
+
+test "CPU time and both kinds of switch are sampled" {
+  spawn(Task { pid: 30, threads: 2, cpu_ticks: 7 })
+  fake_linux.set_thread(30, 31, "R", 5)
+  :known(found) = sample(30) else panic("the process can be read")
+  expect found.cpu == 70ms
+    and found.threads == Map.of_pairs([
+      ("30", Thread { is_runnable: false, sleeps: 0, preemptions: 3 }),
+      ("31", Thread { is_runnable: true, sleeps: 5, preemptions: 3 }),
+    ])
+}
+
 test "a process that execs while it's read has an unknown program and arguments" {
   spawn(Task { pid: 30 })
   first_seen_as(Task { pid: 30, name: "sh" })
 
   process = inspected(30)
   expect process.program == :unreadable(:unsteady) and process.arguments == :unreadable(:unsteady)
+  expect process.program_path == :unreadable(:unsteady)
 }
