@@ -4,6 +4,7 @@ import shlex
 import system { FakeDisk, FakeEnv, FakeLog, FakeStdout }
 import unix { FakeProcess }
 import ./fake_linux { Task, boot, spawn }
+import ./model { Job, Machine, Question, Slot, Traits }
 
 with Fs, Disk, FileInfo, FileControl = FakeDisk.new()
 with unix.Process, unix.ProcessControl = FakeProcess { live_pids: [1, 10, 20, 21, 22, 40] }
@@ -135,4 +136,110 @@ test "lost output is an error" {
   start_workers()
   Stdout.lost = true
   expect sigplan("plan -r 10 'arg is worker'").exit_code == 3
+}
+
+// What may happen to a job while the plan is being reviewed.
+type Event = struck_out | exits | loses_its_pid | is_orphaned | becomes(Traits)
+
+// The first job is the root. Each slot picks a parent among the jobs before it, or else init.
+fn machine_of(jobs: [(Slot, Traits)]) -> Machine {
+  var machine = Machine()
+  for at, (slot, traits) in jobs {
+    pid = model.root + at
+    parent = if at == 0 or slot == 4 { 1 } else { pid - 1 - slot % at }
+    machine[pid] = Job { parent, started: pid, traits }
+  }
+
+  machine
+}
+
+fn after_events(planned: Machine, events: [(Slot, Event)]) -> Machine {
+  var machine = copy planned
+  for (slot, event) in events {
+    pid = model.root + slot
+    match event {
+      :struck_out => {}
+      :exits => _ = machine.swap_remove(pid)
+      :loses_its_pid => machine[pid] = Job { ..planned[pid], started: 100 + pid }
+      :is_orphaned => machine[pid] = Job { ..planned[pid], parent: 1 }
+      :becomes(traits) => machine[pid] = Job { ..planned[pid], traits }
+    }
+  }
+
+  machine
+}
+
+fn install(machine: Machine, in_place_of: Machine = Map()) {
+  Fs.denied = []
+  for pid, _ in in_place_of { fake_linux.reap(pid) }
+  for pid, job in machine { spawn(job.task(pid)) }
+  for folder in model.Folder.all { io.make_folders(system.any_path(folder.path)) }
+  Fs.denied = machine.map((pid, job) => "/proc/{pid}/{job.traits.secret.name}")
+  unix.ProcessControl.live_pids = machine.keys()
+}
+
+// Returns the number that follows the prefix, in each line that begins with it.
+fn pids_after(prefix: Str, text: Str) -> List<Int> {
+  text.lines()
+    .filter_map(line => (try line.strip_prefix(prefix)).trim().cut(' ').0.to_int())
+    .sorted()
+}
+
+test "planning and applying agree with a plain model" (
+  jobs: [(Slot, Traits); 5],
+  events: [(Slot, Event); 2],
+  drawn: Question,
+) {
+  question = each(drawn, Question.negation(drawn))  // One of the two usually has many targets.
+  planned = machine_of(jobs)
+  current = after_events(planned, events)
+  boot()
+  install(planned)
+  drafted = sigplan("plan -r {model.root} '{question.spelled()}'")
+  var targets = planned.keys().filter(pid => model.is_target(planned, pid, question))
+  expect drafted.exit_code == 0 and signaled().is_empty()
+  expect pids_after("target ", drafted.output) == targets
+  expect pids_after("# near miss ", drafted.output)
+    == planned.keys().filter(pid => model.is_near_miss(planned, pid, question))
+
+  var text = drafted.output
+  for (slot, event) in events {
+    if event is not :struck_out { continue }
+    text = text.replace("target {model.root + slot} ", "#target {model.root + slot} ")
+    targets.retain(pid => pid != model.root + slot)
+  }
+
+  io.save("p", text)
+  install(current, in_place_of: planned)
+  applied = sigplan("apply p")
+  for word in ["signaled", "gone", "changed"] {
+    expected = targets.filter(pid => model.outcome(planned, current, pid, question) == word)
+    expect pids_after(word, applied.output) == expected
+    if word == "signaled" { expect signaled().sorted() == expected }
+    if word == "changed" {
+      expect applied.exit_code == if expected.is_empty() { 0 } else { 1 }
+    }
+  }
+}
+
+test "whichever reads fail, only an unchanged match is signaled, and the report says so" {
+  start_workers()
+  spawn(Task { pid: 22, arguments: ["worker"] })
+  io.make_folders("/tmp")
+  expect sigplan("plan -r 10 -o p 'not (arg is make or arg is leader or folder is /tmp)'").exit_code
+    == 0
+  spawn(Task { pid: 20, arguments: ["worker"], folder: "/tmp" })
+  spawn(Task { pid: 21, arguments: ["leader"] })
+
+  applied = simulate(() => sigplan("apply p"))
+  expect signaled().all(pid => pid == 22)
+  expect pids_after("gone", applied.output).is_empty()
+  match applied.exit_code {
+    2 => expect signaled().is_empty() and applied.output.is_empty()
+    3 => expect applied.errors.starts_with("sigplan: output was lost")
+    else => {
+      expect applied.exit_code == 1 and applied.output.lines().size == 4
+      expect pids_after("signaled", applied.output) == signaled()
+    }
+  }
 }

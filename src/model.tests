@@ -1,0 +1,136 @@
+// A small machine, and what README.md says about it. This shares no code with the program.
+import ./fake_linux { Task }
+
+// Each name is part of another, and so is each folder.
+pub type Name = job | job2 | myjob
+
+pub table Folder | path: Str {
+  app            | "/srv/app"
+  app_old        | "/srv/app-old"
+  logs           | "/srv/app/logs"
+}
+
+pub type Secret = nothing | cwd | cmdline | exe
+pub type Slot = Int where 0 <= it <= 4
+
+pub data Traits { program: Name, argument: Name, folder: Folder, is_busy: Bool, secret: Secret }
+pub data Job { parent: Int, started: Int, traits: Traits }
+
+// The jobs by pid. The tree's root is 10.
+pub type Machine = Map<Int, Job>
+
+pub const root = 10
+
+pub fn Job.task(self, pid: Int) -> Task {
+  Task {
+    pid,
+    parent: @parent,
+    started: @started,
+    program: "/bin/{@traits.program.name}",
+    arguments: ["run", @traits.argument.name],
+    folder: @traits.folder.path,
+    state: if @traits.is_busy { "R" } else { "S" },
+  }
+}
+
+// Returns none if the job isn't in the tree.
+pub fn line_to_root(machine: Machine, pid: Int) -> List<Traits>? {
+  job = try machine.get(pid)
+  if pid == root { return [job.traits] }
+  if (try machine.get(job.parent)).started > job.started { return none }
+  [job.traits] + try line_to_root(machine, job.parent)
+}
+
+pub type Question =
+  | program_is(Name)
+  | arg_is(Name)
+  | arg_starts_with(Name)
+  | folder_is(Folder)
+  | folder_under(Folder)
+  | active
+  | parent(Question)
+  | ancestor(Question)
+  | negation(Question)
+  | both(Question, Question)
+  | either(Question, Question)
+
+// Has only the parentheses that are needed. `binding` is 0 beside `or`, 1 beside `and`, and 2 after
+// a word such as `not`.
+pub fn Question.spelled(self, binding: Int = 0) -> Text {
+  match self {
+    :program_is(name) => "program is {name.name}"
+    :arg_is(name) => "arg is {name.name}"
+    :arg_starts_with(name) => "arg like {name.name}*"
+    :folder_is(folder) => "folder is {folder.path}"
+    :folder_under(folder) => "folder under {folder.path}/"
+    :active => "active"
+    :parent(inner) => "parent {inner.spelled(2)}"
+    :ancestor(inner) => "ancestor {inner.spelled(2)}"
+    :negation(inner) => "not {inner.spelled(2)}"
+    :both(a, b) if binding <= 1 => "{a.spelled(1)} and {b.spelled(1)}"
+    :either(a, b) if binding == 0 => "{a.spelled()} or {b.spelled()}"
+    :both(_, _) | :either(_, _) => "({@spelled()})"
+  }
+}
+
+// With answers in this order, `and` takes the lesser, and `or` the greater.
+pub const no = -1
+pub const unknown = 0
+pub const yes = 1
+
+pub fn Question.answer(self, line: [Traits]) -> Int {
+  job = line.first() else return unknown
+  match self {
+    :program_is(name) => job.unless_secret(:exe, job.program == name)
+    :arg_is(name) => job.unless_secret(:cmdline, job.argument == name)
+    :arg_starts_with(name) =>
+      job.unless_secret(:cmdline, job.argument == name or (name == :job and job.argument == :job2))
+    :folder_is(folder) => job.unless_secret(:cwd, job.folder == folder)
+    :folder_under(folder) =>
+      job.unless_secret(:cwd, job.folder == folder or (folder == :app and job.folder == :logs))
+    :active => if job.is_busy { yes } else { no }
+    :parent(inner) => inner.answer(line[1..])
+    :ancestor(inner) =>
+      List.filled_by(line.size - 1, at => inner.answer(line[at + 1..])).max() else no
+    :negation(inner) => -inner.answer(line)
+    :both(a, b) => min(a.answer(line), b.answer(line))
+    :either(a, b) => max(a.answer(line), b.answer(line))
+  }
+}
+
+fn Traits.unless_secret(self, file: Secret, is_true: Bool) -> Int {
+  if @secret == file { unknown } else if is_true { yes } else { no }
+}
+
+// Returns the answers that it could have if one test came out differently.
+pub fn Question.nearby_answers(self, line: [Traits]) -> List<Int> {
+  match self {
+    :negation(inner) => inner.nearby_answers(line).map(answer => -answer)
+    :both(a, b) => a.nearby_answers(line).map(answer => min(answer, b.answer(line)))
+      + b.nearby_answers(line).map(answer => min(answer, a.answer(line)))
+    :either(a, b) => a.nearby_answers(line).map(answer => max(answer, b.answer(line)))
+      + b.nearby_answers(line).map(answer => max(answer, a.answer(line)))
+    else => [no, yes]
+  }
+}
+
+pub fn is_target(machine: Machine, pid: Int, question: Question) -> Bool {
+  line_to_root(machine, pid) is some(line)
+    and question.answer(line) == yes
+    and line[0].secret != :exe
+}
+
+pub fn is_near_miss(machine: Machine, pid: Int, question: Question) -> Bool {
+  line = line_to_root(machine, pid) else return false
+  not is_target(machine, pid, question)
+    and (question.answer(line) != no or question.nearby_answers(line).has(yes))
+}
+
+// Returns the word that a target's line in the report begins with.
+pub fn outcome(planned: Machine, current: Machine, pid: Int, question: Question) -> Text {
+  job = current.get(pid) else return "gone"
+  is_same =
+    job.started == planned[pid].started and job.traits.program == planned[pid].traits.program
+  has_root = current.get(root)?.started == planned[root].started
+  if is_same and has_root and is_target(current, pid, question) { "signaled" } else { "changed" }
+}
