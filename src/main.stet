@@ -71,10 +71,12 @@ data LostOutput { cause: io.Error }
 fn run_plan(query_text: Str, options: PlanOptions) -> u8 {
   claim never uses programs
 
-  // What's saved or printed is the draft for the root and the query that were asked for.
+  // What's saved or printed is the draft for the query and the options that were given.
   claim if succeeds {
-    last planning.make(root, asked, _, _) returned draft
+    last planning.make(root, asked, planned_signal, window) returned draft
       and root == options.root
+      and planned_signal == plan.parse_signal(options.signal)
+      and window == options.watch
       and syntax.parse(query_text) == asked
       and if options.out is some(file) {
         last io.save_new_private(path, text) returned _

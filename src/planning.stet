@@ -29,6 +29,7 @@ pub fn make(root: Pid, query: Query, signal: SignalKind, window: Window) -> Draf
   claim if succeeds {
     last survey.look(top, _) returned seen
       and top == root
+      and seen.members.get(root)?.started == result.contents.terms.root_started
       and are_the_matches(result.contents.targets, result.contents.terms.query, seen)
   }
 
