@@ -31,15 +31,7 @@ pub fn members(listing: Map<Int, Stat>, root: Int) -> List<Stat> {
 
   var children = Map<Int, List<Stat>>()
   for pid, stat in listing {
-    invariant every parent, group in children {
-      every child in group {
-        listing.get(child.pid) == child
-          and child.pid != root
-          and listing.get(parent) is some(above)
-          and is_child_of(child, above)
-      }
-    }
-
+    invariant are_grouped_by_parent(children, listing, root)
     invariant every other, child in listing {
       if not _rest.has(other) and other != root and has_parent(listing, child) {
         children.get(child.parent) is some(group) and group.has(child)
@@ -53,21 +45,8 @@ pub fn members(listing: Map<Int, Stat>, root: Int) -> List<Stat> {
 
   var found: List<Stat> = [listing.get(root) else return []], next = 0
   while next < found.size {
-    invariant 0 <= next <= found.size and found.first() == listing.get(root)
-    invariant every parent, group in children {
-      every child in group {
-        listing.get(child.pid) == child
-          and child.pid != root
-          and listing.get(parent) is some(above)
-          and is_child_of(child, above)
-      }
-    }
-
+    invariant are_grouped_by_parent(children, listing, root)
     invariant every stat in found { listing.get(stat.pid) == stat }
-    invariant every at in 1..found.size {
-      found[at].pid != root and any above in 0..at { is_child_of(found[at], found[above]) }
-    }
-
     invariant every at in 0..next { not children.has(found[at].pid) }
     invariant every other, child in listing {
       if other != root and has_parent(listing, child) {
@@ -80,6 +59,21 @@ pub fn members(listing: Map<Int, Stat>, root: Int) -> List<Stat> {
   }
 
   found
+}
+
+spec fn are_grouped_by_parent(
+  children: Map<Int, List<Stat>>,
+  listing: Map<Int, Stat>,
+  root: Int,
+) -> Bool {
+  every parent, group in children {
+    every child in group {
+      listing.get(child.pid) == child
+        and child.pid != root
+        and listing.get(parent) is some(above)
+        and is_child_of(child, above)
+    }
+  }
 }
 
 // Returns the pids of the process and of all above it.

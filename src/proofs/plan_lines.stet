@@ -5,12 +5,6 @@ proof fn header_is_skipped(lines: [Line]) {
   require lines.size >= 6
   require every at in 0..lines.size { lines[at].text.starts_with("target") == (at >= 6) }
   claim lines.filter(line => line.text.starts_with("target")) == lines[6..]
-
-  prove lines == lines[..6] + lines[6..]
-
-  filter_join(lines[..6], lines[6..], line => line.text.starts_with("target"))
-  filter_none(lines[..6], line => line.text.starts_with("target"))
-  filter_all(lines[6..], line => line.text.starts_with("target"))
 }
 
 proof fn one_more_line(text: [u8], line: [u8]) {
@@ -21,8 +15,6 @@ proof fn one_more_line(text: [u8], line: [u8]) {
 
   if not text.is_empty() {
     end = text.find_or_end('\n')
-    prove (text + line + "\n").find_or_end('\n') == end
-    prove (text + line + "\n")[end + 1..] == text[end + 1..] + line + "\n"
     one_more_line(text[end + 1..], line)
   }
 }
@@ -32,18 +24,4 @@ pub proof fn no_process_is_forged(lines: [List<u8>], written: [Target], read_bac
   require lists(lines, written), lists(lines, read_back)
   claim read_back.size == written.size
   claim every at, target in read_back { target.pid == written[at].pid }
-
-  prove every at, target in read_back { target.pid == written[at].pid } by {
-    line_names_one_pid(target_lines(lines)[at], target, written[at])
-  }
-}
-
-proof fn line_names_one_pid(line: [u8], a: Target, b: Target) {
-  require names(line, a), names(line, b)
-  claim a.pid == b.pid
-
-  rest = line.trim()[7..]
-  prove rest.find_or_end(' ') == signed_decimal(a.pid).size
-  prove rest.find_or_end(' ') == signed_decimal(b.pid).size
-  prove signed_decimal(a.pid) == signed_decimal(b.pid)
 }
