@@ -86,6 +86,15 @@ pub fn inspect(pid: Int) -> Sighting<Process> {
     } and stat.calls.size == 2
   }
 
+  // It's gone if it has exited, or if another process took its pid between the two readings.
+  claim (result is :gone)
+    == (stat returned :gone or any stat(_) returned earlier {
+      earlier is :running(a)
+        and last stat returned later
+        and later is :running(b)
+        and a.started != b.started
+    })
+
   // Each property is what its own reading gave, or else is unknown.
   claim if result is :running(process) {
     (any read_link(_) returned path { path == process.folder })
