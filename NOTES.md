@@ -31,8 +31,8 @@
 - `*` or `?` in an unquoted value is refused, except after `arg like`. Between double quotes, `\"`,
   `\\` and `\xNN` are escapes. Plans show control characters and invalid UTF-8 that way.
 - In the pattern of `arg like`, a backslash makes the next character literal.
-- A query that's nested over 1,000 deep is refused. A plan's `where` line may be 2,000 deep, since it
-  adds parentheses wherever `and` meets `or`.
+- A query that's nested over 1,000 deep is refused. A plan's `where` line may be 2,000 deep, since
+  it adds parentheses wherever `and` meets `or`.
 - With a query of one test, every process in the tree that fails it is a near miss.
 - The activity of a process that starts during the watch is unknown. CPU time is counted in steps of
   10 ms, so in a watch of 1s, `cpu` can be off by about 2% of a core.
@@ -41,4 +41,6 @@
 - In a plan, a line's first word and a target's pid are unquoted, and each is followed by a space.
 - A process that /proc lists but won't describe is left out of the tree, with all below it, and the
   plan says how many there were. One that /proc hides altogether (`hidepid=2`) looks gone.
+- If a process that sigplan is running under can't be read, those above it aren't known to be
+  spared.
 - Both commands refuse a /proc that belongs to another pid namespace.

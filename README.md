@@ -79,20 +79,60 @@ check and signal in one step, so a process that execs in the instant between the
 
 ## What's proved, and what's only tested
 
-Proved:
+### Proved
+
+Matching:
+- Each test, and `and`, `or`, `not`, `parent` and `ancestor`, answers as described above for what
+  was read. What `*` and `?` match is left to the glob library, and is only tested.
+- Part of a name never matches: `arg`, `program` and `folder` compare whole words and names, so
+  /srv/app-old isn't under /srv/app. That includes `arg like`, if its pattern has no `*`, `?` or
+  `\`.
+- A process that matches would match whatever its unreadable properties, and its ancestors', are.
+- A folder, program or command line that couldn't be read is unknown. A command line is cut into
+  words at its NULs and nowhere else.
+
+The tree:
+- Every process that's counted in the tree has the parent that was read for it, which is in the tree
+  too and is no younger. `parent` and `ancestor` follow those parents, as far as the root.
+- The processes that sigplan is running under are spared, as far up as they were found.
+
+Planning:
 - Making a plan signals nothing.
+- The plan that's saved or printed has a `target` line for each process that was found in the tree,
+  matches and needn't be spared, and for no other. Nothing in a name, a folder or an argument can
+  add such a line or hide one.
+
+Applying:
+- The entries are just the file's `target` lines that weren't struck out, in order, and each has the
+  pid that its line shows. No pid is there twice.
 - Every signal is the plan's own, and goes to a pid and start time that the plan lists. The plan has
   this boot's id.
 - Just before its signal, the process was read again, had the planned start time and program, and
-  matched the plan's query. It had been found in the plan's tree. An entry that passes these checks
-  is always tried.
-- There are as many outcomes as entries, and as many `signaled` as signals that the kernel accepted.
-- A process that matches would match whatever its unreadable properties, and its ancestors', are.
-- `and`, `or`, `not`, `parent` and `ancestor` combine answers as described above.
-- `folder under` compares whole names, so /srv/app-old isn't under /srv/app.
+  matched the plan's query. It had been found in the plan's tree during this run. An entry that
+  passes these checks is always tried.
+- Each entry is handled once, and the report has a line with its pid and its own outcome. That's
+  `signaled` just if the kernel accepted its signal, and `failed` just if the kernel refused it.
+  It's `gone` just if /proc or the kernel says so, and otherwise `changed`, for a reason that's
+  true.
+- Once the report is printed, the exit code is 1 just if an entry was `changed` or `failed`. The
+  only error that can follow a signal is lost output. A crash isn't ruled out, and would lose the
+  report.
 
-Those proofs take the readings and the parsed plan as given. These jobs are only tested: reading
-/proc, finding the tree and a process's ancestors, measuring activity, the other single tests,
-finding and explaining near misses, printing the report, and writing and reading queries and plans,
-including that a process can't forge a `target` line. The tests use a fake /proc, and the scripts in
-test/ use real processes. Denied access is only tested on the fake.
+### Checked on every run
+
+Before a plan is saved or printed, it's read back, and has to give the same query, signal, root and
+targets that were meant.
+
+### Only tested
+
+The proofs take what the kernel returns as given, and stop at these jobs:
+- Reading a query's text, and resolving its paths. Resolving is proved to change nothing else.
+- Reading a plan's header, and the start time and program in a `target` line.
+- Choosing the files in /proc, reading the fields of a stat file, and working out age and activity.
+- Finding every process. The search of a listing is proved to miss no descendant, but making that
+  listing and then reading each descendant are only tested.
+- Finding near misses, and the wording of a plan's comments and of the report's reasons and totals.
+
+The tests use a fake /proc. One compares both commands with a plain model, on generated trees,
+queries and changes, and one makes reads fail during `apply`. The scripts in test/ use real
+processes. Denied access is only tested on the fake.
