@@ -86,6 +86,17 @@ expect_exit 0 "$PROGRAM" plan --root $family --signal KILL --out family 'age < 1
 expect_exit 0 "$PROGRAM" apply family
 expect_text out 'SIGKILL: 9 signaled, 0 gone, 0 changed'
 
+# `timeout` passes its signal on, so its child often exits just as it's being checked.
+mkfifo child
+for _ in $(seq 100); do
+  timeout 60 bash -c 'echo $$ > child; exec sleep 60' &
+  relay=$!
+  await is_asleep_as "$(cat child)" sleep
+  "$PROGRAM" plan --root $relay 'age < 1h' > relayed
+  expect_exit 0 "$PROGRAM" apply relayed
+  wait $relay || true
+done
+
 # Of several runs that save to one name at once, just one succeeds.
 racers=()
 for run in 1 2 3 4; do
