@@ -53,6 +53,13 @@ pub fn set_thread(pid: Int, thread: Int, state: Str, switches: Int) {
   )
 }
 
+// Leaves a zombie, which has no program, folder or command line.
+pub fn exit(task: Task) {
+  write("/proc/{task.pid}/stat", stat_line(Task { ..task, state: "Z" }))
+  write("/proc/{task.pid}/cmdline", "")
+  for name in ["exe", "cwd"] { remove("/proc/{task.pid}/{name}") }
+}
+
 pub fn reap(pid: Int) { remove("/proc/{pid}") }
 pub fn remove(path: Str) { io.remove_tree(system.any_path(path)) }
 

@@ -1,6 +1,7 @@
 // These tests run the real main against a fake /proc.
 import file_details
 import shlex
+import sim
 import system { FakeDisk, FakeEnv, FakeLog, FakeStdout }
 import unix { FakeProcess }
 import ./fake_linux { Task, boot, spawn }
@@ -136,6 +137,33 @@ test "lost output is an error" {
   start_workers()
   Stdout.lost = true
   expect sigplan("plan -r 10 'arg is worker'").exit_code == 3
+}
+
+// Applies the saved plan, and makes a change just before one of its reads. A test that calls this
+// runs once for each read.
+fn apply_during(change: concurrent fn()) -> Run {
+  operation = each(1..=100)
+  (exit_code, changed) = sim.pause_at_file_operation(
+    operation,
+    1m,
+    () => sim.process(() => sigplan("apply p").exit_code),
+    _ => change(),
+  )
+
+  if operation == 1 { expect changed is not none }
+  if operation == 100 { expect changed is none }  // So no read was left out.
+  Run { exit_code: exit_code else panic("it isn't killed"), output: Stdout.out.utf8_lossy() }
+}
+
+test "a target that exits is never reported as changed, whichever read it comes before" {
+  save_plan()
+  is_reaped = each(true, false)
+  applied = apply_during(() => {
+    if is_reaped { fake_linux.reap(20) } else { fake_linux.exit(Task { pid: 20 }) }
+  })
+
+  expect applied.exit_code == 0
+  expect applied.output.starts_with(if signaled().has(20) { "signaled 20" } else { "gone     20" })
 }
 
 // What may happen to a job while the plan is being reviewed.

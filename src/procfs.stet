@@ -95,6 +95,11 @@ pub fn inspect(pid: Int) -> Sighting<Process> {
         and a.started != b.started
     })
 
+  // An exit makes a reading fail, so after every reading, it's asked whether the process is there.
+  claim after read_program(_, _) returned _ { stat called }
+  claim after read_link(_) returned _ { stat called }
+  claim after read_arguments(_) returned _ { stat called }
+
   // Each property is what its own reading gave, or else is unknown.
   claim if result is :running(process) {
     (any read_link(_) returned path { path == process.folder })
