@@ -129,13 +129,14 @@ pub fn inspect(pid: Int) -> Sighting<Process> {
     activity: :unreadable(:not_watched),
   }
 
+  program_again = read_program(pid, first.name)
   last = match stat(pid) {
     :running(found) if found.started == first.started => found
     :running(_) | :gone => return :gone
     :hidden(reason) => return :hidden(reason)
   }
 
-  if read_program(pid, last.name) != process.program {
+  if program_again != process.program or last.name != first.name {
     process.program = :unreadable(:unsteady)
     process.program_path = :unreadable(:unsteady)
     process.arguments = :unreadable(:unsteady)
