@@ -16,11 +16,23 @@ pub data Task {
   cpu_ticks: Int = 0,
 }
 
+// The steps of a thread's end, with the flags and pending signals that its stat file then shows.
+pub table Stage | flags: Int | pending: Int {
+  alive         | 0x400000   | 0
+  sent_kill     | 0x400000   | 0x100
+  took_kill     | 0x400400   | 0
+  exiting       | 0x400004   | 0
+}
+
 pub fn stat_line(task: Task) -> Text {
+  stat_line_at(if task.state == "Z" { :exiting } else { :alive }, task)
+}
+
+fn stat_line_at(stage: Stage, task: Task) -> Text {
   name = task.name else copy (task.program.cut_last('/').1 else "")
-  flags = if task.state == "Z" { 4194308 } else { 4194304 }
-  "{task.pid} ({name}) {task.state} {task.parent} 10 10 0 -1 {flags} 140 0 0 0 {task.cpu_ticks} 0 "
-    + "0 0 20 0 {task.threads} 0 {task.started else task.pid} 2990080 420 18446744073709551615\n"
+  "{task.pid} ({name}) {task.state} {task.parent} 10 10 0 -1 {stage.flags} 140 0 0 0 "
+    + "{task.cpu_ticks} 0 0 0 20 0 {task.threads} 0 {task.started else task.pid} 2990080 420 "
+    + "18446744073709551615 0 0 0 0 0 {stage.pending} 0 6\n"
 }
 
 // Sets up a machine on which init runs a shell, 40, which runs this program, 4242.
@@ -45,6 +57,10 @@ pub fn spawn(task: Task) {
   link(task.folder, "/proc/{task.pid}/cwd")
 }
 
+pub fn set_stage(pid: Int, thread: Int, stage: Stage) {
+  write("/proc/{pid}/task/{thread}/stat", stat_line_at(stage, Task { pid: thread }))
+}
+
 pub fn set_thread(pid: Int, thread: Int, state: Str, switches: Int) {
   write(
     "/proc/{pid}/task/{thread}/status",
@@ -53,9 +69,10 @@ pub fn set_thread(pid: Int, thread: Int, state: Str, switches: Int) {
   )
 }
 
-// Leaves a zombie, which has no program, folder or command line.
+// Ends the main thread, and so leaves no program, folder or command line.
 pub fn exit(task: Task) {
   write("/proc/{task.pid}/stat", stat_line(Task { ..task, state: "Z" }))
+  set_stage(task.pid, task.pid, :exiting)
   write("/proc/{task.pid}/cmdline", "")
   for name in ["exe", "cwd"] { remove("/proc/{task.pid}/{name}") }
 }

@@ -98,6 +98,15 @@ test "an entry that changed or failed gives exit code 1" {
   }
 }
 
+test "a target whose threads are all on their way out is gone" {
+  save_plan()
+  fake_linux.exit(Task { pid: 20, threads: 2 })
+  fake_linux.set_stage(20, 120, :exiting)
+  expect sigplan("apply p") == Run {
+    output: "gone     20 sleep\nsignaled 21 sleep\nSIGTERM: 1 signaled, 1 gone, 0 changed\n",
+  }
+}
+
 test "a target that the reviewer struck out is spared" {
   save_plan()
   io.save("p", io.read_text("p").replace("target 20", "# target 20"))
