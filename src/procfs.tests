@@ -2,7 +2,7 @@ import io
 import sim
 import system { FakeDisk }
 import unix { FakeProcess }
-import ./fake_linux { Task, spawn, write }
+import ./fake_linux { Stage, Task, set_stage, spawn, write }
 
 with Fs, Disk, FileInfo, FileControl = FakeDisk.new(), unix.Process = FakeProcess.new()
 
@@ -42,6 +42,48 @@ test "a zombie is gone, unless other threads are still running" {
   spawn(Task { pid: 31, state: "Z", threads: 2 })
   expect inspect(29) is :gone and inspect(30) is :gone
   expect inspect(31) is :running(_)
+}
+
+// Process 30's main thread has exited, and its others are 31 and up.
+fn leave_threads(stages: [Stage]) {
+  spawn(Task { pid: 30 })
+  fake_linux.exit(Task { pid: 30, threads: 1 + stages.size })
+  for at, stage in stages { set_stage(30, 31 + at, stage) }
+}
+
+test "a process is gone just if none of its threads will run again" {
+  stages = [each(Stage.all), each(Stage.all)]
+  leave_threads(stages)
+  expect (inspect(30) is :gone) == not stages.has(:alive)
+}
+
+test "a thread that can't be read isn't taken to have ended" {
+  leave_threads([:exiting])
+  match each(0..3) {
+    0 => Fs.denied = ["/proc/30/task"]
+    1 => Fs.denied = ["/proc/30/task/31/stat"]
+    else => write("/proc/30/task/31/stat", "31 (sleep")
+  }
+
+  expect stat(30) is :running(_)
+}
+
+test "a process isn't gone if its last thread hands over to another, during any read" {
+  leave_threads([:alive])
+  heir = each(30, 32)  // A thread that execs takes over the main thread's id.
+  operation = each(1..=30)
+  (exit_code, handed_over) = sim.pause_at_file_operation(
+    operation,
+    1m,
+    () => sim.process(() => if stat(30) is :running(_) { 0 } else { 1 }),
+    _ => {
+      set_stage(30, heir, :alive)
+      fake_linux.remove("/proc/30/task/31")
+    },
+  )
+
+  if operation == 30 { expect handed_over is none }  // So no read was left out.
+  expect exit_code == 0
 }
 
 test "a process that can't be read isn't taken to be gone" {
