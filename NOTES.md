@@ -24,8 +24,10 @@
 - The root's `parent` is unknown, and it has no `ancestor`.
 - A program is the same if its file's device and inode and the kernel's name for the process are.
   So deleting or upgrading the file isn't a change, but a process that renames itself has changed.
-- A zombie is gone. A pid that another process has taken is reported as changed, or as gone if that
-  happens between the start of its check and its signal.
+- A process is gone once its main thread is exiting and every other is exiting or being killed,
+  though it may still be freeing its memory. So a zombie is gone.
+- A pid that another process has taken is reported as changed, or as gone if that happens between
+  the start of its check and its signal.
 - A deleted folder or program file has an unknown path, as does one that can't be reached from here.
 - Paths in a query are resolved when the plan is made, and one that leads nowhere is refused.
 - `*` or `?` in an unquoted value is refused, except after `arg like`. Between double quotes, `\"`,

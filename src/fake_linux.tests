@@ -49,7 +49,14 @@ pub fn spawn(task: Task) {
   reap(task.pid)
   write("/proc/{task.pid}/stat", stat_line(task))
   write("/proc/{task.pid}/cmdline", task.arguments.map(argument => "{argument}\0").join(""))
-  for thread in 0..task.threads { set_thread(task.pid, task.pid + thread, task.state, 0) }
+  for thread in task.pid..task.pid + task.threads {
+    set_thread(task.pid, thread, task.state, 0)
+    set_stage(
+      task.pid,
+      thread,
+      if thread == task.pid and task.state == "Z" { :exiting } else { :alive },
+    )
+  }
 
   if not io.exists(system.any_path(task.program)) { write(task.program, "") }
   io.make_folders(system.any_path(task.folder))

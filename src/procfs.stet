@@ -12,10 +12,24 @@ const tick = 10ms
 // PF_EXITING, which is set from the start of an exit until the zombie is reaped.
 const exiting_flag = 4
 
+// A thread that's being killed has SIGKILL pending, and once it has taken that, PF_SIGNALED.
+const pending_kill = 0x100
+const killed_flag = 0x400
+
 pub type Sighting<T> = running(T) | gone | hidden(Reason)
 
-// The parts of /proc/PID/stat that are used.
-pub data Stat { pid: Int, name: Text, parent: Int, started: Int, cpu: Duration, has_exited: Bool }
+// The parts of a stat file that are used. In a process's own, `stage` is its main thread's.
+pub data Stat {
+  pid: Int,
+  name: Text,
+  parent: Int,
+  started: Int,
+  cpu: Duration,
+  threads: Int,
+  stage: Stage,
+}
+
+pub type Stage = alive | killed | exiting
 
 pub data ForeignProc {}
 
@@ -33,21 +47,51 @@ pub fn list_pids() -> List<Int> {
 
 // A zombie counts as gone.
 pub fn stat(pid: Int) -> Sighting<Stat> {
-  claim if result is :running(found) { found.pid == pid and not found.has_exited }
+  claim if result is :running(found) { found.pid == pid and has_exited(found) returned false }
 
   // A process that can't be read isn't taken to be gone.
-  claim (result is :gone)
-    == (io.exists returned false or any parse_stat(_) returned parsed {
-      parsed is some(found) and found.pid == pid and found.has_exited
-    })
+  claim (result is :gone) == (is_reaped(pid) returned true or has_exited returned true)
+  claim before has_exited(found) { found.pid == pid and parse_stat returned some(found) }
+  claim if result is :hidden(_) {
+    every parse_stat(_) returned parsed { parsed?.pid != pid }
+  }
 
   bytes = io.read("/proc/{pid}/stat") catch e {
-    return if is_gone("/proc/{pid}") { :gone } else { :hidden(reason_for(e)) }
+    return if is_reaped(pid) { :gone } else { :hidden(reason_for(e)) }
   }
 
   found = parse_stat(bytes) else return :hidden(:failed)
   if found.pid != pid { return :hidden(:failed) }
-  if found.has_exited { :gone } else { :running(found) }
+  if has_exited(found) { :gone } else { :running(found) }
+}
+
+fn is_reaped(pid: Int) -> Bool {
+  claim result == (io.exists returned false)
+
+  is_gone("/proc/{pid}")
+}
+
+// A main thread that exits before the others is a zombie, though its process still runs.
+fn has_exited(process: Stat) -> Bool {
+  claim if result { process.stage == :exiting }
+  claim if process.stage == :exiting and process.threads <= 1 { result }
+
+  if process.stage != :exiting { return false }
+
+  // One search can miss a thread that starts, or takes the main thread's id, during it.
+  process.threads <= 1 or not (has_live_thread(process.pid) or has_live_thread(process.pid))
+}
+
+// A thread that can't be read counts as alive.
+fn has_live_thread(pid: Int) -> Bool {
+  ids = io.list_names("/proc/{pid}/task") catch _ { return not is_gone("/proc/{pid}") }
+  ids.any(id => {
+    bytes = io.read("/proc/{pid}/task/{id}/stat") catch _ {
+      return not is_gone("/proc/{pid}/task/{id}")
+    }
+
+    parse_stat(bytes)?.stage is none | some(:alive)
+  })
 }
 
 // The kernel has several errors for a task that exits during a read, so look for the task itself.
@@ -60,17 +104,20 @@ fn parse_stat(bytes: [u8]) -> Stat? {
   (head, some(rest)) = bytes.cut('(') else return none
   (name, some(tail)) = rest.cut_last(')') else return none
   fields = tail.words().list()
-
-  // A main thread that exits before the others is a zombie, though its process still runs.
-  is_exiting = (try stat_field(fields, 9)) & exiting_flag != 0
   Stat {
     pid: try head.trim().parse_digits(10),
     name: system.decode_file_name(name),
     parent: try stat_field(fields, 4),
     started: try stat_field(fields, 22),
     cpu: tick * (try stat_field(fields, 14)) + tick * (try stat_field(fields, 15)),
-    has_exited: is_exiting and (try stat_field(fields, 20)) <= 1,
+    threads: try stat_field(fields, 20),
+    stage: stage_of(try stat_field(fields, 9), try stat_field(fields, 31)),
   }
+}
+
+fn stage_of(flags: Int, pending_signals: Int) -> Stage {
+  if flags & exiting_flag != 0 { return :exiting }
+  if flags & killed_flag != 0 or pending_signals & pending_kill != 0 { :killed } else { :alive }
 }
 
 // `number` is the field's in proc_pid_stat(5), where the first one after the name is 3.

@@ -2,7 +2,7 @@ import io
 import sim
 import system { FakeDisk }
 import unix { FakeProcess }
-import ./fake_linux { Stage, Task, set_stage, spawn, write }
+import ./fake_linux { Task, set_stage, spawn, write }
 
 with Fs, Disk, FileInfo, FileControl = FakeDisk.new(), unix.Process = FakeProcess.new()
 
@@ -12,9 +12,18 @@ fn inspected(pid: Int) -> Process {
 }
 
 test "a real stat line is read" {
-  line = "2392 (sl) S 2380 2380 1522 0 -1 4194304 140 0 0 0 7 5 90 90 20 0 1 0 12796 2990080 420\n"
-  expect parse_stat(line)
-    == Stat { pid: 2392, name: "sl", parent: 2380, started: 12796, cpu: 120ms, has_exited: false }
+  line = "2392 (sl) S 2380 2380 1522 0 -1 4194304 140 0 0 0 7 5 90 90 20 0 1 0 12796 2990080 420 "
+    + "18446744073709551615 94279221116928 94279221117361 140727812444576 0 0 0 0 6 0 1 0 0 17 2\n"
+  expect parse_stat(line) == Stat {
+    pid: 2392,
+    name: "sl",
+    parent: 2380,
+    started: 12796,
+    cpu: 120ms,
+    threads: 1,
+    stage: :alive,
+  }
+
   expect parse_stat(line[..40]) is none
 }
 
@@ -45,14 +54,14 @@ test "a zombie is gone, unless other threads are still running" {
 }
 
 // Process 30's main thread has exited, and its others are 31 and up.
-fn leave_threads(stages: [Stage]) {
+fn leave_threads(stages: [fake_linux.Stage]) {
   spawn(Task { pid: 30 })
   fake_linux.exit(Task { pid: 30, threads: 1 + stages.size })
   for at, stage in stages { set_stage(30, 31 + at, stage) }
 }
 
 test "a process is gone just if none of its threads will run again" {
-  stages = [each(Stage.all), each(Stage.all)]
+  stages = [each(fake_linux.Stage.all), each(fake_linux.Stage.all)]
   leave_threads(stages)
   expect (inspect(30) is :gone) == not stages.has(:alive)
 }
