@@ -33,6 +33,15 @@ test "a process that can't be read is counted, and what's below it is left out" 
   expect survey.members.keys() == [10, 21, 4242] and survey.hidden == 1
 }
 
+test "a process that can't be read after the listing is counted too" {
+  family = [Task { pid: 10, parent: 1 }, Task { pid: 20 }]
+  for task in family { spawn(task) }
+  for task in family { Fs.read.answer_next(:ok(stat_line(task).into_bytes())) }
+  Fs.denied = ["/proc/20/stat"]
+  survey = look(10)
+  expect survey.members.keys() == [10] and survey.hidden == 1
+}
+
 test "a process that's replaced after the listing is left out, with its children" {
   spawn(Task { pid: 10, parent: 1 })
   spawn(Task { pid: 20, parent: 1, started: 99 })
