@@ -280,3 +280,15 @@ test "whichever reads fail, only an unchanged match is signaled, and the report 
     }
   }
 }
+
+test "whichever reads fail, a plan shows every match, or says that it's incomplete" {
+  start_workers()
+  drafted = simulate(() => sigplan("plan -r 10 'arg is worker'"))
+  if drafted.exit_code != 0 {
+    expect drafted.exit_code is 2 | 3 and not drafted.errors.is_empty()
+    return
+  }
+
+  shown = pids_after("target ", drafted.output) + pids_after("# near miss ", drafted.output)
+  expect (shown.has(20) and shown.has(21)) or drafted.output.contains("couldn't be read at all")
+}

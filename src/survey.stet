@@ -62,6 +62,12 @@ pub fn look(root: Int, window: Window? = none) -> Survey {
     }
   }
 
+  // No process is left out for being unreadable without being counted.
+  claim if succeeds {
+    last list_processes returned listed
+      and result.hidden == listed.1 + procfs.inspect.calls.count(call => call.result is :hidden(_))
+  }
+
   earlier = if window is some(time) { sample_and_wait(root, time) } else { Map() }
 
   (listing, hidden) = list_processes()
@@ -70,6 +76,8 @@ pub fn look(root: Int, window: Window? = none) -> Survey {
   var survey = Survey { root, members: Map(), parents: Map(), own_pid, callers, hidden }
   for listed in tree.members(listing, root) {
     invariant agrees_with(survey, listing) and survey.own_pid == own_pid
+    invariant survey.hidden
+      == hidden + procfs.inspect.calls.count(call => call.result is :hidden(_))
     invariant every _, member in survey.members {
       any procfs.inspect(_) returned sighting {
         sighting is :running(process)
@@ -117,6 +125,10 @@ fn sample_and_wait(root: Int, window: Window) -> Map<Int, Reading<Sample>> {
 fn list_processes() -> (Map<Int, Stat>, Int) {
   claim if succeeds { tree.is_listing(result.0) }
   claim if succeeds {
+    result.1 == procfs.stat.calls.count(call => call.result is :hidden(_))
+  }
+
+  claim if succeeds {
     every _, listed in result.0 {
       any procfs.stat(_) returned sighting { sighting == :running(listed) }
     }
@@ -124,6 +136,8 @@ fn list_processes() -> (Map<Int, Stat>, Int) {
 
   var listing = Map<Int, Stat>(), hidden = 0
   for pid in procfs.list_pids() {
+    invariant hidden == procfs.stat.calls.count(call => call.result is :hidden(_))
+
     match procfs.stat(pid) {
       :running(stat) => listing[pid] = stat
       :gone => {}
