@@ -94,7 +94,9 @@ pub fn look(root: Int, window: Window? = none) -> Survey {
       :unreadable(:not_watched)
     }
 
-    :running(process) = procfs.inspect(listed.pid) else continue
+    inspected = procfs.inspect(listed.pid)
+    if inspected is :hidden(_) { survey.hidden += 1 }
+    :running(process) = inspected else continue
     if process.started != listed.started { continue }
 
     survey.members[listed.pid] = Frozen.of(Process { ..process, activity: measured })
