@@ -107,6 +107,17 @@ test "a target whose threads are all on their way out is gone" {
   }
 }
 
+test "a target whose parent can't be read isn't said to have left the tree" {
+  save_plan()
+  Fs.denied = ["/proc/10/stat"]
+  expect sigplan("apply p") == Run {
+    exit_code: 1,
+    output: "changed  20 sleep: it can't be found in the tree\n"
+      + "changed  21 sleep: it can't be found in the tree\n"
+      + "SIGTERM: 0 signaled, 0 gone, 2 changed\n",
+  }
+}
+
 test "a target that the reviewer struck out is spared" {
   save_plan()
   io.save("p", io.read_text("p").replace("target 20", "# target 20"))
