@@ -20,7 +20,8 @@
 - Parentage and activity are read once, before the first signal, so that ending a parent doesn't
   spare its children. All else is read again just before each signal. Signals go in the plan's
   order, which has parents first, and the report is printed after the last.
-- If the root has exited, every entry that's still running has left the tree.
+- If the root has exited, every entry that's still running has left the tree. A process also isn't
+  found in the tree if one above it exits, or can't be read, while the tree is being read.
 - The root's `parent` is unknown, and it has no `ancestor`.
 - A program is the same if its file's device and inode and the kernel's name for the process are.
   So deleting or upgrading the file isn't a change, but a process that renames itself has changed.

@@ -68,7 +68,7 @@ process 1, those that sigplan is running under, and any whose program can't be r
 |-|-|
 | `signaled` | The signal was sent. sigplan doesn't wait to see what it does. |
 | `gone` | It has exited. |
-| `changed` | It was skipped, for the reason given: its start time or program differs, it has left the tree, it no longer matches, or that can't be told. |
+| `changed` | It was skipped, for the reason given: its start time or program differs, it can't be found in the tree, it no longer matches, or that can't be told. |
 | `failed` | The kernel refused the signal. |
 
 The exit code is 1 if any entry was `changed` or `failed`, 2 for a mistake or an error before any

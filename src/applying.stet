@@ -16,7 +16,7 @@ pub table Change  | explanation: Str {
   program         | "it's running another program"
   unknown_program | "its program can't be read"
   hidden          | "it can't be read"
-  left_tree       | "it's no longer in the tree"
+  not_in_tree     | "it can't be found in the tree"
   caller          | "this command is running under it"
   no_match        | "it no longer matches"
   undecided       | "whether it still matches is unknown"
@@ -185,7 +185,7 @@ spec fn has_changed(
     :program => process.program is :known(program) and program != target.program
     :unknown_program => process.program is :unreadable(_)
     :hidden => false
-    :left_tree => verdict_in_tree(target, process, terms, seen) is none
+    :not_in_tree => verdict_in_tree(target, process, terms, seen) is none
     :caller => seen.callers.has(target.pid)
     :no_match => verdict_in_tree(target, process, terms, seen) == :no
     :undecided => verdict_in_tree(target, process, terms, seen) == :unknown
@@ -202,8 +202,8 @@ fn find_change(target: Target, process: Process, terms: Terms, seen: Survey) -> 
   :known(program) = process.program else return :unknown_program
   if program != target.program { return :program }
 
-  _ = seen.find(terms.root, terms.root_started) else return :left_tree
-  member = seen.find(target.pid, target.started) else return :left_tree
+  _ = seen.find(terms.root, terms.root_started) else return :not_in_tree
+  member = seen.find(target.pid, target.started) else return :not_in_tree
   if seen.callers.has(target.pid) { return :caller }
 
   current = Process { ..process, activity: member.activity }

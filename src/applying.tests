@@ -41,7 +41,7 @@ table Event      | outcome: Outcome {
   execs_script   | :changed(:program)
   hides_program  | :changed(:unknown_program)
   hides_wholly   | :changed(:hidden)
-  is_orphaned    | :changed(:left_tree)
+  is_orphaned    | :changed(:not_in_tree)
   runs_this      | :changed(:caller)
   moves          | :changed(:no_match)
   retitles       | :changed(:no_match)
@@ -84,7 +84,7 @@ test "outcomes follow the plan's order, even if the reviewer has changed it" {
 test "nothing is in the tree once its root has gone, even if the root's pid is reused" {
   planned = plan_for()
   if each(true, false) { reap(10) } else { spawn(Task { ..make, started: 15 }) }
-  expect apply(planned) == [:changed(:left_tree), :changed(:left_tree)]
+  expect apply(planned) == [:changed(:not_in_tree), :changed(:not_in_tree)]
   expect signaled().is_empty()
 }
 
