@@ -118,6 +118,16 @@ test "a target whose parent can't be read isn't said to have left the tree" {
   }
 }
 
+test "a target that /proc hides altogether isn't reported as gone" {
+  save_plan()
+  fake_linux.remove("/proc/20")  // As `hidepid=2` does once it has become another user's.
+  expect sigplan("apply p") == Run {
+    exit_code: 1,
+    output: "changed  20 sleep: it can't be read\nsignaled 21 sleep\n"
+      + "SIGTERM: 1 signaled, 0 gone, 1 changed\n",
+  }
+}
+
 test "a target that the reviewer struck out is spared" {
   save_plan()
   io.save("p", io.read_text("p").replace("target 20", "# target 20"))
