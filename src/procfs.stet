@@ -66,7 +66,7 @@ pub fn stat(pid: Int) -> Sighting<Stat> {
 }
 
 fn is_reaped(pid: Int) -> Bool {
-  claim result == (io.exists returned false)
+  claim result == (io.exists returned false and unix.Process.is_alive(pid) returned false)
 
   is_gone("/proc/{pid}")
 }
