@@ -43,7 +43,8 @@
   twice. It doesn't expire, and applying it again signals again whatever still passes the checks.
 - In a plan, a line's first word and a target's pid are unquoted, and each is followed by a space.
 - A process that /proc lists but won't describe is left out of the tree, with all below it, and the
-  plan says how many there were. One that /proc hides altogether (`hidepid=2`) looks gone.
+  plan says how many there were. One that /proc hides altogether (`hidepid=2`) isn't counted, and
+  as a target it's reported as changed.
 - If a process that sigplan is running under can't be read, those above it aren't known to be
   spared.
 - Both commands refuse a /proc that belongs to another pid namespace.

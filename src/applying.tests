@@ -1,7 +1,7 @@
 import io
 import system { FakeDisk }
 import unix { FakeProcess }
-import ./fake_linux { Task, boot, reap, spawn, write }
+import ./fake_linux { Task, boot, spawn, write }
 import ./planning
 import ./syntax
 
@@ -23,6 +23,11 @@ fn plan_for(query: Str = "arg is worker and not folder under /tmp") -> Plan {
 }
 
 fn signaled() -> List<Int> { ProcessControl.sent_signals.map(signal => signal.pid) }
+
+fn reap(pid: Int) {
+  fake_linux.remove_folder(pid)
+  ProcessControl.live_pids.retain(live => live != pid)
+}
 
 test "each target gets the plan's signal, and a newer match gets none" {
   planned = plan_for()

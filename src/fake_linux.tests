@@ -46,7 +46,7 @@ pub fn boot() {
 
 // Adds the process, in place of any that has its pid.
 pub fn spawn(task: Task) {
-  reap(task.pid)
+  remove_folder(task.pid)
   write("/proc/{task.pid}/stat", stat_line(task))
   write("/proc/{task.pid}/cmdline", task.arguments.map(argument => "{argument}\0").join(""))
   for thread in task.pid..task.pid + task.threads {
@@ -84,7 +84,8 @@ pub fn exit(task: Task) {
   for name in ["exe", "cwd"] { remove("/proc/{task.pid}/{name}") }
 }
 
-pub fn reap(pid: Int) { remove("/proc/{pid}") }
+// The process still answers the kernel, unless the test also takes it out of `live_pids`.
+pub fn remove_folder(pid: Int) { remove("/proc/{pid}") }
 pub fn remove(path: Str) { io.remove_tree(system.any_path(path)) }
 
 pub fn write(path: Str, contents: Str) {

@@ -66,6 +66,11 @@ test "each mistake in a request for a plan is explained" {
 
 fn signaled() -> List<Int> { unix.ProcessControl.sent_signals.map(signal => signal.pid) }
 
+fn reap(pid: Int) {
+  fake_linux.remove_folder(pid)
+  unix.ProcessControl.live_pids.retain(live => live != pid)
+}
+
 fn save_plan() {
   start_workers()
   expect sigplan("plan -r 10 -o p 'arg is worker'").exit_code == 0
@@ -74,7 +79,7 @@ fn save_plan() {
 
 test "applying a plan reports each entry" {
   save_plan()
-  fake_linux.reap(20)
+  reap(20)
   expect sigplan("apply p") == Run {
     output: "gone     20 sleep\nsignaled 21 sleep\nSIGTERM: 1 signaled, 1 gone, 0 changed\n",
   }
@@ -89,7 +94,7 @@ test "an entry that changed or failed gives exit code 1" {
       + "SIGTERM: 1 signaled, 0 gone, 1 changed\n",
   }
 
-  fake_linux.reap(20)
+  reap(20)
   unix.ProcessControl.signal_exact.answer_next(:failed(:denied))
   expect sigplan("apply p") == Run {
     exit_code: 1,
@@ -120,7 +125,7 @@ test "a target whose parent can't be read isn't said to have left the tree" {
 
 test "a target that /proc hides altogether isn't reported as gone" {
   save_plan()
-  fake_linux.remove("/proc/20")  // As `hidepid=2` does once it has become another user's.
+  fake_linux.remove_folder(20)  // As `hidepid=2` does once it has become another user's.
   expect sigplan("apply p") == Run {
     exit_code: 1,
     output: "changed  20 sleep: it can't be read\nsignaled 21 sleep\n"
@@ -189,7 +194,7 @@ test "a target that exits is never reported as changed, whichever read it comes 
   save_plan()
   is_reaped = each(true, false)
   applied = apply_during(() => {
-    if is_reaped { fake_linux.reap(20) } else { fake_linux.exit(Task { pid: 20 }) }
+    if is_reaped { reap(20) } else { fake_linux.exit(Task { pid: 20 }) }
   })
 
   expect applied.exit_code == 0
@@ -229,7 +234,7 @@ fn after_events(planned: Machine, events: [(Slot, Event)]) -> Machine {
 
 fn install(machine: Machine, in_place_of: Machine = Map()) {
   Fs.denied = []
-  for pid, _ in in_place_of { fake_linux.reap(pid) }
+  for pid, _ in in_place_of { reap(pid) }
   for pid, job in machine { spawn(job.task(pid)) }
   for folder in model.Folder.all { io.make_folders(system.any_path(folder.path)) }
   Fs.denied = machine.map((pid, job) => "/proc/{pid}/{job.traits.secret.name}")

@@ -65,10 +65,11 @@ pub fn stat(pid: Int) -> Sighting<Stat> {
   if has_exited(found) { :gone } else { :running(found) }
 }
 
+// A /proc that's mounted with `hidepid=2` has no folder for another user's process.
 fn is_reaped(pid: Int) -> Bool {
   claim result == (io.exists returned false and unix.Process.is_alive(pid) returned false)
 
-  is_gone("/proc/{pid}")
+  is_gone("/proc/{pid}") and not unix.Process.is_alive(pid)
 }
 
 // A main thread that exits before the others is a zombie, though its process still runs.
