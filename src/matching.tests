@@ -89,3 +89,10 @@ test "a hidden ancestor might be the one" {
   expect judge(:negation(:ancestor(runs("sshd"))), lineage) == :unknown
   expect judge(:ancestor(runs("make")), lineage) == :yes
 }
+
+test "nested ancestors are judged promptly in a deep tree" {
+  lineage = lineage_of(List.filled_by(200, at => running(300 - at, "sh")))
+  var query = runs("make")
+  for _ in 0..6 { query = :ancestor(:both(runs("sh"), query)) }
+  expect judge(query, lineage) == :no
+}
