@@ -52,3 +52,22 @@ test "a description has the whole command line, with its words apart" {
     == `command  sh -c "a b\x0a"`
       + "\nprogram  /usr/bin/python3\nfolder   /srv/app\nage      1m30s\nparent   20 sh"
 }
+
+type Link = ancestor | not_ancestor | ancestor_parent | ancestor_and | ancestor_or
+
+// Work that multiplied with each link would take hours.
+test "any nest of relatives is judged and explained in time" (links: [Link; 12], test: Test) {
+  var query = Query.check(test)
+  for link in links {
+    query = match link {
+      :ancestor => :ancestor(query)
+      :not_ancestor => :negation(:ancestor(query))
+      :ancestor_parent => :ancestor(:parent(query))
+      :ancestor_and => :ancestor(:both(:check(test), query))
+      :ancestor_or => :ancestor(:either(query, :check(test)))
+    }
+  }
+
+  lineage = lineage_of(List.filled_by(50, at => running(100 - at, "sh")))
+  expect explain(query, lineage)[0].starts_with(judge(query, lineage).name)
+}
