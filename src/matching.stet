@@ -34,25 +34,46 @@ pub fn judge(query: Query, lineage: Lineage) -> Verdict {
   claim (result == :yes) == shows(lineage, query, true)
   claim (result == :no) == shows(lineage, query, false)
 
-  if lineage.is_empty() { return :unknown }
+  if lineage.is_empty() { :unknown } else { judge_each(query, lineage, 1)[0] }
+}
+
+// Returns the verdicts on the first `count` processes of the lineage. Judging them together visits
+// each part of the query once, however many `ancestor`s it's inside.
+fn judge_each(query: Query, lineage: Lineage, count: Size) -> List<Verdict> {
+  require count <= lineage.size
+  claim result.size == count
+  claim every at, verdict in result {
+    (verdict == :yes) == shows(lineage[at..], query, true)
+      and (verdict == :no) == shows(lineage[at..], query, false)
+  }
+
+  if count == 0 { return [] }
+  above = lineage[1..]
   match query {
-    :check(test) => judge_test(test, lineage[0].value)
-    :parent(inner) => judge(inner, lineage[1..])
-    :ancestor(inner) => judge_any(inner, lineage[1..])
-    :negation(inner) => opposite(judge(inner, lineage))
-    :both(left, right) => both(judge(left, lineage), judge(right, lineage))
-    :either(left, right) => either(judge(left, lineage), judge(right, lineage))
+    :check(test) => List.filled_by(count, at => judge_test(test, lineage[at].value))
+    :parent(inner) => {
+      parents = judge_each(inner, above, min(count, above.size))
+      List.filled_by(count, at => parents.get(at) else :unknown)
+    }
+    :ancestor(inner) => {
+      ancestors = judge_each(inner, above, above.size)
+      List.filled_by(count, at => any_of(ancestors[at..]))
+    }
+    :negation(inner) => judge_each(inner, lineage, count).map(verdict => opposite(verdict))
+    :both(left, right) | :either(left, right) => {
+      a = judge_each(left, lineage, count)
+      b = judge_each(right, lineage, count)
+      List.filled_by(count, at => if query is :both(_, _) {
+        both(a[at], b[at])
+      } else {
+        either(a[at], b[at])
+      })
+    }
   }
 }
 
-// Returns whether any process of the lineage matches.
-fn judge_any(query: Query, lineage: Lineage) -> Verdict {
-  claim (result == :yes) == any at in 0..lineage.size { shows(lineage[at..], query, true) }
-  claim (result == :no) == every at in 0..lineage.size { shows(lineage[at..], query, false) }
-
-  var verdict = Verdict.no
-  for at in 0..lineage.size { verdict = either(verdict, judge(query, lineage[at..])) }
-  verdict
+fn any_of(verdicts: [Verdict]) -> Verdict {
+  if verdicts.has(:yes) { :yes } else if verdicts.has(:unknown) { :unknown } else { :no }
 }
 
 fn judge_test(test: Test, process: Process) -> Verdict {
