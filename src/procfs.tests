@@ -181,6 +181,16 @@ test "CPU time and both kinds of switch are sampled" {
     ])
 }
 
+test "a thread that's read just as it takes its SIGKILL isn't taken to be alive" {
+  leave_threads([:took_kill])
+  for _ in ["the process", "its main thread"] {
+    first_seen_as(Task { pid: 30, state: "Z", threads: 2 })
+  }
+
+  first_seen_as(Task { pid: 31 })
+  expect stat(30) is :gone
+}
+
 test "a process that execs while it's read has an unknown program and arguments" {
   spawn(Task { pid: 30 })
   first_seen_as(Task { pid: 30, name: "sh" })
