@@ -83,16 +83,18 @@ fn has_exited(process: Stat) -> Bool {
   process.threads <= 1 or not (has_live_thread(process.pid) or has_live_thread(process.pid))
 }
 
-// A thread that can't be read counts as alive.
 fn has_live_thread(pid: Int) -> Bool {
   ids = io.list_names("/proc/{pid}/task") catch _ { return not is_gone("/proc/{pid}") }
-  ids.any(id => {
-    bytes = io.read("/proc/{pid}/task/{id}/stat") catch _ {
-      return not is_gone("/proc/{pid}/task/{id}")
-    }
 
-    parse_stat(bytes)?.stage is none | some(:alive)
-  })
+  // For the instant in which a thread takes its SIGKILL, it shows neither sign of being killed.
+  ids.any(id => seems_alive(pid, id) and seems_alive(pid, id))
+}
+
+// A thread that can't be read counts as alive.
+fn seems_alive(pid: Int, thread: Str) -> Bool {
+  folder: Path = "/proc/{pid}/task/{thread}"
+  bytes = io.read("{folder}/stat") catch _ { return not is_gone(folder) }
+  parse_stat(bytes)?.stage is none | some(:alive)
 }
 
 // The kernel has several errors for a task that exits during a read, so look for the task itself.
