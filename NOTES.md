@@ -6,6 +6,24 @@
 - SPEC.md doesn't define a near miss. Here it's a process in the tree that would match if one test
   came out differently, or whose answer is unknown, or that matches but has to be spared.
 - SPEC.md doesn't say whether the root belongs to its tree. Here it does, so it can be a target.
+- Is a script a program? Here its interpreter is. So `not program is ./backup.sh` doesn't spare that
+  script, and a process that execs another script is still signaled if the kernel's name for it is
+  the same: with `#!/usr/bin/env bash`, or if the names share their first 15 bytes. A plan could
+  record the command line too, but would then skip every process that retitles itself.
+- Should `program is NAME` also match the name that a process was started by? Here it doesn't, so
+  `not program is python3` doesn't spare a process whose file is python3.11. It would be safer when
+  negated, but a process can choose that name.
+- Should a test that can never be true be refused, as a path that leads nowhere is? Here
+  `not folder under FILE`, `not program is FOLDER` and `not program is ""` are true of any process
+  that can be read.
+- Should `ancestor` look above the root? Here it doesn't, so `not ancestor program is sshd` matches
+  in a tree that's wholly under sshd. The root's `parent` is unknown, and `ancestor` could be too.
+- If a process that sigplan is running under can't be read, those above it aren't known to be
+  spared, so the operator's own shell can be a target. Sparing all that might be above it would
+  spare nearly every old process wherever /proc is mounted with `hidepid`.
+- Should `apply` put off Ctrl-C until it has reported? Here it stops at once, and the signals that
+  it had sent aren't reported, which is an exception to rule 7. It could instead finish, or report
+  the rest as not tried, which SPEC.md has no word for.
 
 ## Rules that must always hold
 1. Nothing is signaled unless it's in the plan that I reviewed, even if it matches now.
@@ -22,7 +40,6 @@
   order, which has parents first, and the report is printed after the last.
 - If the root has exited, every entry that's still running has left the tree. A process also isn't
   found in the tree if one above it exits, or can't be read, while the tree is being read.
-- The root's `parent` is unknown, and it has no `ancestor`.
 - A program is the same if its file's device and inode and the kernel's name for the process are.
   So deleting or upgrading the file isn't a change, but a process that renames itself has changed.
 - A process is gone once its main thread is exiting and every other is exiting or being killed,
@@ -30,7 +47,11 @@
 - A pid that another process has taken is reported as changed, or as gone if that happens between
   the start of its check and its signal.
 - A deleted folder or program file has an unknown path, as does one that can't be reached from here.
-- Paths in a query are resolved when the plan is made, and one that leads nowhere is refused.
+  So a target that needs `program is` to match is skipped once its file has been upgraded.
+- A process whose main thread has exited before its others has an unknown program, folder and
+  command line, and so is never signaled.
+- Paths in a query are resolved when the plan is made, and one that leads nowhere is refused. A
+  path that's typed into a plan's `where` line is compared just as it's spelled.
 - `*` or `?` in an unquoted value is refused, except after `arg like`. Between double quotes, `\"`,
   `\\` and `\xNN` are escapes. Plans show control characters and invalid UTF-8 that way.
 - In the pattern of `arg like`, a backslash makes the next character literal.
@@ -45,6 +66,4 @@
 - A process that /proc lists but won't describe is left out of the tree, with all below it, and the
   plan says how many there were. One that /proc hides altogether (`hidepid=2`) isn't counted, and
   as a target it's reported as changed.
-- If a process that sigplan is running under can't be read, those above it aren't known to be
-  spared.
 - Both commands refuse a /proc that belongs to another pid namespace.

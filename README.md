@@ -29,7 +29,7 @@ in that order. Quote a value that has spaces or any of `()<>"'`.
 | `folder is DIR`, `folder under DIR` | Its working folder is DIR, or for `under`, DIR or below it. |
 | `arg is TEXT` | One whole word of its command line, which may be the first, is exactly TEXT. |
 | `arg like PATTERN` | The same, with `*` and `?` as wildcards. |
-| `program is NAME`, `program is PATH` | The file that it runs has that whole name or path. Links are resolved, so `python3` may really be `python3.11`. |
+| `program is NAME`, `program is PATH` | The file that it runs has that whole name or path. Links are resolved, so `python3` may really be `python3.11`. A script's program is its interpreter, so name a script with `arg`. |
 | `pid is N` | It has that process id. |
 | `active` | Any of its threads ran, or was waiting to, while it was watched. Its children don't count. |
 | `cpu > 50%`, `cpu < 5%` | It used that share of one core while it was watched. |
@@ -67,7 +67,7 @@ process 1, those that sigplan is running under, and any whose program can't be r
 | | |
 |-|-|
 | `signaled` | The signal was sent. sigplan doesn't wait to see what it does. |
-| `gone` | It has exited. |
+| `gone` | It has exited, or is exiting. |
 | `changed` | It was skipped, for the reason given: its start time or program differs, it can't be found in the tree, it no longer matches, or that can't be told. |
 | `failed` | The kernel refused the signal. |
 
@@ -94,7 +94,8 @@ Matching:
 The tree:
 - Every process that's counted in the tree has the parent that was read for it, which is in the tree
   too and is no younger. `parent` and `ancestor` follow those parents, as far as the root.
-- The processes that sigplan is running under are spared, as far up as they were found.
+- The processes that sigplan is running under are spared, up to the first that can't be read.
+- Each process that /proc lists, but that's left out because it can't be read, is counted.
 
 Planning:
 - Making a plan signals nothing.
@@ -108,15 +109,16 @@ Applying:
 - Every signal is the plan's own, and goes to a pid and start time that the plan lists. The plan has
   this boot's id.
 - Just before its signal, the process was read again, had the planned start time and program, and
-  matched the plan's query. It had been found in the plan's tree during this run. An entry that
-  passes these checks is always tried.
+  matched the plan's query. Its place in the tree, its activity and its ancestors were read earlier
+  in the same run. An entry that passes these checks is always tried.
 - Each entry is handled once, and the report has a line with its pid and its own outcome. That's
   `signaled` just if the kernel accepted its signal, and `failed` just if the kernel refused it.
-  It's `gone` just if /proc or the kernel says so, and otherwise `changed`, for a reason that's
-  true.
+  It's `gone` just if it was seen to have exited, and otherwise `changed`, for a reason that's true.
+- An exit is looked for after the last reading of a process's properties. A process that's missing
+  from /proc is only `gone` if the kernel agrees.
 - Once the report is printed, the exit code is 1 just if an entry was `changed` or `failed`. The
-  only error that can follow a signal is lost output. A crash isn't ruled out, and would lose the
-  report.
+  only error that can follow a signal is lost output. A crash isn't ruled out. That, or Ctrl-C,
+  would lose the report.
 
 ### Checked on every run
 
@@ -126,13 +128,16 @@ targets that were meant.
 ### Only tested
 
 The proofs take what the kernel returns as given, and stop at these jobs:
-- Reading a query's text, and resolving its paths. Resolving is proved to change nothing else.
+- Reading a signal's name and a query's text, and resolving its paths. Resolving is proved to change
+  nothing else.
 - Reading a plan's header, and the start time and program in a `target` line.
 - Choosing the files in /proc, reading the fields of a stat file, and working out age and activity.
+- Telling whether a process that has several threads is exiting.
 - Finding every process. The search of a listing is proved to miss no descendant, but making that
   listing and then reading each descendant are only tested.
 - Finding near misses, and the wording of a plan's comments and of the report's reasons and totals.
 
 The tests use a fake /proc. One compares both commands with a plain model, on generated trees,
-queries and changes, and one makes reads fail during `apply`. The scripts in test/ use real
-processes. Denied access is only tested on the fake.
+queries and changes, and others make each read fail, or make a target exit before each read. The
+scripts in test/ use real processes. Denied access, `hidepid` and threads are only tested on the
+fake.

@@ -13,8 +13,9 @@ pub table Reason | explanation: Str {
 }
 
 // The program that a process runs. The file is named by its device and inode, which stay the same
-// if it's renamed or deleted. The kernel's name for the process tells apart scripts that share an
-// interpreter, and commands that share a file.
+// if it's renamed or deleted. The kernel's name for the process tells apart commands that share a
+// file, and some scripts that share an interpreter: not those that are run through `env`, or whose
+// names begin with the same 15 bytes.
 pub data Program { name: Text, device: Int, inode: Int }
 
 // What a process did while it was watched. `cpu` is the total of its threads.
