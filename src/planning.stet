@@ -33,6 +33,9 @@ pub fn make(root: Pid, query: Query, signal: SignalKind, window: Window) -> Draf
       and are_the_matches(result.contents.targets, result.contents.terms.query, seen)
   }
 
+  // Activity is judged over the watch that the plan shows.
+  claim before survey.look(_, watched) { watched == window or not query.needs_activity() }
+
   // This one holds because it's checked below.
   claim if succeeds { plan.parse(result.text) == result.contents }
 

@@ -1,6 +1,7 @@
 import file_details
 import sim
 import system { FakeDisk }
+import tasks
 import unix { FakeProcess }
 import ./fake_linux { Task, boot, link, spawn }
 import ./syntax
@@ -127,6 +128,20 @@ test "a path that leads nowhere is refused" {
 test "activity is watched if any part of the query asks about it" {
   start_build()
   expect targets("arg is worker and parent not {each("active", "cpu > 5%")}") == [20, 22]
+}
+
+test "a process that wakes just once in a long watch isn't planned as idle" {
+  start_build()
+  wakes_after = each(1s, 30s, 59s)
+  (made, _) = tasks.all(
+    () => make(10, syntax.parse("arg is worker and not active"), :term, 1m),
+    () => {
+      _ = tasks.sleep(wakes_after)
+      fake_linux.set_thread(20, 20, "S", 1)
+    },
+  )
+
+  expect made.contents.targets.map(target => Int(target.pid)) == [22]
 }
 
 test "a process can't write a target into the plan" {
