@@ -1,3 +1,4 @@
+import io
 import sim
 import system { FakeDisk }
 import tasks
@@ -114,4 +115,12 @@ test "the activity of a process that started meanwhile is unknown, even under a 
 
 test "activity is unknown if one thread can't be read" {
   expect activity_during(20, () => Fs.denied = ["/proc/20/task/21/status"]) == :unreadable(:denied)
+}
+
+test "activity is unknown if one thread's status lacks something that's needed" {
+  path = "/proc/20/task/21/status"
+  field = each("State", "voluntary_ctxt_switches", "nonvoluntary_ctxt_switches")
+  expect activity_during(20, () => {
+    write(path, io.read_text(system.any_path(path)).replace("\n{field}:", "\nOther:"))
+  }) == :unreadable(:failed)
 }
