@@ -1,11 +1,6 @@
 # Notes
 
 ## Open questions
-- SPEC.md reports each entry as signaled, gone or changed. An entry that passes every check can
-  still be refused by the kernel. None of the three is true of it, so it's reported as `failed`.
-- SPEC.md doesn't define a near miss. Here it's a process in the tree that would match if one test
-  came out differently, or whose answer is unknown, or that matches but has to be spared.
-- SPEC.md doesn't say whether the root belongs to its tree. Here it does, so it can be a target.
 - Is a script a program? Here its interpreter is. So `not program is ./backup.sh` doesn't spare that
   script, and a process that execs another script is still signaled if the kernel's name for it is
   the same: with `#!/usr/bin/env bash`, or if the names share their first 15 bytes. A plan could
@@ -16,11 +11,6 @@
 - Should a test that can never be true be refused, as a path that leads nowhere is? Here
   `not folder under FILE`, `not program is FOLDER` and `not program is ""` are true of any process
   that can be read.
-- Should `ancestor` look above the root? Here it doesn't, so `not ancestor program is sshd` matches
-  in a tree that's wholly under sshd. The root's `parent` is unknown, and `ancestor` could be too.
-- If a process that sigplan is running under can't be read, those above it aren't known to be
-  spared, so the operator's own shell can be a target. Sparing all that might be above it would
-  spare nearly every old process wherever /proc is mounted with `hidepid`.
 - Should `apply` put off Ctrl-C until it has reported? Here it stops at once, and the signals that
   it had sent aren't reported, which is an exception to rule 7. It could instead finish, or report
   the rest as not tried, which SPEC.md has no word for.
@@ -35,6 +25,15 @@
 7. Every entry is reported once, and as signaled only if its signal was sent.
 
 ## Other rules
+- An entry that passes every check can still be refused by the kernel. It's reported as `failed`,
+  since it's neither signaled, gone nor changed.
+- A near miss is a process in the tree that would match if one test came out differently, or whose
+  answer is unknown, or that matches but has to be spared.
+- The root belongs to its tree, so it can be a target.
+- `ancestor` stops at the root, so `not ancestor program is sshd` matches in a tree that's wholly
+  under sshd. The root's `parent` is unknown.
+- The processes that sigplan is running under are spared only up to the first that can't be read, so
+  one above that can be a target.
 - Parentage and activity are read once, before the first signal, so that ending a parent doesn't
   spare its children. All else is read again just before each signal. Signals go in the plan's
   order, which has parents first, and the report is printed after the last.
