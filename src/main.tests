@@ -2,14 +2,16 @@
 import file_details
 import shlex
 import sim
+import sockets { FakeSignals }
 import system { FakeDisk, FakeEnv, FakeLog, FakeStdout }
-import unix { FakeProcess }
+import unix { FakeProcess, SignalKind }
 import ./fake_linux { Task, boot, spawn }
 import ./model { Job, Machine, Question, Slot, Traits }
 
 with Fs, Disk, FileInfo, FileControl = FakeDisk.new()
 with unix.Process, unix.ProcessControl = FakeProcess { live_pids: [1, 10, 20, 21, 22, 40] }
 with Env = FakeEnv { trusts_arguments: true }, Log = FakeLog {}, Stdout, Console = FakeStdout {}
+with Signals = FakeSignals.new()
 
 data Run { exit_code: u8 = 0, output: Text = "", errors: Text = "" }
 
@@ -199,6 +201,37 @@ test "a target that exits is never reported as changed, whichever read it comes 
 
   expect applied.exit_code == 0
   expect applied.output.starts_with(if signaled().has(20) { "signaled 20" } else { "gone     20" })
+}
+
+test "whichever read an interrupt comes before, no entry is begun after it, and all are reported" {
+  start_workers()
+  spawn(Task { pid: 22, arguments: ["worker"] })
+  expect sigplan("plan -r 10 -o p 'arg is worker'").exit_code == 0
+
+  signal = each(SignalKind.int, :term, :hup)
+  operation = each(1..=150)
+  (_, sent_before) = sim.pause_at_file_operation(
+    operation,
+    1m,
+    () => sim.process(() => sigplan("apply p").exit_code),
+    _ => {
+      Signals.after(0s, signal)
+      signaled().size
+    },
+  )
+
+  if operation == 150 { expect sent_before is none }  // So no read was left out.
+  sent = signaled().size
+  expect if sent_before is some(before) { sent <= before + 1 } else { sent == 3 }
+  expect Signals.exit_signal == sent_before.map(_ => signal)
+
+  lines = [20, 21, 22].map(pid => {
+    if signaled().has(pid) { "signaled {pid} sleep\n" } else { "untried  {pid} sleep\n" }
+  })
+
+  untried = if sent < 3 { ", {3 - sent} untried" } else { "" }
+  expect Stdout.out.utf8_lossy()
+    == "{lines.join("")}SIGTERM: {sent} signaled, 0 gone, 0 changed{untried}\n"
 }
 
 // What may happen to a job while the plan is being reviewed.
