@@ -11,9 +11,6 @@
 - Should a test that can never be true be refused, as a path that leads nowhere is? Here
   `not folder under FILE`, `not program is FOLDER` and `not program is ""` are true of any process
   that can be read.
-- Should `apply` put off Ctrl-C until it has reported? Here it stops at once, and the signals that
-  it had sent aren't reported, which is an exception to rule 7. It could instead finish, or report
-  the rest as not tried, which SPEC.md has no word for.
 
 ## Rules that must always hold
 1. Nothing is signaled unless it's in the plan that I reviewed, even if it matches now.
@@ -22,7 +19,7 @@
 4. What can't be read never makes a process match, however I negate it.
 5. Part of a name never matches, unless I wrote a wildcard.
 6. Making a plan signals nothing, and no process can write itself into a plan.
-7. Every entry is reported once, and as signaled only if its signal was sent.
+7. Every entry is reported once, and as signaled just if its signal was sent, even when I interrupt.
 
 ## Other rules
 - An entry that passes every check can still be refused by the kernel. It's reported as `failed`,
@@ -37,6 +34,9 @@
 - Parentage and activity are read once, before the first signal, so that ending a parent doesn't
   spare its children. All else is read again just before each signal. Signals go in the plan's
   order, which has parents first, and the report is printed after the last.
+- An entry that's being checked when an interrupt comes is finished, and so may be signaled.
+- A signal that `apply` was started to ignore, as under `nohup`, is no interrupt. If it can't catch
+  signals, for want of a thread or a descriptor, it still applies the plan, and one ends it at once.
 - If the root has exited, every entry that's still running has left the tree. A process also isn't
   found in the tree if one above it exits, or can't be read, while the tree is being read.
 - A program is the same if its file's device and inode and the kernel's name for the process are.

@@ -70,9 +70,14 @@ process 1, those that sigplan is running under, and any whose program can't be r
 | `gone` | It has exited, or is exiting. |
 | `changed` | It was skipped, for the reason given: its start time or program differs, it can't be found in the tree, it no longer matches, or that can't be told. |
 | `failed` | The kernel refused the signal. |
+| `untried` | sigplan was interrupted before it reached this entry, which was sent nothing. |
 
 The exit code is 1 if any entry was `changed` or `failed`, 2 for a mistake or an error before any
 signal, 3 if output was lost, and otherwise 0.
+
+Once it has read the plan, `apply` answers INT (Ctrl-C), TERM or HUP by starting no further entry and
+printing the whole report. It then ends by that signal. During the watch, that leaves every entry
+untried. A second Ctrl-C may still lose the report, and so may a stuck reader, which is given 5 s.
 
 From Linux 5.3, a signal can't reach a process that reuses the pid after the check. But Linux can't
 check and signal in one step, so a process that execs in the instant between them still gets it.
@@ -111,14 +116,17 @@ Applying:
 - Just before its signal, the process was read again, had the planned start time and program, and
   matched the plan's query. Its place in the tree, its activity and its ancestors were read earlier
   in the same run. An entry that passes these checks is always tried.
-- Each entry is handled once, and the report has a line with its pid and its own outcome. That's
-  `signaled` just if the kernel accepted its signal, and `failed` just if the kernel refused it.
-  It's `gone` just if it was seen to have exited, and otherwise `changed`, for a reason that's true.
+- Before each entry, sigplan asks whether it has been interrupted, and once it has, starts no more.
+  Those are the only entries that are `untried`.
+- Each other entry is handled once. The report has a line for every entry, with its pid and its own
+  outcome. That's `signaled` just if the kernel accepted its signal, and `failed` just if the kernel
+  refused it. It's `gone` just if it was seen to have exited, and otherwise `changed`, for a reason
+  that's true.
 - An exit is looked for after the last reading of a process's properties. A process that's missing
   from /proc is only `gone` if the kernel agrees.
-- Once the report is printed, the exit code is 1 just if an entry was `changed` or `failed`. The
-  only error that can follow a signal is lost output. A crash isn't ruled out. That, or Ctrl-C,
-  would lose the report.
+- Once the report is printed, the exit code is 1 just if an entry was `changed` or `failed`, unless
+  sigplan was interrupted. The only error that can follow a signal is lost output. A crash isn't
+  ruled out, and would lose the report.
 
 ### Checked on every run
 
@@ -135,9 +143,10 @@ The proofs take what the kernel returns as given, and stop at these jobs:
 - Telling whether a process that has several threads is exiting.
 - Finding every process. The search of a listing is proved to miss no descendant, but making that
   listing and then reading each descendant are only tested.
+- Catching an interrupt, cutting the watch short, and ending by the signal.
 - Finding near misses, and the wording of a plan's comments and of the report's reasons and totals.
 
 The tests use a fake /proc. One compares both commands with a plain model, on generated trees,
-queries and changes, and others make each read fail, or make a target exit before each read. The
-scripts in test/ use real processes. Denied access, `hidepid` and threads are only tested on the
-fake.
+queries and changes, and others make each read fail, or make a target exit or an interrupt come
+before each read. The scripts in test/ use real processes. Denied access, `hidepid` and threads are
+only tested on the fake.

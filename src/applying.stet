@@ -1,6 +1,9 @@
 // Applies a plan. This is the only module that may send a signal.
 import system { FsError }
+import tasks
 import unix { ProcessControl }
+import ./activity { Window }
+import ./interrupts { Interrupts }
 import ./matching { Verdict, judge }
 import ./plan { Plan, Terms }
 import ./process { Process }
@@ -8,7 +11,7 @@ import ./procfs
 import ./selection { Target }
 import ./survey { Survey }
 
-pub type Outcome = signaled | gone | changed(Change) | failed(FsError)
+pub type Outcome = signaled | gone | changed(Change) | failed(FsError) | untried
 
 // Why an entry is skipped, though a process has its pid.
 pub table Change  | explanation: Str {
@@ -25,15 +28,29 @@ pub table Change  | explanation: Str {
 pub data OtherBoot {}
 
 // Returns an outcome for each of the plan's targets, in order.
-pub fn apply(plan: Plan) -> List<Outcome> {
+pub fn apply(plan: Plan, interrupts: Interrupts) -> List<Outcome> {
   claim if succeeds { result.size == plan.targets.size }
 
-  // Each entry is handled once, in the plan's order, and its outcome goes in its own place.
+  // Each entry is handled once, in the plan's order, and its outcome goes in its own place. Just
+  // those that weren't reached are untried.
   claim before apply_entry(target, _, _) { plan.targets.get(apply_entry.calls.size) == target }
   claim if succeeds {
-    apply_entry.calls.size == result.size
-      and every at, outcome in result { apply_entry.calls[at].result == outcome }
+    apply_entry.calls.size <= result.size and every at, outcome in result {
+      if at < apply_entry.calls.size {
+        apply_entry.calls[at].result == outcome and outcome != :untried
+      } else {
+        outcome == :untried
+      }
+    }
   }
+
+  // Before each entry it's asked afresh whether an interrupt has come, and nothing else stops it.
+  claim before apply_entry(_, _, _) {
+    Interrupts.has_come.calls.size == apply_entry.calls.size + 1
+      and not Interrupts.has_come returned true
+  }
+
+  claim if succeeds and result.has(:untried) { Interrupts.has_come returned true }
 
   // If it fails, there's no report, so there mustn't have been a signal.
   claim if fails { ProcessControl.signal_exact never called }
@@ -56,10 +73,10 @@ pub fn apply(plan: Plan) -> List<Outcome> {
 
   // The tree is read afresh, and with the plan's own watch if the query asks about activity.
   claim before apply_entry(_, _, seen) {
-    last survey.look(root, window) returned fresh
+    last survey.look(root, watched) returned fresh
       and identical(fresh, seen)
       and root == plan.terms.root
-      and (window == plan.terms.window or not plan.terms.query.needs_activity())
+      and (watched == plan.terms.window or not plan.terms.query.needs_activity())
   }
 
   terms = plan.terms
@@ -67,12 +84,20 @@ pub fn apply(plan: Plan) -> List<Outcome> {
 
   // Parentage and activity are settled before the first signal. Otherwise a signal that ends a
   // parent would orphan the children that are listed after it, and so spare them.
-  seen = survey.look(terms.root, if terms.query.needs_activity() { terms.window } else { none })
+  window: Window? = if terms.query.needs_activity() { terms.window } else { none }
+  seen = tasks.cancel_when(() => survey.look(terms.root, window), () => interrupts.wait()) catch e {
+    if interrupts.has_come() { return List.filled(plan.targets.size, Outcome.untried) }
+    fail e
+  }
 
   var outcomes = List<Outcome>()
   for done, target in plan.targets {
     invariant outcomes.size == done and apply_entry.calls.size == done
-    invariant every at, outcome in outcomes { apply_entry.calls[at].result == outcome }
+    invariant Interrupts.has_come.calls.size == done and not Interrupts.has_come returned true
+    invariant every at, outcome in outcomes {
+      apply_entry.calls[at].result == outcome and outcome != :untried
+    }
+
     invariant every at, outcome in outcomes {
       if outcome == :signaled { was_signaled(plan.targets[at]) }
     }
@@ -80,10 +105,11 @@ pub fn apply(plan: Plan) -> List<Outcome> {
     invariant outcomes.count(outcome => outcome is :signaled)
       == ProcessControl.signal_exact.calls.count(call => call.result is :done)
 
+    if interrupts.has_come() { break }
     outcomes.push(apply_entry(target, terms, seen))
   }
 
-  outcomes
+  outcomes + List.filled(plan.targets.size - outcomes.size, Outcome.untried)
 }
 
 spec fn was_signaled(target: Target) -> Bool {

@@ -1,12 +1,15 @@
 import io
+import sockets { FakeSignals }
 import system { FakeDisk }
 import unix { FakeProcess }
 import ./fake_linux { Task, boot, spawn, write }
+import ./interrupts { put_off }
 import ./planning
 import ./syntax
 
 with Fs, Disk, FileInfo, FileControl = FakeDisk.new()
 with unix.Process, ProcessControl = FakeProcess { live_pids: [10, 20, 21, 22, 30, 40, 50] }
+with Signals = FakeSignals.new()
 
 fn worker(pid: Int) -> Task { Task { pid, arguments: ["worker"] } }
 
@@ -32,7 +35,7 @@ fn reap(pid: Int) {
 test "each target gets the plan's signal, and a newer match gets none" {
   planned = plan_for()
   spawn(worker(22))
-  expect apply(planned) == [:signaled, :signaled]
+  expect apply(planned, put_off()) == [:signaled, :signaled]
   expect signaled() == [20, 21]
   expect ProcessControl.sent_signals.all(signal => signal.what == :usr1 and not signal.group)
 }
@@ -74,7 +77,7 @@ test "an entry that's gone or changed is skipped, and the next is still signaled
   planned = plan_for()
   event = each(Event.all)
   event.happen()
-  expect apply(planned) == [event.outcome, :signaled]
+  expect apply(planned, put_off()) == [event.outcome, :signaled]
   expect signaled() == [21]
 }
 
@@ -83,46 +86,61 @@ test "outcomes follow the plan's order, even if the reviewer has changed it" {
   planned.targets.reverse()
   event = each(Event.all)
   event.happen()
-  expect apply(planned) == [:signaled, event.outcome]
+  expect apply(planned, put_off()) == [:signaled, event.outcome]
 }
 
 test "nothing is in the tree once its root has gone, even if the root's pid is reused" {
   planned = plan_for()
   if each(true, false) { reap(10) } else { spawn(Task { ..make, started: 15 }) }
-  expect apply(planned) == [:changed(:not_in_tree), :changed(:not_in_tree)]
+  expect apply(planned, put_off()) == [:changed(:not_in_tree), :changed(:not_in_tree)]
   expect signaled().is_empty()
 }
 
 test "parentage is checked afresh" {
   planned = plan_for("parent program is make")
   spawn(Task { ..make, program: "/usr/bin/bash" })
-  expect apply(planned) == [:changed(:no_match), :changed(:no_match)]
+  expect apply(planned, put_off()) == [:changed(:no_match), :changed(:no_match)]
 }
 
 test "activity is watched afresh" {
   planned = plan_for("arg is worker and not active")
   spawn(Task { ..worker(20), state: "R" })
-  expect apply(planned) == [:changed(:no_match), :signaled]
+  expect apply(planned, put_off()) == [:changed(:no_match), :signaled]
 }
 
 test "a plan from another boot is refused" {
   planned = plan_for()
   write("/proc/sys/kernel/random/boot_id", "second-boot\n")
-  expect apply(planned) fails OtherBoot {}
+  expect apply(planned, put_off()) fails OtherBoot {}
   expect signaled().is_empty()
 }
 
 test "a pid that's reused between the check and the signal isn't signaled" {
   planned = plan_for()
   ProcessControl.start_times[20] = 99
-  expect apply(planned) == [:gone, :signaled]
+  expect apply(planned, put_off()) == [:gone, :signaled]
   expect signaled() == [21]
 }
 
 test "a signal that the kernel refuses isn't reported as sent" {
   planned = plan_for()
   ProcessControl.signal_exact.answer_next(:failed(:denied))
-  expect apply(planned) == [:failed(:denied), :signaled]
+  expect apply(planned, put_off()) == [:failed(:denied), :signaled]
+}
+
+test "an interrupt during the watch leaves every entry untried, at once" {
+  var planned = plan_for("arg is worker and not active")
+  planned.terms.window = 1h
+  began = Clock.monotonic()
+  Signals.after(10s, :int)
+  expect apply(planned, put_off()) == [:untried, :untried]
+  expect signaled().is_empty() and Clock.monotonic() - began < 11s
+}
+
+test "a plan is still applied if interrupts can't be caught" {
+  planned = plan_for("arg is worker and not active")
+  Signals.catch.answer_next(:failed(:too_many))
+  expect apply(planned, put_off()) == [:signaled, :signaled]
 }
 
 // Changes process 21 after the survey, as the signal to an earlier entry might.

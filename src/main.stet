@@ -5,6 +5,7 @@ import system
 import unix
 import ./activity { Window }
 import ./applying
+import ./interrupts
 import ./plan
 import ./planning
 import ./procfs
@@ -104,7 +105,7 @@ fn run_plan(query_text: Str, options: PlanOptions) -> u8 {
 // Nothing is printed until the last signal, so that a slow reader can't let the checks go stale.
 fn run_apply(file: cli.File) -> u8 {
   // The plan that's applied is the one in the file, and it's applied once.
-  claim before applying.apply(reviewed) {
+  claim before applying.apply(reviewed, _) {
     not applying.apply called
       and last io.read(path, _) returned contents
       and path == file.path()
@@ -114,18 +115,24 @@ fn run_apply(file: cli.File) -> u8 {
   }
 
   // What's printed is the report of what was done, and the exit code is 0 unless an entry was
-  // skipped or refused.
+  // skipped, refused or untried.
   claim if succeeds {
-    last applying.apply(reviewed) returned outcomes
+    last applying.apply(reviewed, _) returned outcomes
       and io.printed() == summary.format(reviewed, outcomes).join("")
-      and result == if outcomes.any(outcome => outcome is :changed(_) | :failed(_)) { 1 } else { 0 }
+      and result
+        == if outcomes.any(outcome => outcome is :changed(_) | :failed(_) | :untried) {
+          1
+        } else {
+          0
+        }
   }
 
   // Any other failure comes before the first signal.
   claim if fails and not fails LostOutput(_) { unix.ProcessControl.signal_exact never called }
 
   reviewed = plan.parse(io.read(file.path()))
-  outcomes = applying.apply(reviewed)
+  held = interrupts.put_off()  // This lasts until the report has been printed.
+  outcomes = applying.apply(reviewed, held)
   print(summary.format(reviewed, outcomes).join(""))
   if outcomes.all(outcome => outcome is :signaled | :gone) { 0 } else { 1 }
 }

@@ -23,6 +23,7 @@ pub spec fn reports(line: [u8], target: Target, outcome: Outcome) -> Bool {
     :gone => "gone     "
     :changed(_) => "changed  "
     :failed(_) => "failed   "
+    :untried => "untried  "
   }
 
   line.starts_with(word + signed_decimal(target.pid) + " ") and line.ends_with("\n")
@@ -37,6 +38,7 @@ fn format_entry(target: Target, outcome: Outcome) -> Text {
     :gone => "gone     {name}\n"
     :changed(change) => "changed  {name}: {change.explanation}\n"
     :failed(reason) => "failed   {name}: {reason}\n"
+    :untried => "untried  {name}\n"
   }
 }
 
@@ -45,6 +47,9 @@ fn format_totals(outcomes: [Outcome]) -> Text {
   gone = outcomes.count(outcome => outcome is :gone)
   changed = outcomes.count(outcome => outcome is :changed(_))
   failed = outcomes.count(outcome => outcome is :failed(_))
-  totals = "{signaled} signaled, {gone} gone, {changed} changed"
-  if failed > 0 { "{totals}, {failed} failed" } else { totals }
+  untried = outcomes.count(outcome => outcome is :untried)
+  var totals = "{signaled} signaled, {gone} gone, {changed} changed"
+  if failed > 0 { totals.add(", {failed} failed") }
+  if untried > 0 { totals.add(", {untried} untried") }
+  totals
 }
