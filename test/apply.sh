@@ -77,6 +77,41 @@ for pid in $struck_out $execs $moves $newcomer; do
   expect_killed_by TERM "$pid"
 done
 
+# A script that execs another keeps its file and its name, but one that retitles itself is the same.
+mkdir job
+mkfifo job/go job/ready
+printf '%s\n' '#!/usr/bin/env bash' 'echo > ready; read -r < go; exec ./migrate.sh' > job/wait.sh
+printf '%s\n' '#!/usr/bin/env bash' 'echo > ready; read -rt 300 <> ../silence' > job/migrate.sh
+cat > job/retitle.sh << 'END'
+#!/usr/bin/env bash
+echo > ready; read -r < go
+exec 3<> /proc/self/mem
+printf idle | dd bs=1 seek="$(cut -d ' ' -f 48 /proc/$$/stat)" conv=notrunc status=none >&3
+echo > ready; read -rt 300 <> ../silence
+END
+chmod +x job/*.sh
+
+# Plans for the script $1 while it waits, and then lets it go on.
+plan_and_release() {
+  (cd job && exec "./$1") &
+  script=$!
+  read -r < job/ready
+  "$PROGRAM" plan --root $script --signal USR1 'folder is job' > scripted
+  echo > job/go
+  read -r < job/ready
+}
+
+plan_and_release wait.sh
+expect_exit 1 "$PROGRAM" apply scripted
+expect_text out "changed  $script bash: it's running another program"
+kill -TERM $script
+expect_killed_by TERM $script
+
+plan_and_release retitle.sh
+expect_text /proc/$script/cmdline idle
+expect_exit 0 "$PROGRAM" apply scripted
+expect_killed_by USR1 $script
+
 # A whole family is signaled, though the root's death orphans the rest.
 bash -c 'for _ in 1 2 3 4 5 6 7 8; do sleep 60 & done; jobs -p > pids; mv pids children; wait' &
 family=$!
