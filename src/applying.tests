@@ -81,6 +81,17 @@ test "an entry that's gone or changed is skipped, and the next is still signaled
   expect signaled() == [21]
 }
 
+test "whatever its command line becomes, a match is signaled just if it hasn't done an exec" (
+  arguments: List<Text>,
+  new_stack: u32,
+) {
+  planned = plan_for("parent pid is 10")
+  has_execed = each(true, false)
+  stack = if has_execed { each(0, 7001 + Int(new_stack)) } else { 7000 }  // It's 0 during an exec.
+  spawn(Task { pid: 20, arguments, stack })
+  expect apply(planned, put_off())[0] == if has_execed { :changed(:program) } else { :signaled }
+}
+
 test "outcomes follow the plan's order, even if the reviewer has changed it" {
   var planned = plan_for()
   planned.targets.reverse()

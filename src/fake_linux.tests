@@ -14,6 +14,7 @@ pub data Task {
   state: Text = "S",
   threads: Int = 1,
   cpu_ticks: Int = 0,
+  stack: Int = 7000,  // where its stack begins, which each exec changes, or 0 if that isn't shown
 }
 
 // The steps of a thread's end, with the flags and pending signals that its stat file then shows.
@@ -32,7 +33,7 @@ fn stat_line_at(stage: Stage, task: Task) -> Text {
   name = task.name else copy (task.program.cut_last('/').1 else "")
   "{task.pid} ({name}) {task.state} {task.parent} 10 10 0 -1 {stage.flags} 140 0 0 0 "
     + "{task.cpu_ticks} 0 0 0 20 0 {task.threads} 0 {task.started else task.pid} 2990080 420 "
-    + "18446744073709551615 0 0 0 0 0 {stage.pending} 0 6\n"
+    + "18446744073709551615 0 0 {task.stack} 0 0 {stage.pending} 0 6\n"
 }
 
 // Sets up a machine on which init runs a shell, 40, which runs this program, 4242.

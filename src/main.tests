@@ -235,7 +235,7 @@ test "whichever read an interrupt comes before, no entry is begun after it, and 
 }
 
 // What may happen to a job while the plan is being reviewed.
-type Event = struck_out | exits | loses_its_pid | is_orphaned | becomes(Traits)
+type Event = struck_out | exits | loses_its_pid | is_orphaned | execs | becomes(Traits)
 
 // The first job is the root. Each slot picks a parent among the jobs before it, or else init.
 fn machine_of(jobs: [(Slot, Traits)]) -> Machine {
@@ -258,6 +258,7 @@ fn after_events(planned: Machine, events: [(Slot, Event)]) -> Machine {
       :exits => _ = machine.swap_remove(pid)
       :loses_its_pid => machine[pid] = Job { ..planned[pid], started: 100 + pid }
       :is_orphaned => machine[pid] = Job { ..planned[pid], parent: 1 }
+      :execs => machine[pid] = Job { ..planned[pid], execs: 1 }
       :becomes(traits) => machine[pid] = Job { ..planned[pid], traits }
     }
   }

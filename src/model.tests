@@ -14,7 +14,7 @@ pub type Secret = nothing | cwd | cmdline | exe
 pub type Slot = Int where 0 <= it <= 4
 
 pub data Traits { program: Name, argument: Name, folder: Folder, is_busy: Bool, secret: Secret }
-pub data Job { parent: Int, started: Int, traits: Traits }
+pub data Job { parent: Int, started: Int, traits: Traits, execs: Int = 0 }
 
 // The jobs by pid. The tree's root is 10.
 pub type Machine = Map<Int, Job>
@@ -30,6 +30,7 @@ pub fn Job.task(self, pid: Int) -> Task {
     arguments: ["run", @traits.argument.name],
     folder: @traits.folder.path,
     state: if @traits.is_busy { "R" } else { "S" },
+    stack: 7000 + @execs,
   }
 }
 
@@ -129,8 +130,9 @@ pub fn is_near_miss(machine: Machine, pid: Int, question: Question) -> Bool {
 // Returns the word that a target's line in the report begins with.
 pub fn outcome(planned: Machine, current: Machine, pid: Int, question: Question) -> Text {
   job = current.get(pid) else return "gone"
-  is_same =
-    job.started == planned[pid].started and job.traits.program == planned[pid].traits.program
+  is_same = job.started == planned[pid].started
+    and job.execs == planned[pid].execs
+    and job.traits.program == planned[pid].traits.program
   has_root = current.get(root)?.started == planned[root].started
   if is_same and has_root and is_target(current, pid, question) { "signaled" } else { "changed" }
 }
