@@ -1,10 +1,6 @@
 # Notes
 
 ## Open questions
-- Is a script a program? Here its interpreter is. So `not program is ./backup.sh` doesn't spare that
-  script, and a process that execs another script is still signaled if the kernel's name for it is
-  the same: with `#!/usr/bin/env bash`, or if the names share their first 15 bytes. A plan could
-  record the command line too, but would then skip every process that retitles itself.
 - Should `program is NAME` also match the name that a process was started by? Here it doesn't, so
   `not program is python3` doesn't spare a process whose file is python3.11. It would be safer when
   negated, but a process can choose that name.
@@ -14,7 +10,8 @@
 
 ## Rules that must always hold
 1. Nothing is signaled unless it's in the plan that I reviewed, even if it matches now.
-2. A process whose start time or program has changed isn't signaled.
+2. A process whose start time or program has changed isn't signaled. Any exec is a change of
+   program, within the limit that README.md gives.
 3. A process that no longer matches, or has left the tree, isn't signaled.
 4. What can't be read never makes a process match, however I negate it.
 5. Part of a name never matches, unless I wrote a wildcard.
@@ -39,8 +36,9 @@
   signals, for want of a thread or a descriptor, it still applies the plan, and one ends it at once.
 - If the root has exited, every entry that's still running has left the tree. A process also isn't
   found in the tree if one above it exits, or can't be read, while the tree is being read.
-- A program is the same if its file's device and inode and the kernel's name for the process are.
-  So deleting or upgrading the file isn't a change, but a process that renames itself has changed.
+- A program is the same if its file's device and inode, the kernel's name for the process and any
+  `stack` that the plan gives are. So deleting or upgrading the file isn't a change, but a process
+  that renames itself has changed. So has one that no longer shows a stack, as it's in an exec.
 - A process is gone once its main thread is exiting and every other is exiting or being killed,
   though it may still be freeing its memory. So a zombie is gone.
 - A pid that another process has taken is reported as changed, or as gone if that happens between

@@ -42,7 +42,7 @@ negation. `unknown or yes` is yes, and `unknown and no` is no. Only yes is a mat
 
 The plan is plain text. After the query, it has an entry for each match and each near miss:
 
-    target 812 sleep started 101225 device 65024 inode 247766
+    target 812 sleep started 101225 device 65024 inode 247766 stack 140727812444576
     #   command  sleep 300
     #   program  /usr/bin/sleep
     #   folder   /home/ann
@@ -74,6 +74,14 @@ process 1, those that sigplan is running under, and any whose program can't be r
 
 The exit code is 1 if any entry was `changed` or `failed`, 2 for a mistake or an error before any
 signal, 3 if output was lost, and otherwise 0.
+
+A target that has done an exec is running another program, even if the file and the name are the
+same, as when one script execs another. One that has only rewritten its command line is not. sigplan
+tells by `stack`, the address at which the process's stack begins, which Linux picks at random in
+each exec. It can miss an exec if that address repeats, which is rare unless address randomization
+is off (`setarch -R`, a debugger, or `kernel.randomize_va_space=0`). Then the file and the name
+decide. So they do if the `target` line has no `stack`, because an earlier version wrote it or the
+kernel showed none.
 
 Once it has read the plan, `apply` answers INT (Ctrl-C), TERM or HUP by starting no further entry and
 printing the whole report. It then ends by that signal. During the watch, that leaves every entry
@@ -113,9 +121,9 @@ Applying:
   pid that its line shows. No pid is there twice.
 - Every signal is the plan's own, and goes to a pid and start time that the plan lists. The plan has
   this boot's id.
-- Just before its signal, the process was read again, had the planned start time and program, and
-  matched the plan's query. Its place in the tree, its activity and its ancestors were read earlier
-  in the same run. An entry that passes these checks is always tried.
+- Just before its signal, the process was read again, had the planned start time, file and name and
+  any planned `stack`, and matched the plan's query. Its place in the tree, its activity and its
+  ancestors were read earlier in the same run. An entry that passes these checks is always tried.
 - Before each entry, sigplan asks whether it has been interrupted, and once it has, starts no more.
   Those are the only entries that are `untried`.
 - Each other entry is handled once. The report has a line for every entry, with its pid and its own
@@ -140,6 +148,7 @@ The proofs take what the kernel returns as given, and stop at these jobs:
   nothing else.
 - Reading a plan's header, and the start time and program in a `target` line.
 - Choosing the files in /proc, reading the fields of a stat file, and working out age and activity.
+- Telling an exec by the stack's address, which rests on what Linux does.
 - Telling whether a process that has several threads is exiting.
 - Finding every process. The search of a listing is proved to miss no descendant, but making that
   listing and then reading each descendant are only tested.

@@ -128,7 +128,7 @@ fn apply_entry(target: Target, terms: Terms, seen: Survey) -> Outcome {
       and last procfs.inspect(pid) returned sighting
       and sighting is :running(process)
       and process.started == target.started
-      and process.program == :known(target.program)
+      and runs_planned_program(target, process)
       and still_matches(target, process, terms, seen)
   }
 
@@ -175,8 +175,16 @@ fn apply_entry(target: Target, terms: Terms, seen: Survey) -> Outcome {
 
 spec fn is_unchanged(target: Target, process: Process, terms: Terms, seen: Survey) -> Bool {
   process.started == target.started
-    and process.program == :known(target.program)
+    and runs_planned_program(target, process)
     and still_matches(target, process, terms, seen)
+}
+
+spec fn runs_planned_program(target: Target, process: Process) -> Bool {
+  process.program is :known(program)
+    and program.name == target.program.name
+    and program.device == target.program.device
+    and program.inode == target.program.inode
+    and (target.program.stack is none or program.stack == target.program.stack)
 }
 
 // Whether the process is in the plan's tree, and what can be read of it shows that it matches.
@@ -208,7 +216,7 @@ spec fn has_changed(
 ) -> Bool {
   match change {
     :start_time => process.started != target.started
-    :program => process.program is :known(program) and program != target.program
+    :program => process.program is :known(_) and not runs_planned_program(target, process)
     :unknown_program => process.program is :unreadable(_)
     :hidden => false
     :not_in_tree => verdict_in_tree(target, process, terms, seen) is none
@@ -226,7 +234,7 @@ fn find_change(target: Target, process: Process, terms: Terms, seen: Survey) -> 
 
   if process.started != target.started { return :start_time }
   :known(program) = process.program else return :unknown_program
-  if program != target.program { return :program }
+  if not program.is_still(target.program) { return :program }
 
   _ = seen.find(terms.root, terms.root_started) else return :not_in_tree
   member = seen.find(target.pid, target.started) else return :not_in_tree

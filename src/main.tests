@@ -142,6 +142,24 @@ test "a target that the reviewer struck out is spared" {
   expect signaled() == [21]
 }
 
+test "a plan with no stacks, as earlier versions wrote, goes by each program's file and name" {
+  save_plan()
+  io.save("p", io.read_text("p").replace(" stack 7000", ""))
+  spawn(Task { pid: 20, arguments: ["worker"], stack: 8000 })
+  spawn(Task { pid: 21, arguments: ["worker"], program: "/opt/sleep" })
+  expect sigplan("apply p").output
+    == "signaled 20 sleep\n"
+      + "changed  21 sleep: it's running another program\nSIGTERM: 1 signaled, 0 gone, 1 changed\n"
+}
+
+test "a process whose stack the kernel doesn't show is still planned and signaled" {
+  start_workers()
+  spawn(Task { pid: 20, arguments: ["worker"], stack: 0 })
+  expect not sigplan("plan -r 10 'pid is 20'").output.contains("stack")
+  expect sigplan("plan -r 10 -o p 'pid is 20'").exit_code == 0
+  expect sigplan("apply p").exit_code == 0 and signaled() == [20]
+}
+
 test "a plan for a deeply nested query can be applied" {
   start_workers()
   query = "pid is 5 or age > 0s and (".repeat(600) + "age > 0s" + ")".repeat(600)

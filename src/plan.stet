@@ -13,7 +13,7 @@ import ./syntax
 import ./words { SyntaxError, is_one_line, quote }
 
 const first_line = "sigplan 1"
-const target_form = "PID NAME started TICKS device NUMBER inode NUMBER"
+const target_form = "PID NAME started TICKS device NUMBER inode NUMBER [stack NUMBER]"
 
 // Pids and start times only mean something within one boot, which `boot` names.
 pub data Terms {
@@ -92,8 +92,9 @@ fn format_target(target: Target) -> Text {
   claim is_one_line(result) and result.starts_with("target") and names(result, target)
 
   program = target.program
+  stack = if program.stack is some(address) { " stack {address}" } else { "" }
   "target {target.pid} {quote(program.name)} started {target.started} "
-    + "device {program.device} inode {program.inode}"
+    + "device {program.device} inode {program.inode}{stack}"
 }
 
 fn add_line(edit text: Text, line: Str) {
@@ -246,11 +247,17 @@ fn parse_targets(lines: [Line]) -> List<Target> {
 }
 
 fn parse_target(fields: [Str]) -> Target? {
-  [pid, name, "started", started, "device", device, "inode", inode] = fields else return none
+  [pid, name, "started", started, "device", device, "inode", inode, ..] = fields else return none
+  stack: Int? = match fields[8..] {
+    [] => none
+    ["stack", address] => try address.to_int()
+    else => return none
+  }
+
   Target {
     pid: try TargetPid.of(try pid.parse_digits(10)),
     started: try started.to_int(),
-    program: Program { name, device: try device.to_int(), inode: try inode.to_int() },
+    program: Program { name, device: try device.to_int(), inode: try inode.to_int(), stack },
   }
 }
 

@@ -27,7 +27,8 @@ fn refusal(from: Str, to: Str) -> Text {
   "accepted"
 }
 
-const bad_target = "expected `target PID NAME started TICKS device NUMBER inode NUMBER`"
+const bad_target =
+  "expected `target PID NAME started TICKS device NUMBER inode NUMBER [stack NUMBER]`"
 
 test "a mistake anywhere makes the plan invalid" {
   expect refusal("sigplan 1", "sigplan 2") == "it doesn't begin with `sigplan 1`"
@@ -43,6 +44,8 @@ test "a mistake anywhere makes the plan invalid" {
     == "line 7: expected `and` or `or`, but found active"
   expect refusal("target 30", each("target 1", "target 0", "target -30")) == "line 9: {bad_target}"
   expect refusal("inode 77", "inode 77 # not this one") == "line 9: {bad_target}"
+  expect refusal("inode 77", "inode 77 {each("stack", "stack x", "stack 1 2", "heap 1")}")
+    == "line 9: {bad_target}"
   expect refusal("#   yes      not active", "signal KILL") == "line 10: {bad_target}"
   expect refusal("# target 31", "target 30") == "line 11: process 30 is listed twice"
   expect parse([0xff]) fails InvalidPlan { message: "it isn't UTF-8 text" }

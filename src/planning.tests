@@ -41,7 +41,7 @@ test "a plan explains each match and each near miss" {
     watch 1s
     where arg is worker and folder under /srv/app
 
-    target 20 sleep started 20 device {file.device} inode {file.inode}
+    target 20 sleep started 20 device {file.device} inode {file.inode} stack 7000
     #   command  worker
     #   program  /usr/bin/sleep
     #   folder   /srv/app

@@ -14,9 +14,17 @@ pub table Reason | explanation: Str {
 
 // The program that a process runs. The file is named by its device and inode, which stay the same
 // if it's renamed or deleted. The kernel's name for the process tells apart commands that share a
-// file, and some scripts that share an interpreter: not those that are run through `env`, or whose
-// names begin with the same 15 bytes.
-pub data Program { name: Text, device: Int, inode: Int }
+// file.
+//
+// `stack` is the address at which the process's stack begins. Linux picks that at random in each
+// exec, so it tells apart two runs of one file, such as two scripts. It's none if the kernel
+// doesn't show it, or a plan doesn't give it.
+pub data Program { name: Text, device: Int, inode: Int, stack: Int? = none }
+
+// The kernel shows no stack in the middle of an exec, so losing one is a change too.
+pub fn Program.is_still(self, earlier: Program) -> Bool {
+  self == Program { ..earlier, stack: earlier.stack else @stack }
+}
 
 // What a process did while it was watched. `cpu` is the total of its threads.
 pub data Activity { watched: Duration, cpu: Duration, has_run: Bool }

@@ -26,6 +26,7 @@ pub data Stat {
   started: Int,
   cpu: Duration,
   threads: Int,
+  stack: Int?,
   stage: Stage,
 }
 
@@ -107,6 +108,7 @@ fn parse_stat(bytes: [u8]) -> Stat? {
   (head, some(rest)) = bytes.cut('(') else return none
   (name, some(tail)) = rest.cut_last(')') else return none
   fields = tail.words().list()
+  stack = stat_field(fields, 28)
   Stat {
     pid: try head.trim().parse_digits(10),
     name: system.decode_file_name(name),
@@ -114,6 +116,7 @@ fn parse_stat(bytes: [u8]) -> Stat? {
     started: try stat_field(fields, 22),
     cpu: tick * (try stat_field(fields, 14)) + tick * (try stat_field(fields, 15)),
     threads: try stat_field(fields, 20),
+    stack: if stack == 0 { none } else { stack },
     stage: stage_of(try stat_field(fields, 9), try stat_field(fields, 31)),
   }
 }
@@ -136,6 +139,13 @@ pub fn inspect(pid: Int) -> Sighting<Process> {
     } and stat.calls.size == 2
   }
 
+  // A known program has the name and the stack that both readings showed.
+  claim if result is :running(process) and process.program is :known(program) {
+    every stat(_) returned sighting {
+      sighting is :running(found) and found.name == program.name and found.stack == program.stack
+    }
+  }
+
   // It's gone if it has exited, or if another process took its pid between the two readings.
   claim (result is :gone)
     == (stat returned :gone or any stat(_) returned earlier {
@@ -146,7 +156,7 @@ pub fn inspect(pid: Int) -> Sighting<Process> {
     })
 
   // An exit makes a reading fail, so after every reading, it's asked whether the process is there.
-  claim after read_program(_, _) returned _ { stat called }
+  claim after read_program(_) returned _ { stat called }
   claim after read_link(_) returned _ { stat called }
   claim after read_arguments(_) returned _ { stat called }
 
@@ -154,7 +164,7 @@ pub fn inspect(pid: Int) -> Sighting<Process> {
   claim if result is :running(process) {
     (any read_link(_) returned path { path == process.folder })
       and (process.program is :unreadable(_)
-        or every read_program(_, _) returned program { program == process.program })
+        or every read_program(_) returned program { program == process.program })
       and (process.program_path is :unreadable(_)
         or any read_link(_) returned path { path == process.program_path })
       and (process.arguments is :unreadable(_)
@@ -172,21 +182,21 @@ pub fn inspect(pid: Int) -> Sighting<Process> {
     started: first.started,
     name: first.name,
     age: since_boot() - tick * first.started,
-    program: read_program(pid, first.name),
+    program: read_program(first),
     program_path: read_link("/proc/{pid}/exe"),
     folder: read_link("/proc/{pid}/cwd"),
     arguments: read_arguments(pid),
     activity: :unreadable(:not_watched),
   }
 
-  program_again = read_program(pid, first.name)
+  program_again = read_program(first)
   last = match stat(pid) {
     :running(found) if found.started == first.started => found
     :running(_) | :gone => return :gone
     :hidden(reason) => return :hidden(reason)
   }
 
-  if program_again != process.program or last.name != first.name {
+  if program_again != process.program or last.name != first.name or last.stack != first.stack {
     process.program = :unreadable(:unsteady)
     process.program_path = :unreadable(:unsteady)
     process.arguments = :unreadable(:unsteady)
@@ -235,20 +245,28 @@ fn status_field(status: [u8], name: Str) -> [u8]? {
 
 fn since_boot() -> Duration { 1us * (unix.Process.read_clock(:since_boot) / 1000) }
 
-fn read_program(pid: Int, name: Str) -> Reading<Program> {
+fn read_program(process: Stat) -> Reading<Program> {
   claim if result is :known(program) {
     last file_details.metadata returned found
       and found is some(file)
-      and program == Program { name, device: file.device, inode: file.inode }
+      and program.name == process.name
+      and program.device == file.device
+      and program.inode == file.inode
+      and program.stack == process.stack
   }
 
-  link: Path = "/proc/{pid}/exe"
+  link: Path = "/proc/{process.pid}/exe"
   found = file_details.metadata(link.any_links(), true) catch e {
     return :unreadable(reason_for(e))
   }
 
   file = found else return :unreadable(:missing)
-  :known(Program { name, device: file.device, inode: file.inode })
+  :known(Program {
+    name: process.name,
+    device: file.device,
+    inode: file.inode,
+    stack: process.stack,
+  })
 }
 
 // This fails unless the path that the kernel gives still leads to the same file, so a deleted

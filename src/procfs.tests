@@ -21,6 +21,7 @@ test "a real stat line is read" {
     started: 12796,
     cpu: 120ms,
     threads: 1,
+    stack: 140727812444576,
     stage: :alive,
   }
 
@@ -193,7 +194,7 @@ test "a thread that's read just as it takes its SIGKILL isn't taken to be alive"
 
 test "a process that execs while it's read has an unknown program and arguments" {
   spawn(Task { pid: 30 })
-  first_seen_as(Task { pid: 30, name: "sh" })
+  first_seen_as(each(Task { pid: 30, name: "sh" }, Task { pid: 30, stack: 8000 }))
 
   process = inspected(30)
   expect process.program == :unreadable(:unsteady) and process.arguments == :unreadable(:unsteady)
