@@ -34,6 +34,20 @@ expect_selected 'program is nap or folder under current' $odd $in_app
 expect_selected "age < 1h and parent pid is $$" $in_app $in_old $homeless $odd
 expect_selected 'age > 1h'
 
+# A process isn't matched by the name that it was started as, even if that test is negated.
+ln -s nap doze
+./doze 303 &
+linked=$!
+await is_asleep_as $linked doze
+expect_selected "pid is $linked and program is nap" $linked
+for test in 'not program is doze' 'program is doze'; do
+  expect_selected "pid is $linked and $test"
+  expect_text out "near miss $linked doze: whether it matches is unknown"
+  expect_text out "$test  (it goes by doze, but runs $(pwd -P)/nap)"
+done
+kill $linked
+wait $linked || true
+
 # A deleted folder is unknown, and this script is spared.
 expect_selected 'not folder under app' $in_old $odd
 expect_text out "near miss $homeless sleep: whether it matches is unknown"
