@@ -337,6 +337,18 @@ test "planning and applying agree with a plain model" (
   }
 }
 
+test "`program is` agrees with the plain model, wherever a process shows a name" (traits: Traits) {
+  name = each(model.Name.all)
+  question = each(Question.program_is(name), Question.negation(:program_is(name)))
+  machine = machine_of([(0, traits)])
+  boot()
+  install(machine)
+  drafted = sigplan("plan -r {model.root} '{question.spelled()}'").output
+  answer = question.answer([traits])
+  expect drafted.contains("\ntarget ") == (answer == model.yes)
+  expect drafted.contains("whether it matches is unknown") == (answer == model.unknown)
+}
+
 test "whichever reads fail, only an unchanged match is signaled, and the report says so" {
   start_workers()
   spawn(Task { pid: 22, arguments: ["worker"] })

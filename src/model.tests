@@ -13,7 +13,30 @@ pub table Folder | path: Str {
 pub type Secret = nothing | cwd | cmdline | exe
 pub type Slot = Int where 0 <= it <= 4
 
-pub data Traits { program: Name, argument: Name, folder: Folder, is_busy: Bool, secret: Secret }
+// Where a job shows a name of its own choosing.
+pub type Alias = nowhere | as_name(Name) | as_word(Name) | as_path(Name)
+
+pub data Traits {
+  program: Name,
+  alias: Alias,
+  argument: Name,
+  folder: Folder,
+  is_busy: Bool,
+  secret: Secret,
+}
+
+fn Traits.shown_name(self) -> Name {
+  if @alias is :as_name(name) { name } else { @program }
+}
+
+fn Traits.first_word(self) -> Text {
+  match @alias {
+    :as_word(name) => name.name
+    :as_path(name) => "/opt/{name.name}"
+    else => "run"
+  }
+}
+
 pub data Job { parent: Int, started: Int, traits: Traits, execs: Int = 0 }
 
 // The jobs by pid. The tree's root is 10.
@@ -27,7 +50,8 @@ pub fn Job.task(self, pid: Int) -> Task {
     parent: @parent,
     started: @started,
     program: "/bin/{@traits.program.name}",
-    arguments: ["run", @traits.argument.name],
+    name: @traits.shown_name().name,
+    arguments: [@traits.first_word(), @traits.argument.name],
     folder: @traits.folder.path,
     state: if @traits.is_busy { "R" } else { "S" },
     stack: 7000 + @execs,
@@ -82,10 +106,14 @@ pub const yes = 1
 pub fn Question.answer(self, line: [Traits]) -> Int {
   job = line.first() else return unknown
   match self {
-    :program_is(name) => job.unless_secret(:exe, job.program == name)
-    :arg_is(name) => job.unless_secret(:cmdline, job.argument == name)
+    :program_is(name) if job.program == name => job.unless_secret(:exe, true)
+    :program_is(name) => match job.alias {
+      :as_name(alias) | :as_word(alias) | :as_path(alias) if alias == name => unknown
+      else => if job.secret is :exe | :cmdline { unknown } else { no }
+    }
+    :arg_is(name) => job.unless_secret(:cmdline, job.has_word(name))
     :arg_starts_with(name) =>
-      job.unless_secret(:cmdline, job.argument == name or (name == :job and job.argument == :job2))
+      job.unless_secret(:cmdline, job.has_word(name) or (name == :job and job.has_word(:job2)))
     :folder_is(folder) => job.unless_secret(:cwd, job.folder == folder)
     :folder_under(folder) =>
       job.unless_secret(:cwd, job.folder == folder or (folder == :app and job.folder == :logs))
@@ -98,6 +126,8 @@ pub fn Question.answer(self, line: [Traits]) -> Int {
     :either(a, b) => max(a.answer(line), b.answer(line))
   }
 }
+
+fn Traits.has_word(self, name: Name) -> Bool { @argument == name or @alias == :as_word(name) }
 
 fn Traits.unless_secret(self, file: Secret, is_true: Bool) -> Int {
   if @secret == file { unknown } else if is_true { yes } else { no }
@@ -133,6 +163,7 @@ pub fn outcome(planned: Machine, current: Machine, pid: Int, question: Question)
   is_same = job.started == planned[pid].started
     and job.execs == planned[pid].execs
     and job.traits.program == planned[pid].traits.program
+    and job.traits.shown_name() == planned[pid].traits.shown_name()
   has_root = current.get(root)?.started == planned[root].started
   if is_same and has_root and is_target(current, pid, question) { "signaled" } else { "changed" }
 }

@@ -1,4 +1,5 @@
-// Why part of a name never matches, unless the operator wrote a wildcard.
+// Why part of a name never matches, unless the operator wrote a wildcard, and nor does a name that
+// a process gives itself.
 part of matching
 
 // No test that names one thing is passed by a process that has a longer or shorter name in its
@@ -16,6 +17,22 @@ pub proof fn part_of_a_name_never_matches(test: Test, lineage: Lineage) {
       literal_matches_itself(pattern, argument)
     }
   }
+}
+
+// Whether `program is` matches depends on the file alone.
+pub proof fn own_name_never_makes_a_match(name: Text, a: Lineage, b: Lineage) {
+  require not a.is_empty() and not b.is_empty() and a[0].program_path == b[0].program_path
+  claim (judge(:check(:program_is(name)), a) == :yes)
+    == (judge(:check(:program_is(name)), b) == :yes)
+}
+
+// `not program is NAME` only matches a process that's seen to go by other names.
+pub proof fn own_name_is_spared(name: Text, lineage: Lineage) {
+  require not name.has('/') and judge(:negation(:check(:program_is(name))), lineage) == :yes
+  claim not lineage.is_empty()
+    and lineage[0].name != name
+    and lineage[0].arguments is :known(arguments)
+    and (arguments.is_empty() or not ("/" + arguments[0]).ends_with("/" + name))
 }
 
 spec fn has_whole_name(test: Test, process: Process) -> Bool {
