@@ -1,9 +1,6 @@
 # Notes
 
 ## Open questions
-- Should `program is NAME` also match the name that a process was started by? Here it doesn't, so
-  `not program is python3` doesn't spare a process whose file is python3.11. It would be safer when
-  negated, but a process can choose that name.
 - Should a test that can never be true be refused, as a path that leads nowhere is? Here
   `not folder under FILE`, `not program is FOLDER` and `not program is ""` are true of any process
   that can be read.
@@ -17,6 +14,7 @@
 5. Part of a name never matches, unless I wrote a wildcard.
 6. Making a plan signals nothing, and no process can write itself into a plan.
 7. Every entry is reported once, and as signaled just if its signal was sent, even when I interrupt.
+8. A name that a process gives itself never makes `program is` match.
 
 ## Other rules
 - An entry that passes every check can still be refused by the kernel. It's reported as `failed`,
@@ -59,6 +57,7 @@
   10 ms, so in a watch of 1s, `cpu` can be off by about 2% of a core.
 - A plan is refused whole if it's from another boot, has a line that isn't understood, or lists a pid
   twice. It doesn't expire, and applying it again signals again whatever still passes the checks.
+- A plan's query always means what README.md says today, whichever version wrote the plan.
 - In a plan, a line's first word and a target's pid are unquoted, and each is followed by a space.
 - A process that /proc lists but won't describe is left out of the tree, with all below it, and the
   plan says how many there were. One that /proc hides altogether (`hidepid=2`) isn't counted, and

@@ -38,6 +38,16 @@ in that order. Quote a value that has spaces or any of `()<>"'`.
 A test of something that can't be read, such as another user's folder, is *unknown*, and so is its
 negation. `unknown or yes` is yes, and `unknown and no` is no. Only yes is a match.
 
+A process can choose its name, so that never makes `program is` match. But where its file has another
+name, `program is NAME` is unknown if NAME is the name that the plan shows for it, if the first word
+of its command line is NAME or ends with `/NAME`, or if its command line can't be read. So
+`not program is python3` spares a process that was started as python3, though it runs python3.11.
+
+That also spares a script that's run directly and names its interpreter, as with `#!/bin/bash`,
+since the kernel names the process after it. But `not program is backup.sh` **doesn't spare** a
+script that begins `#!/usr/bin/env bash`, one that's run as `bash backup.sh`, or one whose name is
+over 15 bytes, where the kernel cuts it. Spare those with `arg`, as in `not arg like *backup.sh`.
+
 ## Reviewing
 
 The plan is plain text. After the query, it has an entry for each match and each near miss:
@@ -100,6 +110,8 @@ Matching:
 - Part of a name never matches: `arg`, `program` and `folder` compare whole words and names, so
   /srv/app-old isn't under /srv/app. That includes `arg like`, if its pattern has no `*`, `?` or
   `\`.
+- Whether `program is` matches depends on the process's file alone. `not program is NAME` never
+  matches a process that goes by NAME, or whose command line can't be read.
 - A process that matches would match whatever its unreadable properties, and its ancestors', are.
 - A folder, program or command line that couldn't be read is unknown. A command line is cut into
   words at its NULs and nowhere else.

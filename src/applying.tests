@@ -109,8 +109,9 @@ test "nothing is in the tree once its root has gone, even if the root's pid is r
 
 test "parentage is checked afresh" {
   planned = plan_for("parent program is make")
-  spawn(Task { ..make, program: "/usr/bin/bash" })
-  expect apply(planned, put_off()) == [:changed(:no_match), :changed(:no_match)]
+  (first_word, change) = each(("bash", Change.no_match), ("make", Change.undecided))
+  spawn(Task { ..make, program: "/usr/bin/bash", arguments: [first_word] })
+  expect apply(planned, put_off()) == [:changed(change), :changed(change)]
 }
 
 test "activity is watched afresh" {

@@ -81,9 +81,18 @@ fn evidence(test: Test, process: Process) -> Text {
     :argument_is(_) | :argument_like(_) => {
       show(process.arguments, arguments => "it has {quote_all(arguments)}")
     }
-    :program_is(_) => show(process.program_path, path => "it runs {quote(path)}")
+    :program_is(name) => show(process.program_path, path => describe_program(process, path, name))
     :active | :cpu(_, _) => show(process.activity, activity => describe_activity(activity))
   }
+}
+
+fn describe_program(process: Process, path: Str, name: Str) -> Text {
+  runs = "runs {quote(path)}"
+  if matching.judge_test(:program_is(name), process) != :unknown { return "it {runs}" }
+  if matching.alias(process, name) is some(alias) { return "it goes by {quote(alias)}, but {runs}" }
+
+  command = show(process.arguments, arguments => quote_all(arguments))
+  "it goes by {quote(process.name)} and {runs}, but its command line is {command}"
 }
 
 fn describe_activity(activity: Activity) -> Text {

@@ -25,6 +25,20 @@ test "an unknown answer says what couldn't be read" {
     """
 }
 
+test "a name that isn't the file's is shown beside the file" {
+  python = Process { ..worker(), program_path: :known("/usr/bin/python3.11") }
+  expect explained("not program is python3 and program is python3.11", [python]) == """
+    unknown  not program is python3  (it goes by python3, but runs /usr/bin/python3.11)
+    yes      program is python3.11  (it runs /usr/bin/python3.11)
+    """
+
+  expect explained("program is py", [Process { ..python, arguments: :known(["bin/py"]) }])
+    == "unknown  program is py  (it goes by bin/py, but runs /usr/bin/python3.11)"
+  expect explained("program is py", [Process { ..python, arguments: :unreadable(:denied) }])
+    == "unknown  program is py  (it goes by python3 and runs /usr/bin/python3.11, "
+      + "but its command line is unreadable: access was denied)"
+}
+
 test "parentage names the relative that decided it" {
   query = "parent not active and ancestor program is make and ancestor program is sshd"
     + " and ancestor pid is 5"

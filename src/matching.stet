@@ -76,8 +76,8 @@ fn any_of(verdicts: [Verdict]) -> Verdict {
   if verdicts.has(:yes) { :yes } else if verdicts.has(:unknown) { :unknown } else { :no }
 }
 
-fn judge_test(test: Test, process: Process) -> Verdict {
-  claim (result == :unknown) == not is_readable(test, process)
+pub fn judge_test(test: Test, process: Process) -> Verdict {
+  claim (result == :unknown) == not can_tell(test, process)
   claim (result == :yes) == passes(test, process)
 
   match test {
@@ -89,7 +89,10 @@ fn judge_test(test: Test, process: Process) -> Verdict {
     :argument_like(pattern) => ask(process.arguments, arguments => {
       arguments.any(argument => glob.matches_wildcard(pattern, argument))
     })
-    :program_is(name) => ask(process.program_path, path => is_program(path, name))
+    :program_is(name) => match ask(process.program_path, path => is_program(path, name)) {
+      :no if might_go_by(process, name) => :unknown
+      verdict => verdict
+    }
     :active => ask(process.activity, activity => activity.has_run)
     :cpu(comparison, percent) =>
       ask(process.activity, activity => { compare_cpu(activity, comparison, percent) })
@@ -132,4 +135,17 @@ fn is_program(path: Str, name: Str) -> Bool {
   claim result == if name.has('/') { path == name } else { path.ends_with("/" + name) }
 
   if name.has('/') { path == name } else { path.cut_last('/').1 == name }
+}
+
+// A process chooses its own names, so they can cast doubt on what its file says, but no more.
+fn might_go_by(process: Process, name: Str) -> Bool {
+  not name.has('/') and (process.arguments is :unreadable(_) or alias(process, name) is not none)
+}
+
+// Returns the process's name, or else its first word, if by that it calls itself `name`.
+pub fn alias(process: Process, name: Str) -> Str? {
+  if process.name == name { return process.name }
+  :known(arguments) = process.arguments else return none
+  word = try arguments.first()
+  if word == name or word.cut_last('/').1 == name { word } else { none }
 }

@@ -43,6 +43,32 @@ test "a test of an unreadable property is unknown, and so is its negation" (test
   expect judge(:negation(:check(test)), lineage_of([hidden(30)])) == :unknown
 }
 
+// Judges a process whose name is python3, and whose file is python3.11.
+fn on_python(name: Str, command: Str?) -> Verdict {
+  arguments: Reading<List<Text>> = if command is some(line) {
+    :known(line.split(' ').map(word => copy word))
+  } else {
+    :unreadable(:empty)
+  }
+
+  process = Process { ..worker(), program_path: :known("/usr/bin/python3.11"), arguments }
+  judge(:check(:program_is(name)), lineage_of([process]))
+}
+
+test on_python {
+  "python3", some("x")       => :unknown
+  "py", some("py x")         => :unknown
+  "py", some("/bin/py")      => :unknown
+  "py", none                 => :unknown
+  "py", some("x py")         => :no
+  "py", some("/bin/spy")     => :no
+  "py", some("/py/x")        => :no
+  "python3.11", some("x")    => :yes
+  "python3.11", none         => :yes
+  "/bin/py", some("/bin/py") => :no
+  "/bin/py", none            => :no
+}
+
 // Returns a query that has this verdict on `hidden(30)`.
 table giving(verdict: Verdict) -> Query {
   :yes     => :check(:pid(30))

@@ -8,7 +8,7 @@ pub spec fn shows(lineage: Lineage, query: Query, answer: Bool) -> Bool {
   if lineage.is_empty() { return false }
   above = lineage[1..]
   match query {
-    :check(test) => is_readable(test, lineage[0].value) and passes(test, lineage[0].value) == answer
+    :check(test) => can_tell(test, lineage[0].value) and passes(test, lineage[0].value) == answer
     :parent(inner) => shows(above, inner, answer)
     :ancestor(inner) if answer => any at in 0..above.size { shows(above[at..], inner, true) }
     :ancestor(inner) => every at in 0..above.size { shows(above[at..], inner, false) }
@@ -20,14 +20,21 @@ pub spec fn shows(lineage: Lineage, query: Query, answer: Bool) -> Bool {
   }
 }
 
-spec fn is_readable(test: Test, process: Process) -> Bool {
+spec fn can_tell(test: Test, process: Process) -> Bool {
   match test {
     :pid(_) | :age(_, _) => true
     :folder_is(_) | :folder_under(_) => process.folder is :known(_)
     :argument_is(_) | :argument_like(_) => process.arguments is :known(_)
-    :program_is(_) => process.program_path is :known(_)
+    :program_is(name) => process.program_path is :known(_)
+      and (name.has('/') or passes(test, process) or has_only_other_names(process, name))
     :active | :cpu(_, _) => process.activity is :known(_)
   }
+}
+
+spec fn has_only_other_names(process: Process, name: [u8]) -> Bool {
+  process.name != name
+    and process.arguments is :known(arguments)
+    and (arguments.is_empty() or (arguments[0] != name and not arguments[0].ends_with("/" + name)))
 }
 
 spec fn passes(test: Test, process: Process) -> Bool {

@@ -4,6 +4,7 @@ part of matching
 // Whether `seen` is `actual`, except that any of its properties may have been unreadable.
 pub spec fn is_view_of(seen: Process, actual: Process) -> Bool {
   seen.pid == actual.pid
+    and seen.name == actual.name
     and seen.age == actual.age
     and (seen.program_path is :unreadable(_) or seen.program_path == actual.program_path)
     and (seen.folder is :unreadable(_) or seen.folder == actual.folder)
