@@ -66,6 +66,36 @@ test "each mistake in a request for a plan is explained" {
   expect sigplan(each("plan active", "plan -r 0 active", "plan -r 10 -w 1ms active")).exit_code == 2
 }
 
+test "a test that can never be true is refused, before the root is looked for" {
+  boot()
+  for file in ["notes.txt", "logs/today"] { fake_linux.write("./{file}", "to do\n") }
+  io.save("backup.sh", "#!/bin/sh\nsleep 1\n")
+  script = "./backup.sh is a script, whose program is its interpreter. Name it with `arg`"
+  (query, message) = each(
+    ("not folder under notes.txt", "notes.txt isn't a folder"),
+    ("age > 1h or parent (not folder is logs/today)", "logs/today isn't a folder"),
+    ("not program is ./logs", "./logs isn't a regular file"),
+    ("not program is ./backup.sh", script),
+    ("ancestor program is ./backup.sh", script),
+    (`not program is ""`, "the program's name is empty"),
+  )
+
+  expect sigplan("plan --root 4194304 --out p '{query}'")
+    == refusal("a test can never be true: {message}")
+  expect not io.exists("p")
+}
+
+test "a test that could be true is accepted" {
+  boot()
+  io.make_folders("logs")
+  io.save("tool", "\u{7f}ELF #!\n")
+  io.save("backup.sh", "#!/bin/sh\nsleep 1\n")
+  query =
+    `folder under logs and not program is ./tool and not program is backup.sh and not arg is ""`
+  expect sigplan("plan --root 4194304 '{query}'")
+    == refusal("process 4194304 isn't running, or can't be read")
+}
+
 fn signaled() -> List<Int> { unix.ProcessControl.sent_signals.map(signal => signal.pid) }
 
 fn reap(pid: Int) {
@@ -167,6 +197,16 @@ test "a plan for a deeply nested query can be applied" {
   expect sigplan("plan -r 20 -o p '{query}'").exit_code == 0
   expect sigplan("apply p").exit_code == 0
   expect signaled() == [20]
+}
+
+test "a plan is applied though its query has a test that can never be true" {
+  save_plan()
+  never_true = each(`program is ""`, "program is /srv", "folder is /usr/bin/make")
+  io.save("p", io.read_text("p").replace("where ", "where not {never_true} and "))
+  io.save("old", io.read_text("p").replace("first-boot", "earlier-boot"))
+  expect sigplan("apply old")
+    == refusal("the plan is from another machine, or from before a reboot")
+  expect sigplan("apply p").exit_code == 0 and signaled() == [20, 21]
 }
 
 test "a plan that's missing, damaged or from another boot signals nothing" {

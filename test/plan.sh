@@ -70,5 +70,12 @@ expect_selected 'not active' $in_app $in_old $homeless $odd
 expect_selected "cpu > 0% and not pid is $poller" $spinner
 
 expect_exit 2 "$PROGRAM" plan --root $$ 'folder under ""'
+
+# A pipe isn't opened to see whether it's a script, since that could wait for a writer.
+for path in ./silence /dev/null; do
+  expect_exit 2 timeout 30 "$PROGRAM" plan --root $$ "not program is $path"
+  expect_text err "$path isn't a regular file"
+done
+
 expect_exit 0 "$PROGRAM" --help
 expect_text out 'ancestor TEST'
