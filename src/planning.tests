@@ -125,6 +125,37 @@ test "a path that leads nowhere is refused" {
   ) fails io.Error { .. }
 }
 
+// What a path may lead to, and whether a process could be in it, or have it as its program.
+table Thing         | contents: Str? | is_folder: Bool | is_program: Bool {
+  folder            | none           | true            | false
+  binary            | "\u{7f}ELF #!" | false           | true
+  empty_file        | ""             | false           | true
+  comment           | "#"            | false           | true
+  script            | "#!/bin/sh\n"  | false           | false
+  shortest_script   | "#!"           | false           | false
+  unreadable_script | "#!/bin/sh\n"  | false           | true
+}
+
+test "wherever it stands, a path is accepted just if it leads to what its test could be true of" {
+  boot()
+  thing = each(Thing.all)
+  if thing.contents is some(text) { io.save("/thing", text) } else { io.make_folders("/thing") }
+  if thing is :unreadable_script { file_details.set_metadata(io.open("/thing"), mode: 0o111) }
+  link("/thing", "/link")
+
+  kind = each("folder is", "folder under", "program is")
+  path = each("/thing", "/link")
+  shape = each("#", "parent #", "ancestor #", "not #", "# and pid is 1", "pid is 1 or #")
+  is_accepted = {
+    _ = draft(shape.replace("#", "{kind} {path}"), root: 40)
+    true
+  } catch _ {
+    false
+  }
+
+  expect is_accepted == if kind == "program is" { thing.is_program } else { thing.is_folder }
+}
+
 test "activity is watched if any part of the query asks about it" {
   start_build()
   expect targets("arg is worker and parent not {each("active", "cpu > 5%")}") == [20, 22]
