@@ -1,9 +1,7 @@
 # Notes
 
 ## Open questions
-- Should a test that can never be true be refused, as a path that leads nowhere is? Here
-  `not folder under FILE`, `not program is FOLDER` and `not program is ""` are true of any process
-  that can be read.
+None.
 
 ## Rules that must always hold
 1. Nothing is signaled unless it's in the plan that I reviewed, even if it matches now.
@@ -45,8 +43,8 @@
   So a target that needs `program is` to match is skipped once its file has been upgraded.
 - A process whose main thread has exited before its others has an unknown program, folder and
   command line, and so is never signaled.
-- Paths in a query are resolved when the plan is made, and one that leads nowhere is refused. A
-  path that's typed into a plan's `where` line is compared just as it's spelled.
+- Paths in a query are resolved and checked only when the plan is made. `apply` refuses no test for
+  being never true, and compares a path that's typed into a plan's `where` line just as it's spelled.
 - `*` or `?` in an unquoted value is refused, except after `arg like`. Between double quotes, `\"`,
   `\\` and `\xNN` are escapes. Plans show control characters and invalid UTF-8 that way.
 - In the pattern of `arg like`, a backslash makes the next character literal.

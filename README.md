@@ -38,6 +38,14 @@ in that order. Quote a value that has spaces or any of `()<>"'`.
 A test of something that can't be read, such as another user's folder, is *unknown*, and so is its
 negation. `unknown or yes` is yes, and `unknown and no` is no. Only yes is a match.
 
+`plan` refuses these tests wherever they stand, since they can never be true and their negations would
+match everything. Links are followed first.
+- A path that leads nowhere.
+- `folder is` or `folder under` with something that isn't a folder.
+- `program is PATH` with something that isn't a regular file, or with a file that begins `#!`. A file
+  that can't be read is accepted.
+- `program is ""`.
+
 A process can choose its name, so that never makes `program is` match. But where its file has another
 name, `program is NAME` is unknown if NAME is the name that the plan shows for it, if the first word
 of its command line is NAME or ends with `/NAME`, or if its command line can't be read. So
@@ -156,8 +164,8 @@ targets that were meant.
 ### Only tested
 
 The proofs take what the kernel returns as given, and stop at these jobs:
-- Reading a signal's name and a query's text, and resolving its paths. Resolving is proved to change
-  nothing else.
+- Reading a signal's name and a query's text, resolving its paths, and refusing tests that can never
+  be true. Resolving is proved to change nothing else.
 - Reading a plan's header, and the start time and program in a `target` line.
 - Choosing the files in /proc, reading the fields of a stat file, and working out age and activity.
 - Telling an exec by the stack's address, which rests on what Linux does.

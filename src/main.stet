@@ -152,6 +152,7 @@ fn main() -> u8 {
       SyntaxError(e) => report(2, "the query is invalid: {e.message}")
       UnknownSignal(_) =>
         report(2, "--signal has to be a signal's name or number, such as TERM or 15")
+      planning.NeverTrue(e) => report(2, "a test can never be true: {e.reason}")
       planning.NoRoot(e) => report(2, "process {e.pid} isn't running, or can't be read")
       plan.InvalidPlan(e) => report(2, "the plan is invalid: {e.message}")
       applying.OtherBoot(_) =>

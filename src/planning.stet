@@ -11,12 +11,14 @@ import ./procfs
 import ./query { Pid, Query, Test }
 import ./selection { Target, identifies }
 import ./survey { Survey }
+import ./words { quote }
 
 // `contents` is the plan that the text is meant to give.
 pub type Draft { pub readonly text: Text, pub readonly contents: Plan, pub readonly summary: Text }
   claim plan.lists(@text.lines(), @contents.targets)
 
 pub data NoRoot { pid: Pid }
+pub data NeverTrue { reason: Text }
 
 pub fn make(root: Pid, query: Query, signal: SignalKind, window: Window) -> Draft {
   claim if succeeds {
@@ -75,14 +77,16 @@ spec fn is_wanted(member: Frozen<Process>, query: Query, seen: Survey) -> Bool {
 }
 
 // The kernel reports paths with their links resolved. Without this, `not folder under` a link or a
-// misspelled folder would match the very processes that it was meant to spare.
+// misspelled folder would match the very processes that it was meant to spare. So would negating
+// any other test that can never be true.
 fn resolve_paths(query: Query) -> Query {
   claim if succeeds { differs_only_in_paths(result, query) }
 
   match query {
-    :check(:folder_is(path)) => :check(:folder_is(real_path(path)))
-    :check(:folder_under(path)) => :check(:folder_under(real_path(path)))
-    :check(:program_is(path)) if path.has('/') => :check(:program_is(real_path(path)))
+    :check(:folder_is(path)) => :check(:folder_is(resolve_folder(path)))
+    :check(:folder_under(path)) => :check(:folder_under(resolve_folder(path)))
+    :check(:program_is("")) => fail NeverTrue { reason: "the program's name is empty" }
+    :check(:program_is(path)) if path.has('/') => :check(:program_is(resolve_program(path)))
     :check(_) => query
     :parent(inner) => :parent(resolve_paths(inner))
     :ancestor(inner) => :ancestor(resolve_paths(inner))
@@ -106,7 +110,34 @@ spec fn differs_only_in_paths(a: Query, b: Query) -> Bool {
   }
 }
 
-fn real_path(path: Str) -> Text { io.real_path(system.any_path(path)) }
+fn resolve_folder(text: Str) -> Text {
+  path = system.any_path(text)
+  resolved = io.real_path(path)
+  if io.stat(path)?.kind != :folder { fail NeverTrue { reason: "{quote(text)} isn't a folder" } }
+  resolved
+}
+
+fn resolve_program(text: Str) -> Text {
+  path = system.any_path(text)
+  resolved = io.real_path(path)
+  if io.stat(path)?.kind != :file {
+    fail NeverTrue { reason: "{quote(text)} isn't a regular file" }
+  }
+
+  if is_script(path) {
+    fail NeverTrue {
+      reason: "{quote(text)} is a script, whose program is its interpreter. Name it with `arg`",
+    }
+  }
+
+  resolved
+}
+
+// A file that can't be read may still be a program that others can run.
+fn is_script(file: Path) -> Bool {
+  start = io.open(file).read_exact(0, 2) catch _ { return false }
+  start is some(['#', '!'])
+}
 
 // `others` counts the members that are neither matches nor near misses.
 data Findings {

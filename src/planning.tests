@@ -93,10 +93,16 @@ test "a path means what it leads to, however it's spelled" {
 test "a path is resolved wherever it stands in the query" {
   start_build()
   link("/srv/app", "/current")
+  link("/usr/bin/make", "/builder")
   shape = each("parent #", "ancestor #", "not #", "# and #", "# or #")
-  kind = each("folder is", "folder under", "program is")
-  written = plan.parse(draft(shape.replace("#", "{kind} /current")).text)
-  expect written.terms.query == syntax.parse(shape.replace("#", "{kind} /srv/app"))
+  (typed, resolved) = each(
+    ("folder is /current", "folder is /srv/app"),
+    ("folder under /current", "folder under /srv/app"),
+    ("program is /builder", "program is /usr/bin/make"),
+  )
+
+  written = plan.parse(draft(shape.replace("#", typed)).text)
+  expect written.terms.query == syntax.parse(shape.replace("#", resolved))
 }
 
 test "a name selects no process whose own name has more before it or after it" {
@@ -140,7 +146,10 @@ test "wherever it stands, a path is accepted just if it leads to what its test c
   boot()
   thing = each(Thing.all)
   if thing.contents is some(text) { io.save("/thing", text) } else { io.make_folders("/thing") }
-  if thing is :unreadable_script { file_details.set_metadata(io.open("/thing"), mode: 0o111) }
+  if thing is :unreadable_script {
+    file_details.set_metadata(io.open_to_write("/thing"), mode: 0o111)
+  }
+
   link("/thing", "/link")
 
   kind = each("folder is", "folder under", "program is")
