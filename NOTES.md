@@ -1,7 +1,9 @@
 # Notes
 
 ## Open questions
-None.
+- Should an earlier version's plan keep the earlier meaning of `program is NAME`? Here it doesn't. Its
+  targets are recognized as they were, but its query means what README.md says today. So a python3
+  that it lists under `not program is python3` is skipped as `changed`, which is the safer reading.
 
 ## Rules that must always hold
 1. Nothing is signaled unless it's in the plan that I reviewed, even if it matches now.
@@ -55,7 +57,6 @@ None.
   10 ms, so in a watch of 1s, `cpu` can be off by about 2% of a core.
 - A plan is refused whole if it's from another boot, has a line that isn't understood, or lists a pid
   twice. It doesn't expire, and applying it again signals again whatever still passes the checks.
-- A plan's query always means what README.md says today, whichever version wrote the plan.
 - In a plan, a line's first word and a target's pid are unquoted, and each is followed by a space.
 - A process that /proc lists but won't describe is left out of the tree, with all below it, and the
   plan says how many there were. One that /proc hides altogether (`hidepid=2`) isn't counted, and
