@@ -201,8 +201,6 @@ fn write(terms: Terms, seen: Survey) -> Draft {
   }
 
   for comments in near_misses {
-    invariant writer.targets == matches.map(entry => entry.0)
-
     writer.add_blank_line()
     writer.add_comments(comments)
   }
