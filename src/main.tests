@@ -262,6 +262,7 @@ test "a target that exits is never reported as changed, whichever read it comes 
 }
 
 test "whichever read an interrupt comes before, no entry is begun after it, and all are reported" {
+  set_time_limit(120s)  // It runs apply 450 times.
   start_workers()
   spawn(Task { pid: 22, arguments: ["worker"] })
   expect sigplan("plan -r 10 -o p 'arg is worker'").exit_code == 0
