@@ -1,9 +1,10 @@
 # Notes
 
 ## Open questions
-- Should an earlier version's plan keep the earlier meaning of `program is NAME`? Here it doesn't. Its
-  targets are recognized as they were, but its query means what README.md says today. So a python3
-  that it lists under `not program is python3` is skipped as `changed`, which is the safer reading.
+- Should an earlier version's plan keep the earlier meaning of `program is NAME`? Here it doesn't.
+  Its targets are recognized as they were, but its query means what README.md says today. So a
+  python3 that it lists under `not program is python3` is skipped as `changed`, which is the safer
+  reading.
 
 ## Rules that must always hold
 1. Nothing is signaled unless it's in the plan that I reviewed, even if it matches now.
@@ -46,7 +47,8 @@
 - A process whose main thread has exited before its others has an unknown program, folder and
   command line, and so is never signaled.
 - Paths in a query are resolved and checked only when the plan is made. `apply` refuses no test for
-  being never true, and compares a path that's typed into a plan's `where` line just as it's spelled.
+  being never true, and compares a path that's typed into a plan's `where` line just as it's
+  spelled.
 - `*` or `?` in an unquoted value is refused, except after `arg like`. Between double quotes, `\"`,
   `\\` and `\xNN` are escapes. Plans show control characters and invalid UTF-8 that way.
 - In the pattern of `arg like`, a backslash makes the next character literal.
@@ -55,8 +57,9 @@
 - With a query of one test, every process in the tree that fails it is a near miss.
 - The activity of a process that starts during the watch is unknown. CPU time is counted in steps of
   10 ms, so in a watch of 1s, `cpu` can be off by about 2% of a core.
-- A plan is refused whole if it's from another boot, has a line that isn't understood, or lists a pid
-  twice. It doesn't expire, and applying it again signals again whatever still passes the checks.
+- A plan is refused whole if it's from another boot, has a line that isn't understood, or lists a
+  pid twice. It doesn't expire, and applying it again signals again whatever still passes the
+  checks.
 - In a plan, a line's first word and a target's pid are unquoted, and each is followed by a space.
 - A process that /proc lists but won't describe is left out of the tree, with all below it, and the
   plan says how many there were. One that /proc hides altogether (`hidepid=2`) isn't counted, and
