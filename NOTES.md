@@ -1,10 +1,7 @@
 # Notes
 
 ## Open questions
-- Should an earlier version's plan keep the earlier meaning of `program is NAME`? Here it doesn't.
-  Its targets are recognized as they were, but its query means what README.md says today. So a
-  python3 that it lists under `not program is python3` is skipped as `changed`, which is the safer
-  reading.
+None.
 
 ## Rules that must always hold
 1. Nothing is signaled unless it's in the plan that I reviewed, even if it matches now.
@@ -16,6 +13,9 @@
 6. Making a plan signals nothing, and no process can write itself into a plan.
 7. Every entry is reported once, and as signaled just if its signal was sent, even when I interrupt.
 8. A name that a process gives itself never makes `program is` match.
+9. A second signal goes only to a target that was sent the first, at most once, after the whole
+   wait, and only if the plan that I reviewed names that signal.
+10. A process that's still running is never reported as exited.
 
 ## Other rules
 - An entry that passes every check can still be refused by the kernel. It's reported as `failed`,
@@ -29,8 +29,17 @@
   one above that can be a target.
 - Parentage and activity are read once, before the first signal, so that ending a parent doesn't
   spare its children. All else is read again just before each signal. Signals go in the plan's
-  order, which has parents first, and the report is printed after the last.
-- An entry that's being checked when an interrupt comes is finished, and so may be signaled.
+  order, which has parents first, and the report is printed after the last, and after any wait.
+- An entry that's being checked when an interrupt comes is finished, and so may be sent the signal
+  that it was being checked for, whether that's the first or the second.
+- Each wait is counted from the last signal that the kernel accepted. If it accepted none, there's
+  no wait.
+- A target that isn't sent the second signal isn't waited for again, but it's reported as `exited`
+  if it has exited by the end.
+- With `wait`, the report has its last line even if nothing was signaled.
+- `then` may name the same signal as `signal`.
+- An earlier version's plan has its targets recognized as they were, but its query takes today's
+  meaning.
 - A signal that `apply` was started to ignore, as under `nohup`, is no interrupt. If it can't catch
   signals, for want of a thread or a descriptor, it still applies the plan, and one ends it at once.
 - If the root has exited, every entry that's still running has left the tree. A process also isn't
@@ -45,7 +54,8 @@
 - A deleted folder or program file has an unknown path, as does one that can't be reached from here.
   So a target that needs `program is` to match is skipped once its file has been upgraded.
 - A process whose main thread has exited before its others has an unknown program, folder and
-  command line, and so is never signaled.
+  command line, and so is never signaled. If the first signal leaves it that way, it's still
+  running, and isn't sent the second.
 - Paths in a query are resolved and checked only when the plan is made. `apply` refuses no test for
   being never true, and compares a path that's typed into a plan's `where` line just as it's
   spelled.
