@@ -16,6 +16,10 @@ const exiting_flag = 4
 const pending_kill = 0x100
 const killed_flag = 0x400
 
+// A search can miss a thread that starts, or takes the main thread's id, during it. For a process
+// whose threads exec nonstop, two in a row miss about once in a million readings.
+const thread_searches = 4
+
 pub type Sighting<T> = running(T) | gone | hidden(Reason)
 
 // The parts of a stat file that are used. In a process's own, `stage` is its main thread's.
@@ -76,12 +80,19 @@ fn is_reaped(pid: Int) -> Bool {
 // A main thread that exits before the others is a zombie, though its process still runs.
 fn has_exited(process: Stat) -> Bool {
   claim if result { process.stage == :exiting }
-  claim if process.stage == :exiting and process.threads <= 1 { result }
+  claim if process.stage == :exiting and process.threads == 1 { result }
 
   if process.stage != :exiting { return false }
 
-  // One search can miss a thread that starts, or takes the main thread's id, during it.
-  process.threads <= 1 or not (has_live_thread(process.pid) or has_live_thread(process.pid))
+  // A count of 0 says nothing. Linux shows it if the main thread is released while its file is
+  // being made, which also happens when another thread takes its place in an exec.
+  if process.threads == 1 { return true }
+
+  for _ in 0..thread_searches {
+    if has_live_thread(process.pid) { return false }
+  }
+
+  true
 }
 
 fn has_live_thread(pid: Int) -> Bool {

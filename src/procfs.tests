@@ -200,3 +200,18 @@ test "a process that execs while it's read has an unknown program and arguments"
   expect process.program == :unreadable(:unsteady) and process.arguments == :unreadable(:unsteady)
   expect process.program_path == :unreadable(:unsteady)
 }
+
+// Linux shows that of a main thread that's released while its stat file is being made.
+test "a process whose stat file counts no threads is gone just if none is left" {
+  has_execed = each(true, false)  // Another thread has then taken the main thread's place.
+  spawn(Task { pid: 30 })
+  if not has_execed { set_stage(30, 30, :exiting) }
+  first_seen_as(Task { pid: 30, state: "Z", threads: 0 })
+  expect (stat(30) is :gone) == not has_execed
+}
+
+test "a process isn't gone though its live thread is missed in three searches running" {
+  leave_threads([:alive])
+  for _ in 0..1 + 3 * 2 { first_seen_as(Task { pid: 30, state: "Z", threads: 2 }) }
+  expect stat(30) is :running(_)
+}
