@@ -1,7 +1,7 @@
 // Applies a plan. This is the only module that may send a signal.
 import system { FsError }
 import tasks
-import unix { ProcessControl }
+import unix { ProcessControl, SignalKind }
 import ./activity { Window }
 import ./interrupts { Interrupts }
 import ./matching { Verdict, judge }
@@ -27,52 +27,34 @@ pub table Change  | explanation: Str {
 
 pub data OtherBoot {}
 
+// What came of trying one signal on each of several targets. `outcomes` is in their order.
+data Round { outcomes: List<Outcome> }
+
 // Returns an outcome for each of the plan's targets, in order.
 pub fn apply(plan: Plan, interrupts: Interrupts) -> List<Outcome> {
   claim if succeeds { result.size == plan.targets.size }
 
-  // Each entry is handled once, in the plan's order, and its outcome goes in its own place. Just
-  // those that weren't reached are untried.
-  claim before apply_entry(target, _, _) { plan.targets.get(apply_entry.calls.size) == target }
+  // The outcomes are those of one round, of the plan's signal to the plan's targets.
+  claim before send_round(targets, signal, _, _, _) {
+    not send_round called and targets == plan.targets and signal == plan.terms.signal
+  }
+
   claim if succeeds {
-    apply_entry.calls.size <= result.size and every at, outcome in result {
-      if at < apply_entry.calls.size {
-        apply_entry.calls[at].result == outcome and outcome != :untried
-      } else {
-        outcome == :untried
-      }
-    }
+    (last send_round returned round and result == round.outcomes)
+      or (send_round never called
+        and Interrupts.has_come returned true
+        and result.all(outcome => outcome is :untried))
   }
-
-  // Before each entry it's asked afresh whether an interrupt has come, and nothing else stops it.
-  claim before apply_entry(_, _, _) {
-    Interrupts.has_come.calls.size == apply_entry.calls.size + 1
-      and not Interrupts.has_come returned true
-  }
-
-  claim if succeeds and result.has(:untried) { Interrupts.has_come returned true }
 
   // If it fails, there's no report, so there mustn't have been a signal.
   claim if fails { ProcessControl.signal_exact never called }
-
-  // An entry is only reported as signaled if its own signal was accepted, and no signal is hidden.
-  claim if succeeds {
-    every at, outcome in result {
-      if outcome == :signaled { was_signaled(plan.targets[at]) }
-    }
-  }
-
-  claim if succeeds {
-    result.count(outcome => outcome is :signaled)
-      == ProcessControl.signal_exact.calls.count(call => call.result is :done)
-  }
 
   claim before ProcessControl.signal_exact(_, _, _) {
     any procfs.identify_boot() returned boot { boot == plan.terms.boot }
   }
 
   // The tree is read afresh, and with the plan's own watch if the query asks about activity.
-  claim before apply_entry(_, _, seen) {
+  claim before apply_entry(_, _, _, seen) {
     last survey.look(root, watched) returned fresh
       and identical(fresh, seen)
       and root == plan.terms.root
@@ -90,8 +72,48 @@ pub fn apply(plan: Plan, interrupts: Interrupts) -> List<Outcome> {
     fail e
   }
 
+  send_round(plan.targets, terms.signal, terms, seen, interrupts).outcomes
+}
+
+fn send_round(
+  targets: [Target],
+  signal: SignalKind,
+  terms: Terms,
+  seen: Survey,
+  interrupts: Interrupts,
+) -> Round {
+  proved require seen.root == terms.root
+  claim result.outcomes.size == targets.size
+
+  // Each entry is handled once, in order, and its outcome goes in its own place. Just those that
+  // weren't reached are untried.
+  claim before apply_entry(target, _, _, _) { targets.get(apply_entry.calls.size) == target }
+  claim apply_entry.calls.size <= targets.size and every at, outcome in result.outcomes {
+    if at < apply_entry.calls.size {
+      apply_entry.calls[at].result == outcome and outcome != :untried
+    } else {
+      outcome == :untried
+    }
+  }
+
+  // Before each entry it's asked afresh whether an interrupt has come, and nothing else stops it.
+  claim before apply_entry(_, _, _, _) {
+    Interrupts.has_come.calls.size == apply_entry.calls.size + 1
+      and not Interrupts.has_come returned true
+  }
+
+  claim if result.outcomes.has(:untried) { Interrupts.has_come returned true }
+
+  // An entry is only reported as signaled if its own signal was accepted, and no signal is hidden.
+  claim every at, outcome in result.outcomes {
+    if outcome == :signaled { was_signaled(targets[at]) }
+  }
+
+  claim result.outcomes.count(outcome => outcome is :signaled)
+    == ProcessControl.signal_exact.calls.count(call => call.result is :done)
+
   var outcomes = List<Outcome>()
-  for done, target in plan.targets {
+  for done, target in targets {
     invariant outcomes.size == done and apply_entry.calls.size == done
     invariant Interrupts.has_come.calls.size == done and not Interrupts.has_come returned true
     invariant every at, outcome in outcomes {
@@ -99,17 +121,17 @@ pub fn apply(plan: Plan, interrupts: Interrupts) -> List<Outcome> {
     }
 
     invariant every at, outcome in outcomes {
-      if outcome == :signaled { was_signaled(plan.targets[at]) }
+      if outcome == :signaled { was_signaled(targets[at]) }
     }
 
     invariant outcomes.count(outcome => outcome is :signaled)
       == ProcessControl.signal_exact.calls.count(call => call.result is :done)
 
     if interrupts.has_come() { break }
-    outcomes.push(apply_entry(target, terms, seen))
+    outcomes.push(apply_entry(target, signal, terms, seen))
   }
 
-  outcomes + List.filled(plan.targets.size - outcomes.size, Outcome.untried)
+  Round { outcomes: outcomes + List.filled(targets.size - outcomes.size, Outcome.untried) }
 }
 
 spec fn was_signaled(target: Target) -> Bool {
@@ -118,7 +140,7 @@ spec fn was_signaled(target: Target) -> Bool {
   }
 }
 
-fn apply_entry(target: Target, terms: Terms, seen: Survey) -> Outcome {
+fn apply_entry(target: Target, signal: SignalKind, terms: Terms, seen: Survey) -> Outcome {
   proved require seen.root == terms.root
 
   // The process has just been read, and has the start time and program that the plan gives.
@@ -166,7 +188,7 @@ fn apply_entry(target: Target, terms: Terms, seen: Survey) -> Outcome {
   if find_change(target, process, terms, seen) is some(change) { return :changed(change) }
 
   // This can't reach a process that has taken over the pid since it was inspected.
-  match ProcessControl.signal_exact(target.pid, target.started, terms.signal) {
+  match ProcessControl.signal_exact(target.pid, target.started, signal) {
     :done => :signaled
     :failed(:missing) => :gone
     :failed(reason) => :failed(reason)

@@ -160,7 +160,7 @@ fn outcome_if_next_becomes(after: Task) -> Outcome {
   planned = plan_for()
   seen = survey.look(10)
   spawn(after)
-  apply_entry(planned.targets[1], planned.terms, seen)
+  apply_entry(planned.targets[1], :usr1, planned.terms, seen)
 }
 
 test "each entry is read again just before its own signal" {

@@ -24,7 +24,7 @@ claim before unix.ProcessControl.signal_exact(pid, started, signal) {
 }
 
 // Each entry is checked against the program and the query that the plan gives.
-claim before applying.apply_entry(target, terms, _) {
+claim before applying.apply_entry(target, _, terms, _) {
   any plan.parse(_) returned reviewed { reviewed.targets.has(target) and terms == reviewed.terms }
 }
 
