@@ -10,6 +10,7 @@ import ./process { Process }
 import ./procfs
 import ./selection { Target }
 import ./survey { Survey }
+import ./waiting
 
 pub type Outcome = signaled | gone | changed(Change) | failed(FsError) | untried
 
@@ -27,12 +28,18 @@ pub table Change  | explanation: Str {
 
 pub data OtherBoot {}
 
-// What came of trying one signal on each of several targets. `outcomes` is in their order.
-data Round { outcomes: List<Outcome> }
+// `outcomes` has one for each of the plan's targets, in order.
+pub data Results { outcomes: List<Outcome>, aftermath: Aftermath = Aftermath {} }
 
-// Returns an outcome for each of the plan's targets, in order.
-pub fn apply(plan: Plan, interrupts: Interrupts) -> List<Outcome> {
-  claim if succeeds { result.size == plan.targets.size }
+// How the signaled targets stand at the end, by pid. It's empty if the plan has no wait.
+pub data Aftermath { running: Set<Int> = Set() }
+
+// What came of trying one signal on each of several targets. `outcomes` is in their order, and
+// `last_signal` is when the round began if it sent none.
+data Round { outcomes: List<Outcome>, signaled: List<Target>, last_signal: MonotonicTime }
+
+pub fn apply(plan: Plan, interrupts: Interrupts) -> Results {
+  claim if succeeds { result.outcomes.size == plan.targets.size }
 
   // The outcomes are those of one round, of the plan's signal to the plan's targets.
   claim before send_round(targets, signal, _, _, _) {
@@ -40,10 +47,10 @@ pub fn apply(plan: Plan, interrupts: Interrupts) -> List<Outcome> {
   }
 
   claim if succeeds {
-    (last send_round returned round and result == round.outcomes)
+    (last send_round returned round and result.outcomes == round.outcomes)
       or (send_round never called
         and Interrupts.has_come returned true
-        and result.all(outcome => outcome is :untried))
+        and result.outcomes.all(outcome => outcome is :untried))
   }
 
   // If it fails, there's no report, so there mustn't have been a signal.
@@ -68,12 +75,20 @@ pub fn apply(plan: Plan, interrupts: Interrupts) -> List<Outcome> {
   // parent would orphan the children that are listed after it, and so spare them.
   window: Window? = if terms.query.needs_activity() { terms.window } else { none }
   seen = tasks.cancel_when(() => survey.look(terms.root, window), () => interrupts.wait()) catch e {
-    if interrupts.has_come() { return List.filled(plan.targets.size, Outcome.untried) }
+    if interrupts.has_come() {
+      return Results { outcomes: List.filled(plan.targets.size, Outcome.untried) }
+    }
+
     fail e
   }
 
-  send_round(plan.targets, terms.signal, terms, seen, interrupts).outcomes
+  first = send_round(plan.targets, terms.signal, terms, seen, interrupts)
+  wait = terms.wait else return Results { outcomes: first.outcomes }
+  waited = waiting.wait_for(first.signaled, first.last_signal + wait.time, interrupts)
+  Results { outcomes: first.outcomes, aftermath: Aftermath { running: pids_of(waited.running) } }
 }
+
+fn pids_of(targets: [Target]) -> Set<Int> { Set.of(targets.map(target => Int(target.pid))) }
 
 fn send_round(
   targets: [Target],
@@ -112,7 +127,7 @@ fn send_round(
   claim result.outcomes.count(outcome => outcome is :signaled)
     == ProcessControl.signal_exact.calls.count(call => call.result is :done)
 
-  var outcomes = List<Outcome>()
+  var outcomes = List<Outcome>(), signaled = List<Target>(), last_signal = Clock.monotonic()
   for done, target in targets {
     invariant outcomes.size == done and apply_entry.calls.size == done
     invariant Interrupts.has_come.calls.size == done and not Interrupts.has_come returned true
@@ -128,10 +143,16 @@ fn send_round(
       == ProcessControl.signal_exact.calls.count(call => call.result is :done)
 
     if interrupts.has_come() { break }
-    outcomes.push(apply_entry(target, signal, terms, seen))
+    outcome = apply_entry(target, signal, terms, seen)
+    outcomes.push(outcome)
+    if outcome is :signaled {
+      signaled.push(target)
+      last_signal = Clock.monotonic()
+    }
   }
 
-  Round { outcomes: outcomes + List.filled(targets.size - outcomes.size, Outcome.untried) }
+  outcomes.grow_to(targets.size, :untried)
+  Round { outcomes, signaled, last_signal }
 }
 
 spec fn was_signaled(target: Target) -> Bool {

@@ -25,6 +25,8 @@ fn plan_for(query: Str = "arg is worker and not folder under /tmp") -> Plan {
   planned
 }
 
+fn outcomes_of(planned: Plan) -> List<Outcome> { apply(planned, put_off()).outcomes }
+
 fn signaled() -> List<Int> { ProcessControl.sent_signals.map(signal => signal.pid) }
 
 fn reap(pid: Int) {
@@ -35,7 +37,7 @@ fn reap(pid: Int) {
 test "each target gets the plan's signal, and a newer match gets none" {
   planned = plan_for()
   spawn(worker(22))
-  expect apply(planned, put_off()) == [:signaled, :signaled]
+  expect outcomes_of(planned) == [:signaled, :signaled]
   expect signaled() == [20, 21]
   expect ProcessControl.sent_signals.all(signal => signal.what == :usr1 and not signal.group)
 }
@@ -77,7 +79,7 @@ test "an entry that's gone or changed is skipped, and the next is still signaled
   planned = plan_for()
   event = each(Event.all)
   event.happen()
-  expect apply(planned, put_off()) == [event.outcome, :signaled]
+  expect outcomes_of(planned) == [event.outcome, :signaled]
   expect signaled() == [21]
 }
 
@@ -89,7 +91,7 @@ test "whatever its command line becomes, a match is signaled just if it hasn't d
   has_execed = each(true, false)
   stack = if has_execed { each(0, 7001 + Int(new_stack)) } else { 7000 }  // It's 0 during an exec.
   spawn(Task { pid: 20, arguments, stack })
-  expect apply(planned, put_off())[0] == if has_execed { :changed(:program) } else { :signaled }
+  expect outcomes_of(planned)[0] == if has_execed { :changed(:program) } else { :signaled }
 }
 
 test "outcomes follow the plan's order, even if the reviewer has changed it" {
@@ -97,13 +99,13 @@ test "outcomes follow the plan's order, even if the reviewer has changed it" {
   planned.targets.reverse()
   event = each(Event.all)
   event.happen()
-  expect apply(planned, put_off()) == [:signaled, event.outcome]
+  expect outcomes_of(planned) == [:signaled, event.outcome]
 }
 
 test "nothing is in the tree once its root has gone, even if the root's pid is reused" {
   planned = plan_for()
   if each(true, false) { reap(10) } else { spawn(Task { ..make, started: 15 }) }
-  expect apply(planned, put_off()) == [:changed(:not_in_tree), :changed(:not_in_tree)]
+  expect outcomes_of(planned) == [:changed(:not_in_tree), :changed(:not_in_tree)]
   expect signaled().is_empty()
 }
 
@@ -111,13 +113,13 @@ test "parentage is checked afresh" {
   planned = plan_for("parent program is make")
   (first_word, change) = each(("bash", Change.no_match), ("make", Change.undecided))
   spawn(Task { ..make, program: "/usr/bin/bash", arguments: [first_word] })
-  expect apply(planned, put_off()) == [:changed(change), :changed(change)]
+  expect outcomes_of(planned) == [:changed(change), :changed(change)]
 }
 
 test "activity is watched afresh" {
   planned = plan_for("arg is worker and not active")
   spawn(Task { ..worker(20), state: "R" })
-  expect apply(planned, put_off()) == [:changed(:no_match), :signaled]
+  expect outcomes_of(planned) == [:changed(:no_match), :signaled]
 }
 
 test "a plan from another boot is refused" {
@@ -130,14 +132,14 @@ test "a plan from another boot is refused" {
 test "a pid that's reused between the check and the signal isn't signaled" {
   planned = plan_for()
   ProcessControl.start_times[20] = 99
-  expect apply(planned, put_off()) == [:gone, :signaled]
+  expect outcomes_of(planned) == [:gone, :signaled]
   expect signaled() == [21]
 }
 
 test "a signal that the kernel refuses isn't reported as sent" {
   planned = plan_for()
   ProcessControl.signal_exact.answer_next(:failed(:denied))
-  expect apply(planned, put_off()) == [:failed(:denied), :signaled]
+  expect outcomes_of(planned) == [:failed(:denied), :signaled]
 }
 
 test "an interrupt during the watch leaves every entry untried, at once" {
@@ -145,14 +147,14 @@ test "an interrupt during the watch leaves every entry untried, at once" {
   planned.terms.window = 1h
   began = Clock.monotonic()
   Signals.after(10s, :int)
-  expect apply(planned, put_off()) == [:untried, :untried]
+  expect outcomes_of(planned) == [:untried, :untried]
   expect signaled().is_empty() and Clock.monotonic() - began < 11s
 }
 
 test "a plan is still applied if interrupts can't be caught" {
   planned = plan_for("arg is worker and not active")
   Signals.catch.answer_next(:failed(:too_many))
-  expect apply(planned, put_off()) == [:signaled, :signaled]
+  expect outcomes_of(planned) == [:signaled, :signaled]
 }
 
 // Changes process 21 after the survey, as the signal to an earlier entry might.

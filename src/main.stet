@@ -115,16 +115,17 @@ fn run_apply(file: cli.File) -> u8 {
   }
 
   // What's printed is the report of what was done, and the exit code is 0 unless an entry was
-  // skipped, refused or untried.
+  // skipped, refused or untried, or is still running after a wait.
   claim if succeeds {
-    last applying.apply(reviewed, _) returned outcomes
-      and io.printed() == summary.format(reviewed, outcomes).join("")
+    last applying.apply(reviewed, _) returned results
+      and io.printed() == summary.format(reviewed, results).join("")
       and result
-        == if outcomes.any(outcome => outcome is :changed(_) | :failed(_) | :untried) {
-          1
-        } else {
-          0
-        }
+        == if results.outcomes.any(outcome => outcome is :changed(_) | :failed(_) | :untried)
+            or results.aftermath.running.size > 0 {
+              1
+            } else {
+              0
+            }
   }
 
   // Any other failure comes before the first signal.
@@ -132,9 +133,10 @@ fn run_apply(file: cli.File) -> u8 {
 
   reviewed = plan.parse(io.read(file.path()))
   held = interrupts.put_off()  // This lasts until the report has been printed.
-  outcomes = applying.apply(reviewed, held)
-  print(summary.format(reviewed, outcomes).join(""))
-  if outcomes.all(outcome => outcome is :signaled | :gone) { 0 } else { 1 }
+  results = applying.apply(reviewed, held)
+  print(summary.format(reviewed, results).join(""))
+  is_all_done = results.outcomes.all(outcome => outcome is :signaled | :gone)
+  if is_all_done and results.aftermath.running.is_empty() { 0 } else { 1 }
 }
 
 fn print(text: Str) {

@@ -4,6 +4,7 @@ import shlex
 import sim
 import sockets { FakeSignals }
 import system { FakeDisk, FakeEnv, FakeLog, FakeStdout }
+import tasks
 import unix { FakeProcess, SignalKind }
 import ./fake_linux { Task, boot, spawn }
 import ./model { Job, Machine, Question, Slot, Traits }
@@ -291,6 +292,66 @@ test "whichever read an interrupt comes before, no entry is begun after it, and 
   untried = if sent < 3 { ", {3 - sent} untried" } else { "" }
   expect Stdout.out.utf8_lossy()
     == "{lines.join("")}SIGTERM: {sent} signaled, 0 gone, 0 changed{untried}\n"
+}
+
+// Saves a plan for the workers 20 to 22, with these lines added to it as a reviewer might.
+fn save_plan_with(lines: Str, query: Str = "arg is worker") {
+  start_workers()
+  spawn(Task { pid: 22, arguments: ["worker"] })
+  expect sigplan("plan -r 10 -o p '{query}'").exit_code == 0
+  io.save("p", io.read_text("p").replace("\nwhere ", "\n{lines}\nwhere "))
+}
+
+// Applies the saved plan while the machine changes, and also returns how long that took.
+fn apply_beside(changes: concurrent fn()) -> (Run, Duration) {
+  sim.set_max_delay(0ms)  // So the changes come when they're meant to.
+  began = Clock.monotonic()
+  tasks.all(() => (sigplan("apply p"), Clock.monotonic() - began), changes).0
+}
+
+fn pause(time: Duration) { _ = tasks.sleep(time) }
+
+test "a wait ends once the signaled targets have exited, whatever the others do" {
+  save_plan_with("wait {each("10s", "2562047h")}")
+  spawn(Task { pid: 22 })
+  (applied, took) = apply_beside(() => {
+    pause(1s)
+    reap(21)
+    pause(1s)
+    fake_linux.exit(Task { pid: 20 })
+  })
+
+  expect 2s <= took < 2.1s
+  expect applied == Run {
+    exit_code: 1,
+    output: "signaled 20 sleep: exited\nsignaled 21 sleep: exited\n"
+      + "changed  22 sleep: it no longer matches\n"
+      + "SIGTERM: 2 signaled, 0 gone, 1 changed\n2 exited, 0 still running\n",
+  }
+}
+
+test "targets that outlast the wait are still running, and give exit code 1" {
+  save_plan_with("wait 2s")
+  (applied, took) = apply_beside(() => {
+    pause(1s)
+    reap(21)
+  })
+
+  expect 2s <= took < 2.1s and signaled() == [20, 21, 22]
+  expect applied == Run {
+    exit_code: 1,
+    output: "signaled 20 sleep: still running\nsignaled 21 sleep: exited\n"
+      + "signaled 22 sleep: still running\n"
+      + "SIGTERM: 3 signaled, 0 gone, 0 changed\n1 exited, 2 still running\n",
+  }
+}
+
+test "there's no wait if nothing was signaled" {
+  save_plan_with("wait 1h")
+  for pid in [20, 21, 22] { reap(pid) }
+  (applied, took) = apply_beside(() => {})
+  expect took < 100ms and applied.exit_code == 0
+  expect applied.output.ends_with("0 signaled, 3 gone, 0 changed\n0 exited, 0 still running\n")
 }
 
 // What may happen to a job while the plan is being reviewed.

@@ -22,8 +22,12 @@ pub data Terms {
   root_started: Int,
   signal: SignalKind,
   window: Window,
+  wait: Wait? = none,
   query: Query,
 }
+
+// How long to wait for the signaled targets to exit.
+pub data Wait { time: Window }
 
 pub data Plan { terms: Terms, targets: List<Target> }
 
@@ -63,6 +67,10 @@ pub fn Writer.add_terms(edit self, terms: Terms) {
   add_line(edit @text, "root {terms.root} started {terms.root_started}")
   add_line(edit @text, "signal {signal_name(terms.signal)}")
   add_line(edit @text, "watch {syntax.format_duration(terms.window)}")
+  if terms.wait is some(wait) {
+    add_line(edit @text, "wait {syntax.format_duration(wait.time)}")
+  }
+
   add_line(edit @text, "where {syntax.format(terms.query)}")
 }
 
@@ -149,12 +157,9 @@ pub fn parse(bytes: [u8]) -> Plan {
     fail InvalidPlan { message: "it doesn't begin with `{first_line}`" }
   }
 
-  [_, boot, root, signal, watch, query, ..] = lines
-    else fail InvalidPlan { message: "it ends before its `where` line" }
-
-  terms = parse_terms(boot, root, signal, watch, query)
-  targets = parse_targets(lines[6..])
-  proof header_is_skipped(lines)
+  (terms, header_size) = parse_terms(lines)
+  targets = parse_targets(lines[header_size..])
+  proof header_is_skipped(lines, header_size)
   Plan { terms, targets }
 }
 
@@ -176,26 +181,45 @@ fn without_comments(all: [Str]) -> List<Line> {
   lines
 }
 
-fn parse_terms(boot: Line, root: Line, signal: Line, watch: Line, query: Line) -> Terms {
+// Also returns how many lines the header has.
+fn parse_terms(lines: [Line]) -> (Terms, Size) {
   claim if succeeds {
-    boot.text.starts_with("boot ")
-      and root.text.starts_with("root ")
-      and signal.text.starts_with("signal ")
-      and watch.text.starts_with("watch ")
-      and query.text.starts_with("where ")
+    6 <= result.1 <= lines.size
+      and lines[1].text.starts_with("boot ")
+      and lines[2].text.starts_with("root ")
+      and lines[3].text.starts_with("signal ")
+      and lines[4].text.starts_with("watch ")
+      and (every at in 5..result.1 - 1 { lines[at].text.starts_with("wait ") })
+      and lines[result.1 - 1].text.starts_with("where ")
   }
 
+  [_, boot, root, signal, watch, _, ..] = lines else fail cut_short()
   boot_id = boot.read("boot", "ID", fields => some(copy try only(fields)))
   (pid, started) = root.read("root", "PID started TICKS", parse_root)
-  Terms {
+  first_signal = signal.read_signal("signal")
+  window = watch.read_time("watch")
+  (wait, wait_size) = parse_wait(lines[5..])
+  query = parse_query(lines.get(5 + wait_size) else fail cut_short())
+  terms = Terms {
     boot: boot_id,
     root: pid,
     root_started: started,
-    signal: signal.read("signal", "NAME", fields => parse_signal(try only(fields))),
-    window: watch.read("watch", "TIME", fields => {
-      Window.of(try time.parse_duration(try only(fields)))
-    }),
-    query: parse_query(query),
+    signal: first_signal,
+    window,
+    wait,
+    query,
+  }
+
+  (terms, 6 + wait_size)
+}
+
+fn cut_short() -> InvalidPlan { InvalidPlan { message: "it ends before its `where` line" } }
+
+// Reads any wait that the lines begin with, and also returns how many of them it takes.
+fn parse_wait(lines: [Line]) -> (Wait?, Size) {
+  match lines {
+    [wait, ..] if wait.text.starts_with("wait") => (Wait { time: wait.read_time("wait") }, 1)
+    else => (none, 0)
   }
 }
 
@@ -268,6 +292,14 @@ fn Line.read<T: Owned>(self, keyword: Str, form: Str, convert: fn([Str]) -> T?) 
   rest = @text.strip_prefix("{keyword} ") else fail @invalid("expected `{keyword} {form}`")
   fields = words.split(rest) catch e { fail @invalid(e.message) }
   convert(fields.map(field => field.text())) else fail @invalid("expected `{keyword} {form}`")
+}
+
+fn Line.read_signal(self, keyword: Str) -> SignalKind {
+  @read(keyword, "NAME", fields => parse_signal(try only(fields)))
+}
+
+fn Line.read_time(self, keyword: Str) -> Window {
+  @read(keyword, "TIME", fields => Window.of(try time.parse_duration(try only(fields))))
 }
 
 fn Line.invalid(self, message: Str) -> InvalidPlan {

@@ -51,6 +51,19 @@ test "a mistake anywhere makes the plan invalid" {
   expect parse([0xff]) fails InvalidPlan { message: "it isn't UTF-8 text" }
 }
 
+test "a wait stands once, between `watch` and `where`" {
+  expect parse(sample.replace("where", "wait 1m30s\nwhere")).terms.wait == Wait { time: 90s }
+  expect parse(sample.replace("where", "# wait 10s\nwhere")).terms.wait is none
+
+  expect refusal("where", "wait{each("", " 99ms", " 10", " -1s", " 1s 2s", "s 1s")}\nwhere")
+    == "line 7: expected `wait TIME`"
+  expect refusal("where", "wait 1s\nwait 1s\nwhere") == "line 8: expected `where QUERY`"
+  expect refusal("watch", "wait 1s\nwatch") == "line 6: expected `watch TIME`"
+  expect refusal("target 30", "wait 1s\ntarget 30") == "line 9: {bad_target}"
+  expect refusal(sample, sample.cut_text("where").0 + "wait 1s")
+    == "it ends before its `where` line"
+}
+
 test "a target line can't be disguised" {
   disguised = each("'target' 30", `"\x74arget" 30`, `target "3\x30"`, "target 030")
   expect refusal("target 30", disguised) == "line 9: {bad_target}"

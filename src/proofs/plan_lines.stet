@@ -1,10 +1,10 @@
 // Facts about the lines of a plan.
 part of plan
 
-proof fn header_is_skipped(lines: [Line]) {
-  require lines.size >= 6
-  require every at in 0..lines.size { lines[at].text.starts_with("target") == (at >= 6) }
-  claim lines.filter(line => line.text.starts_with("target")) == lines[6..]
+proof fn header_is_skipped(lines: [Line], size: Size) {
+  require lines.size >= size
+  require every at in 0..lines.size { lines[at].text.starts_with("target") == (at >= size) }
+  claim lines.filter(line => line.text.starts_with("target")) == lines[size..]
 }
 
 proof fn one_more_line(text: [u8], line: [u8]) {
