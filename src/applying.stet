@@ -5,7 +5,7 @@ import unix { ProcessControl, SignalKind }
 import ./activity { Window }
 import ./interrupts { Interrupts }
 import ./matching { Verdict, judge }
-import ./plan { Plan, Terms }
+import ./plan { Plan, Terms, Wait }
 import ./process { Process }
 import ./procfs
 import ./selection { Target }
@@ -32,7 +32,12 @@ pub data OtherBoot {}
 pub data Results { outcomes: List<Outcome>, aftermath: Aftermath = Aftermath {} }
 
 // How the signaled targets stand at the end, by pid. It's empty if the plan has no wait.
-pub data Aftermath { running: Set<Int> = Set() }
+pub data Aftermath {
+  running: Set<Int> = Set(),
+
+  // What came of the second signal, if the plan has one, for each that outlasted the first wait.
+  follow_ups: Map<Int, Outcome> = Map(),
+}
 
 // What came of trying one signal on each of several targets. `outcomes` is in their order, and
 // `last_signal` is when the round began if it sent none.
@@ -84,9 +89,42 @@ pub fn apply(plan: Plan, interrupts: Interrupts) -> Results {
 
   first = send_round(plan.targets, terms.signal, terms, seen, interrupts)
   wait = terms.wait else return Results { outcomes: first.outcomes }
-  waited = waiting.wait_for(first.signaled, first.last_signal + wait.time, interrupts)
-  Results { outcomes: first.outcomes, aftermath: Aftermath { running: pids_of(waited.running) } }
+  Results { outcomes: first.outcomes, aftermath: follow_up(first, wait, terms, seen, interrupts) }
 }
+
+// Waits for those that the first round signaled, and sends any second signal to those that remain.
+// `seen` is still the survey from before the first round, which may have orphaned or woken them.
+fn follow_up(
+  first: Round,
+  wait: Wait,
+  terms: Terms,
+  seen: Survey,
+  interrupts: Interrupts,
+) -> Aftermath {
+  proved require seen.root == terms.root
+
+  waited = waiting.wait_for(first.signaled, first.last_signal + wait.time, interrupts)
+  survivors = waited.running
+  signal = wait.then else return Aftermath { running: pids_of(survivors) }
+  if waited.end != :time_is_up or first.outcomes.has(:untried) {
+    follow_ups = Map.of(survivors, target => (Int(target.pid), Outcome.untried))
+    return Aftermath { running: pids_of(survivors), follow_ups }
+  }
+
+  second = send_round(survivors, signal, terms, seen, interrupts)
+  var follow_ups = Map<Int, Outcome>(), unsent = List<Target>()
+  for at, target in survivors {
+    outcome = second.outcomes[at]
+    follow_ups[target.pid] = outcome
+    if not (outcome is :signaled or shows_exit(outcome)) { unsent.push(target) }
+  }
+
+  // Those that weren't sent it aren't waited for, but may have exited by the end.
+  stubborn = waiting.wait_for(second.signaled, second.last_signal + wait.time, interrupts).running
+  Aftermath { running: pids_of(stubborn + waiting.still_running(unsent)), follow_ups }
+}
+
+fn shows_exit(outcome: Outcome) -> Bool { outcome is :gone | :changed(:start_time) }
 
 fn pids_of(targets: [Target]) -> Set<Int> { Set.of(targets.map(target => Int(target.pid))) }
 

@@ -15,10 +15,10 @@ import ./survey
 import ./syntax
 import ./words { SyntaxError }
 
-// Every signal is the plan's own, and goes to a pid and start time that the plan lists.
+// Every signal is one that the plan names, and goes to a pid and start time that the plan lists.
 claim before unix.ProcessControl.signal_exact(pid, started, signal) {
   any plan.parse(_) returned reviewed {
-    signal == reviewed.terms.signal
+    (signal == reviewed.terms.signal or reviewed.terms.wait is some(wait) and wait.then == signal)
       and reviewed.targets.any(target => target.pid == pid and target.started == started)
   }
 }

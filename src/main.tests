@@ -354,6 +354,121 @@ test "there's no wait if nothing was signaled" {
   expect applied.output.ends_with("0 signaled, 3 gone, 0 changed\n0 exited, 0 still running\n")
 }
 
+fn sent(signal: SignalKind) -> List<Int> {
+  unix.ProcessControl.sent_signals.filter(one => one.what == signal).map(one => one.pid)
+}
+
+test "a plan's `wait` and `then` lines are checked before its boot is" {
+  boot()
+  (lines, message) = each(
+    ("wait 10s\nthen KILL", "is from another machine, or from before a reboot"),
+    ("wait 10s\n# then KILL", "is from another machine, or from before a reboot"),
+    ("# wait 10s\nthen KILL", "is invalid: line 7: `then` needs a `wait` line before it"),
+    ("wait 10s\nthen KILL\nthen KILL", "is invalid: line 8: expected `where QUERY`"),
+  )
+
+  io.save(
+    "stop.plan",
+    "sigplan 1\nboot 00000000-0000-0000-0000-000000000000\nroot 4194304 started 1\n"
+      + "signal TERM\nwatch 1s\n{lines}\nwhere age > 1h\n\n"
+      + "target 4194304 sleep started 1 device 1 inode 1 stack 1\n",
+  )
+
+  expect sigplan("apply stop.plan") == refusal("the plan {message}")
+}
+
+test "those that outlast the wait get the second signal, and are waited for once more" {
+  save_plan_with("wait 2s\nthen KILL")
+  (applied, took) = apply_beside(() => {
+    pause(1.99s)
+    expect sent(:kill).is_empty()
+    reap(20)
+    pause(1s)
+    reap(21)
+  })
+
+  expect 4s <= took < 4.1s and sent(:term) == [20, 21, 22] and sent(:kill) == [21, 22]
+  expect applied == Run {
+    exit_code: 1,
+    output: "signaled 20 sleep: exited\nsignaled 21 sleep: exited after SIGKILL\n"
+      + "signaled 22 sleep: still running after SIGKILL\n"
+      + "SIGTERM: 3 signaled, 0 gone, 0 changed\n2 exited, 1 still running, 2 sent SIGKILL\n",
+  }
+}
+
+test "a target gets the second signal though the first orphaned or woke it, but its child doesn't" {
+  save_plan_with("wait 2s\nthen KILL", "arg is worker and parent program is make and not active")
+  (applied, took) = apply_beside(() => {
+    pause(2s)  // The watch takes 1s.
+    reap(10)
+    for pid in [20, 21, 22] {
+      spawn(Task { pid, parent: 1, arguments: ["worker"], state: "R" })
+    }
+
+    spawn(Task { pid: 23, parent: 20, arguments: ["worker"] })
+    pause(1.5s)
+    for pid in sent(:kill) { reap(pid) }
+  })
+
+  expect 3.5s <= took < 3.6s and sent(:kill) == [20, 21, 22] and applied.exit_code == 0
+  expect applied.output.ends_with("\n3 exited, 0 still running, 3 sent SIGKILL\n")
+}
+
+// What may keep worker 20 from getting the second signal.
+table Obstacle | reason: Str {
+  execs        | "it's running another program"
+  moves        | "it no longer matches"
+  hides_folder | "whether it still matches is unknown"
+  hides_exe    | "its program can't be read"
+  hides_stat   | "it can't be read"
+  is_protected | "access is denied"
+}
+
+fn Obstacle.arise(self) {
+  match self {
+    :execs => spawn(Task { pid: 20, arguments: ["worker"], stack: 8000 })
+    :moves => spawn(Task { pid: 20, arguments: ["worker"], folder: "/tmp" })
+    :hides_folder => Fs.denied = ["/proc/20/cwd"]
+    :hides_exe => Fs.denied = ["/proc/20/exe"]
+    :hides_stat => Fs.denied = ["/proc/20/stat"]
+    :is_protected => unix.ProcessControl.signal_exact.answer_next(:failed(:denied))
+  }
+}
+
+test "a target that isn't sent the second signal isn't waited for, but may exit by the end" {
+  save_plan_with("wait 2s\nthen KILL", "arg is worker and folder is /srv/app")
+  obstacle = each(Obstacle.all)
+  exits = each(true, false)
+  (applied, took) = apply_beside(() => {
+    pause(1s)
+    obstacle.arise()
+    pause(1.5s)
+    if exits {
+      Fs.denied = []
+      reap(20)
+    }
+
+    for pid in [21, 22] { reap(pid) }
+  })
+
+  expect 2.5s <= took < 2.6s and sent(:kill) == [21, 22]
+  expect applied.exit_code == if exits { 0 } else { 1 }
+  ending = if exits { "exited" } else { "still running, not sent SIGKILL: {obstacle.reason}" }
+  expect applied.output.starts_with("signaled 20 sleep: {ending}\n")
+}
+
+test "an entry that wasn't sent the first signal isn't sent the second, though it would pass now" {
+  save_plan_with("wait 2s\nthen KILL")
+  unix.ProcessControl.signal_exact.answer_next(:failed(:denied))
+  spawn(Task { pid: 21 })
+  _ = apply_beside(() => {
+    pause(1s)
+    spawn(Task { pid: 21, arguments: ["worker"] })
+  })
+
+  expect sent(:term) == [22] and sent(:kill) == [22]
+}
+
 // What may happen to a job while the plan is being reviewed.
 type Event = struck_out | exits | loses_its_pid | is_orphaned | execs | becomes(Traits)
 

@@ -26,8 +26,8 @@ pub data Terms {
   query: Query,
 }
 
-// How long to wait for the signaled targets to exit.
-pub data Wait { time: Window }
+// How long to wait for the signaled targets to exit, and what to send those that don't.
+pub data Wait { time: Window, then: SignalKind? = none }
 
 pub data Plan { terms: Terms, targets: List<Target> }
 
@@ -69,6 +69,7 @@ pub fn Writer.add_terms(edit self, terms: Terms) {
   add_line(edit @text, "watch {syntax.format_duration(terms.window)}")
   if terms.wait is some(wait) {
     add_line(edit @text, "wait {syntax.format_duration(wait.time)}")
+    if wait.then is some(signal) { add_line(edit @text, "then {signal_name(signal)}") }
   }
 
   add_line(edit @text, "where {syntax.format(terms.query)}")
@@ -189,7 +190,9 @@ fn parse_terms(lines: [Line]) -> (Terms, Size) {
       and lines[2].text.starts_with("root ")
       and lines[3].text.starts_with("signal ")
       and lines[4].text.starts_with("watch ")
-      and (every at in 5..result.1 - 1 { lines[at].text.starts_with("wait ") })
+      and (every at in 5..result.1 - 1 {
+        lines[at].text.starts_with("wait ") or lines[at].text.starts_with("then ")
+      })
       and lines[result.1 - 1].text.starts_with("where ")
   }
 
@@ -218,7 +221,11 @@ fn cut_short() -> InvalidPlan { InvalidPlan { message: "it ends before its `wher
 // Reads any wait that the lines begin with, and also returns how many of them it takes.
 fn parse_wait(lines: [Line]) -> (Wait?, Size) {
   match lines {
+    [wait, then, ..] if wait.text.starts_with("wait") and then.text.starts_with("then") =>
+      (Wait { time: wait.read_time("wait"), then: then.read_signal("then") }, 2)
     [wait, ..] if wait.text.starts_with("wait") => (Wait { time: wait.read_time("wait") }, 1)
+    [then, ..] if then.text.starts_with("then") =>
+      fail then.invalid("`then` needs a `wait` line before it")
     else => (none, 0)
   }
 }

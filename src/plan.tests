@@ -64,6 +64,21 @@ test "a wait stands once, between `watch` and `where`" {
     == "it ends before its `where` line"
 }
 
+test "a second signal stands once, just after the wait" {
+  expect parse(sample.replace("where", "wait 10s\n# why\nthen 9\nwhere")).terms.wait
+    == Wait { time: 10s, then: :kill }
+  expect parse(sample.replace("where", "wait 10s\n# then KILL\nwhere")).terms.wait
+    == Wait { time: 10s }
+
+  expect refusal("where", "wait 1s\nthen{each("", " HARDER", " 0", " KILL HUP")}\nwhere")
+    == "line 8: expected `then NAME`"
+  expect refusal("where", each("then KILL\nwhere", "then KILL\nwait 1s\nwhere"))
+    == "line 7: `then` needs a `wait` line before it"
+  expect refusal("where", "wait 1s\nthen KILL\nthen KILL\nwhere")
+    == "line 9: expected `where QUERY`"
+  expect refusal("where not active", "wait 1s\nwhere active\nthen KILL") == "line 9: {bad_target}"
+}
+
 test "a target line can't be disguised" {
   disguised = each("'target' 30", `"\x74arget" 30`, `target "3\x30"`, "target 030")
   expect refusal("target 30", disguised) == "line 9: {bad_target}"

@@ -1,6 +1,6 @@
 // Reports what became of each entry of a plan.
 import ./applying { Aftermath, Outcome, Results }
-import ./plan { Plan }
+import ./plan { Plan, Wait }
 import ./selection { Target }
 import ./words { quote }
 
@@ -11,14 +11,15 @@ pub fn format(applied: Plan, results: Results) -> List<Text> {
   claim every at, target in applied.targets { reports(result[at], target, results.outcomes[at]) }
 
   Results { outcomes, aftermath } = results
+  wait = applied.terms.wait
   var lines = List<Text>()
   for at, target in applied.targets {
-    ending = if applied.terms.wait is none { "" } else { ": {format_ending(target, aftermath)}" }
+    ending = if wait is some(asked) { ": {format_ending(target, asked, aftermath)}" } else { "" }
     lines.push(format_entry(target, outcomes[at], ending))
   }
 
   lines.push("SIG{plan.signal_name(applied.terms.signal)}: {format_totals(outcomes)}\n")
-  if applied.terms.wait is not none { lines.push(format_ending_totals(results)) }
+  if wait is some(asked) { lines.push(format_ending_totals(asked, results)) }
   lines
 }
 
@@ -49,8 +50,18 @@ fn format_entry(target: Target, outcome: Outcome, ending: Str) -> Text {
   }
 }
 
-fn format_ending(target: Target, aftermath: Aftermath) -> Text {
-  if aftermath.running.has(target.pid) { "still running" } else { "exited" }
+fn format_ending(target: Target, wait: Wait, aftermath: Aftermath) -> Text {
+  is_running = aftermath.running.has(target.pid)
+  standing = if is_running { "still running" } else { "exited" }
+  signal = wait.then else return standing
+  name = "SIG{plan.signal_name(signal)}"
+  match aftermath.follow_ups.get(target.pid) {
+    some(:signaled) => "{standing} after {name}"
+    some(:changed(change)) if is_running => "{standing}, not sent {name}: {change.explanation}"
+    some(:failed(reason)) if is_running => "{standing}, not sent {name}: {reason}"
+    some(:untried) if is_running => "{standing}, not sent {name}: interrupted"
+    else => standing
+  }
 }
 
 fn format_totals(outcomes: [Outcome]) -> Text {
@@ -65,8 +76,11 @@ fn format_totals(outcomes: [Outcome]) -> Text {
   totals
 }
 
-fn format_ending_totals(results: Results) -> Text {
+fn format_ending_totals(wait: Wait, results: Results) -> Text {
   running = results.aftermath.running.size
   exited = results.outcomes.count(outcome => outcome is :signaled) - running
-  "{exited} exited, {running} still running\n"
+  totals = "{exited} exited, {running} still running"
+  signal = wait.then else return "{totals}\n"
+  sent = results.aftermath.follow_ups.count((_, outcome) => outcome is :signaled)
+  "{totals}, {sent} sent SIG{plan.signal_name(signal)}\n"
 }
