@@ -6,7 +6,7 @@ import unix
 import ./activity { Window }
 import ./applying
 import ./interrupts
-import ./plan
+import ./plan { Wait }
 import ./planning
 import ./procfs
 import ./query { Pid }
@@ -57,16 +57,20 @@ data PlanOptions {
   out: cli.File?,         // save the plan in this new file, and don't print it
   signal: Text = "TERM",  // the signal to plan
   watch: Window = 1s,     // how long to watch for activity
-}
+  wait: Window?,          // have apply wait this long for the targets to exit
+  then: Text?,            // the signal for those that are still running after the wait
+} where then is none or wait is not none, "--then needs --wait"
 
 PlanOptions is cli.Cli {
   root as "-r --root PID",
   out as "-o --out FILE",
   signal as "-s --signal NAME",
-  watch as "-w --watch TIME"
+  watch as "-w --watch TIME",
+  wait as "--wait TIME",
+  then as "--then SIGNAL"
 }
 
-data UnknownSignal {}
+data UnknownSignal { option: Text }
 data LostOutput { cause: io.Error }
 
 fn run_plan(query_text: Str, options: PlanOptions) -> u8 {
@@ -74,10 +78,16 @@ fn run_plan(query_text: Str, options: PlanOptions) -> u8 {
 
   // What's saved or printed is the draft for the query and the options that were given.
   claim if succeeds {
-    last planning.make(root, asked, planned_signal, window) returned draft
+    last planning.make(root, asked, planned_signal, window, planned_wait) returned draft
       and root == options.root
       and planned_signal == plan.parse_signal(options.signal)
       and window == options.watch
+      and planned_wait?.time == options.wait
+      and if options.then is some(name) {
+        planned_wait is some(Wait { then: some(second), .. }) and plan.parse_signal(name) == second
+      } else {
+        planned_wait?.then is none
+      }
       and syntax.parse(query_text) == asked
       and if options.out is some(file) {
         last io.save_new_private(path, text) returned _
@@ -89,8 +99,15 @@ fn run_plan(query_text: Str, options: PlanOptions) -> u8 {
   }
 
   query = syntax.parse(query_text)
-  signal = plan.parse_signal(options.signal) else fail UnknownSignal {}
-  draft = planning.make(options.root, query, signal, options.watch)
+  signal = read_signal("--signal", options.signal)
+  then: unix.SignalKind? = if options.then is some(name) {
+    read_signal("--then", name)
+  } else {
+    none
+  }
+
+  wait = options.wait.map(time => Wait { time, then })
+  draft = planning.make(options.root, query, signal, options.watch, wait)
   if options.out is some(file) {
     // A plan that has been reviewed is never replaced. It's private, since arguments can be secret.
     io.save_new_private(file.path(), draft.text)
@@ -100,6 +117,10 @@ fn run_plan(query_text: Str, options: PlanOptions) -> u8 {
   }
 
   0
+}
+
+fn read_signal(option: Str, name: Str) -> unix.SignalKind {
+  plan.parse_signal(name) else fail UnknownSignal { option }
 }
 
 // Nothing is printed until the last signal, so that a slow reader can't let the checks go stale.
@@ -152,8 +173,8 @@ fn main() -> u8 {
   run(command) catch failure {
     match failure {
       SyntaxError(e) => report(2, "the query is invalid: {e.message}")
-      UnknownSignal(_) =>
-        report(2, "--signal has to be a signal's name or number, such as TERM or 15")
+      UnknownSignal(e) =>
+        report(2, "{e.option} has to be a signal's name or number, such as TERM or 15")
       planning.NeverTrue(e) => report(2, "a test can never be true: {e.reason}")
       planning.NoRoot(e) => report(2, "process {e.pid} isn't running, or can't be read")
       plan.InvalidPlan(e) => report(2, "the plan is invalid: {e.message}")

@@ -67,6 +67,35 @@ test "each mistake in a request for a plan is explained" {
   expect sigplan(each("plan active", "plan -r 0 active", "plan -r 10 -w 1ms active")).exit_code == 2
 }
 
+test "a wait and a second signal are in the plan just if they're asked for" {
+  start_workers()
+  (options, lines, signals) = each(
+    ("", "", "SIGTERM"),
+    ("--wait 10s", "wait 10s\n", "SIGTERM"),
+    ("--then 9 --wait 90s", "wait 1m30s\nthen KILL\n", "SIGTERM, then SIGKILL after 1m30s"),
+  )
+
+  summary = "2 to get {signals}, 1 near miss, 0 others in the tree."
+  expect sigplan("plan -r 10 -o p {options} 'arg is worker'")
+    == Run { output: "{summary} Review p, and then apply it.\n" }
+  expect io.read_text("p").starts_with("# {summary}\n")
+  expect io.read_text("p").contains("\nsignal TERM\nwatch 1s\n{lines}where arg is worker\n")
+}
+
+test "a bad wait or second signal is refused, before the root is looked for" {
+  boot()
+  (options, message) = each(
+    ("--wait 1m30s --then 9", "process 4194304 isn't running, or can't be read"),
+    ("--then KILL", "--then needs --wait (see --help)"),
+    ("--wait 50ms", "--wait: has to be at least 100ms (see --help)"),
+    ("--wait 10", "--wait has to be a length of time, such as 250ms, 30s or 1h30m (see --help)"),
+    ("--wait 10s --then HARDER", "--then has to be a signal's name or number, such as TERM or 15"),
+  )
+
+  expect sigplan("plan --root 4194304 --out p {options} 'age > 1h'") == refusal(message)
+  expect not io.exists("p")
+}
+
 test "a test that can never be true is refused, before the root is looked for" {
   boot()
   for file in ["notes.txt", "logs/today"] { fake_linux.write("./{file}", "to do\n") }

@@ -5,12 +5,13 @@ import unix { SignalKind }
 import ./activity { Window }
 import ./explanation
 import ./matching { judge }
-import ./plan { Plan, Terms, Writer }
+import ./plan { Plan, Terms, Wait, Writer }
 import ./process { Lineage, Process }
 import ./procfs
 import ./query { Pid, Query, Test }
 import ./selection { Target, identifies }
 import ./survey { Survey }
+import ./syntax
 import ./words { quote }
 
 // `contents` is the plan that the text is meant to give.
@@ -20,11 +21,18 @@ pub type Draft { pub readonly text: Text, pub readonly contents: Plan, pub reado
 pub data NoRoot { pid: Pid }
 pub data NeverTrue { reason: Text }
 
-pub fn make(root: Pid, query: Query, signal: SignalKind, window: Window) -> Draft {
+pub fn make(
+  root: Pid,
+  query: Query,
+  signal: SignalKind,
+  window: Window,
+  wait: Wait? = none,
+) -> Draft {
   claim if succeeds {
     result.contents.terms.root == root
       and result.contents.terms.signal == signal
       and result.contents.terms.window == window
+      and result.contents.terms.wait == wait
       and differs_only_in_paths(result.contents.terms.query, query)
   }
 
@@ -45,7 +53,7 @@ pub fn make(root: Pid, query: Query, signal: SignalKind, window: Window) -> Draf
   resolved = resolve_paths(query)
   seen = survey.look(root, if query.needs_activity() { window } else { none })
   top = seen.members.get(root) else fail NoRoot { pid: root }
-  terms = Terms { boot, root, root_started: top.started, signal, window, query: resolved }
+  terms = Terms { boot, root, root_started: top.started, signal, window, wait, query: resolved }
   draft = write(terms, seen)
 
   // A plan that `apply` would refuse or misread mustn't get as far as a review.
@@ -185,7 +193,7 @@ fn write(terms: Terms, seen: Survey) -> Draft {
     and are_the_matches(result.contents.targets, terms.query, seen)
 
   Findings { matches, near_misses, others } = examine(terms.query, seen)
-  summary = "{matches.size} to get SIG{plan.signal_name(terms.signal)}, "
+  summary = "{matches.size} to get {describe_signals(terms)}, "
     + "{near_misses.size.with_noun("near miss", "near misses")}, {others.with_noun("other", "others")} in the tree"
 
   var writer = Writer()
@@ -206,6 +214,12 @@ fn write(terms: Terms, seen: Survey) -> Draft {
   }
 
   Draft { text: writer.text, contents: Plan { terms, targets: writer.targets }, summary }
+}
+
+fn describe_signals(terms: Terms) -> Text {
+  first = "SIG{plan.signal_name(terms.signal)}"
+  some(Wait { time, then: some(second) }) = terms.wait else return first
+  "{first}, then SIG{plan.signal_name(second)} after {syntax.format_duration(time)}"
 }
 
 fn preface(summary: Str, hidden: Int) -> List<Text> {
