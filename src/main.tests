@@ -266,8 +266,8 @@ test "lost output is an error" {
 
 // Applies the saved plan, and makes a change just before one of its reads. A test that calls this
 // runs once for each read.
-fn apply_during(change: concurrent fn()) -> Run {
-  operation = each(1..=100)
+fn apply_during(change: concurrent fn(), most_reads: Int = 100) -> Run {
+  operation = each(1..=most_reads)
   (exit_code, changed) = sim.pause_at_file_operation(
     operation,
     1m,
@@ -276,7 +276,7 @@ fn apply_during(change: concurrent fn()) -> Run {
   )
 
   if operation == 1 { expect changed is not none }
-  if operation == 100 { expect changed is none }  // So no read was left out.
+  if operation == most_reads { expect changed is none }  // So no read was left out.
   Run { exit_code: exit_code else panic("it isn't killed"), output: Stdout.out.utf8_lossy() }
 }
 
@@ -498,6 +498,89 @@ test "an entry that wasn't sent the first signal isn't sent the second, though i
   expect sent(:term) == [22] and sent(:kill) == [22]
 }
 
+test "an interrupt ends the watch or either wait at once, and the report shows how things stand" {
+  save_plan_with("wait 2s\nthen KILL", "arg is worker and not active")
+  (time, report) = each(
+    (
+      500ms,
+      "untried  20 sleep\nuntried  21 sleep\nuntried  22 sleep\n"
+        + "SIGTERM: 0 signaled, 0 gone, 0 changed, 3 untried\n"
+        + "0 exited, 0 still running, 0 sent SIGKILL\n",
+    ),
+    (
+      2s,
+      "signaled 20 sleep: still running, not sent SIGKILL: interrupted\n"
+        + "signaled 21 sleep: still running, not sent SIGKILL: interrupted\n"
+        + "signaled 22 sleep: exited\n"
+        + "SIGTERM: 3 signaled, 0 gone, 0 changed\n1 exited, 2 still running, 0 sent SIGKILL\n",
+    ),
+    (
+      4s,
+      "signaled 20 sleep: still running after SIGKILL\n"
+        + "signaled 21 sleep: still running after SIGKILL\n"
+        + "signaled 22 sleep: exited after SIGKILL\n"
+        + "SIGTERM: 3 signaled, 0 gone, 0 changed\n1 exited, 2 still running, 3 sent SIGKILL\n",
+    ),
+  )
+
+  signal = each(SignalKind.int, :term, :hup)
+  Signals.after(time + 1ms, signal)  // The fake only wakes a wait for one that's already scheduled.
+  (applied, took) = apply_beside(() => {
+    pause(time)
+    reap(22)
+  })
+
+  expect applied.output == report and Signals.exit_signal == signal and took < time + 50ms
+  expect sent(:kill).size == if time == 4s { 3 } else { 0 }
+}
+
+test "whichever read an interrupt comes before, it lets no signal of either kind be begun" {
+  set_time_limit(120s)    // It runs apply 250 times.
+  sim.set_max_delay(0ms)  // So there's the same number of reads each time.
+  save_plan_with("wait 100ms\nthen KILL")
+  operation = each(1..=250)
+  (_, sent_before) = sim.pause_at_file_operation(
+    operation,
+    1m,
+    () => sim.process(() => sigplan("apply p").exit_code),
+    _ => {
+      Signals.after(0s, :int)
+      signaled().size
+    },
+  )
+
+  if operation == 250 { expect sent_before is none }  // So no read was left out.
+  total = signaled().size
+  expect if sent_before is some(before) { total <= before + 1 } else { total == 6 }
+  expect Signals.exit_signal == sent_before.map(_ => SignalKind.int)
+
+  lines = [20, 21, 22].map(pid => if sent(:kill).has(pid) {
+    "signaled {pid} sleep: still running after SIGKILL\n"
+  } else if sent(:term).has(pid) {
+    "signaled {pid} sleep: still running, not sent SIGKILL: interrupted\n"
+  } else {
+    "untried  {pid} sleep\n"
+  })
+
+  expect Stdout.out.starts_with(lines.join(""))
+  expect Stdout.out.ends_with(
+    "\n0 exited, {sent(:term).size} still running, {sent(:kill).size} sent SIGKILL\n"
+  )
+}
+
+test "a target that exits is never said to be spared the second signal, whichever read is next" {
+  set_time_limit(120s)    // It runs apply 400 times.
+  sim.set_max_delay(0ms)  // So there's the same number of reads each time.
+  save_plan_with("wait 100ms\nthen KILL", "pid is 20")
+  is_reaped = each(true, false)
+  applied = apply_during(() => {
+    if is_reaped { reap(20) } else { spawn(Task { pid: 20, started: 99 }) }
+  }, most_reads: 200)
+
+  expect not applied.output.contains("not sent")
+  expect applied.output.contains("after SIGKILL") == sent(:kill).has(20)
+}
+
 // What may happen to a job while the plan is being reviewed.
 type Event = struck_out | exits | loses_its_pid | is_orphaned | execs | becomes(Traits)
 
@@ -583,6 +666,47 @@ test "planning and applying agree with a plain model" (
   }
 }
 
+test "waiting and following up agree with a plain model" (
+  jobs: [(Slot, Traits); 5],
+  events: [(Slot, Event); 3],
+  drawn: Question,
+) {
+  question = each(drawn, Question.negation(drawn))
+  before = machine_of(jobs)
+  after = after_events(before, events)
+  boot()
+  install(before)
+  options = "--watch 100ms --wait 200ms --then KILL"
+  expect sigplan("plan -r {model.root} -o p {options} '{question.spelled()}'").exit_code == 0
+  (applied, _) = apply_beside(() => {
+    pause(155ms)  // This is during the wait, whether or not there was a watch.
+    install(after, in_place_of: before)
+  })
+
+  targets = before.keys().filter(pid => model.is_target(before, pid, question))
+  fates = targets.map(pid => model.fate(before, after, pid, question))
+  expect sent(:term).sorted() == targets
+  expect sent(:kill)
+    == sent(:term).filter(pid => model.fate(before, after, pid, question) == :is_followed_up)
+
+  for at, pid in targets {
+    ending = match fates[at] {
+      :exits => "exited\n"
+      :is_spared => "still running, not sent SIGKILL: "
+      :is_followed_up => "still running after SIGKILL\n"
+    }
+
+    expect applied.output.contains("signaled {pid} {before[pid].task(pid).name else ""}: {ending}")
+  }
+
+  exited = fates.count(fate => fate is :exits)
+  running = targets.size - exited
+  expect applied.exit_code == if running > 0 { 1 } else { 0 }
+  expect applied.output.ends_with(
+    "\n{exited} exited, {running} still running, {sent(:kill).size} sent SIGKILL\n"
+  )
+}
+
 test "`program is` agrees with the plain model, wherever a process shows a name" (traits: Traits) {
   name = each(model.Name.all)
   question = each(Question.program_is(name), Question.negation(:program_is(name)))
@@ -614,6 +738,20 @@ test "whichever reads fail, only an unchanged match is signaled, and the report 
       expect applied.exit_code == 1 and applied.output.lines().size == 4
       expect pids_after("signaled", applied.output) == signaled()
     }
+  }
+}
+
+test "whichever reads fail, none that runs is said to have exited, and none gets a stray signal" {
+  save_plan_with("wait 100ms\nthen KILL")
+  applied = simulate(() => sigplan("apply p"))
+  expect sent(:kill) == sent(:term).filter(pid => sent(:kill).has(pid))
+  expect not applied.output.contains(": exited")
+  if applied.exit_code == 2 { expect signaled().is_empty() }
+  if applied.exit_code is 0 | 1 {
+    expect applied.exit_code == 1
+      and applied.output.ends_with(
+        "\n0 exited, {sent(:term).size} still running, {sent(:kill).size} sent SIGKILL\n"
+      )
   }
 }
 

@@ -167,3 +167,22 @@ pub fn outcome(planned: Machine, current: Machine, pid: Int, question: Question)
   has_root = current.get(root)?.started == planned[root].started
   if is_same and has_root and is_target(current, pid, question) { "signaled" } else { "changed" }
 }
+
+pub type Fate = exits | is_spared | is_followed_up
+
+// For a target that was sent the first signal on the machine `before`, which is `after` once the
+// wait is over.
+pub fn fate(before: Machine, after: Machine, pid: Int, question: Question) -> Fate {
+  was = before[pid]
+  job = after.get(pid) else return :exits
+  if job.started != was.started { return :exits }
+
+  is_same = job.execs == was.execs
+    and job.traits.program == was.traits.program
+    and job.traits.shown_name() == was.traits.shown_name()
+
+  // Its place in the tree, its ancestors and its activity stay as they were.
+  var judged = copy before
+  judged[pid] = Job { ..was, traits: Traits { ..job.traits, is_busy: was.traits.is_busy } }
+  if is_same and is_target(judged, pid, question) { :is_followed_up } else { :is_spared }
+}
