@@ -8,7 +8,7 @@ import ./matching { Verdict, judge }
 import ./plan { Plan, Terms, Wait }
 import ./process { Process }
 import ./procfs
-import ./selection { Target }
+import ./selection { Target, are_distinct }
 import ./survey { Survey }
 import ./waiting
 
@@ -44,18 +44,77 @@ pub data Aftermath {
 data Round { outcomes: List<Outcome>, signaled: List<Target>, last_signal: MonotonicTime }
 
 pub fn apply(plan: Plan, interrupts: Interrupts) -> Results {
+  proved require are_distinct(plan.targets)
   claim if succeeds { result.outcomes.size == plan.targets.size }
 
-  // The outcomes are those of one round, of the plan's signal to the plan's targets.
+  // The first round is of the plan's signal to the plan's targets. There's at most one more. It's
+  // of the signal that the plan names, to targets that were sent the first, and after the whole
+  // wait.
+  claim never uses apply_entry except [send_round]
   claim before send_round(targets, signal, _, _, _) {
-    not send_round called and targets == plan.targets and signal == plan.terms.signal
+    are_distinct(targets)
+      and if not send_round called {
+        targets == plan.targets and signal == plan.terms.signal
+      } else {
+        send_round.calls.size == 1
+          and last send_round returned first
+          and plan.terms.wait is some(wait)
+          and wait.then == signal
+          and (every target in targets { was_signaled(target) })
+          and (any Clock.monotonic() returned now { now >= first.last_signal + wait.time })
+      }
+  }
+
+  claim before apply_entry(target, _, used, _) {
+    plan.targets.has(target) and used == plan.terms and not Interrupts.has_come returned true
+  }
+
+  claim before ProcessControl.signal_exact(pid, started, signal) {
+    (signal == plan.terms.signal or plan.terms.wait is some(wait) and wait.then == signal)
+      and plan.targets.any(target => target.pid == pid and target.started == started)
+  }
+
+  // The outcomes are those of the first round.
+  claim if succeeds {
+    if send_round called {
+      send_round.calls[0].result is some(first) and result.outcomes == first.outcomes
+    } else {
+      Interrupts.has_come returned true and result.outcomes.all(outcome => outcome is :untried)
+    }
+  }
+
+  // An entry is only reported as signaled if its own signal was accepted, and no signal is hidden.
+  claim if succeeds {
+    every at, outcome in result.outcomes {
+      if outcome == :signaled { was_signaled(plan.targets[at]) }
+    }
   }
 
   claim if succeeds {
-    (last send_round returned round and result.outcomes == round.outcomes)
-      or (send_round never called
-        and Interrupts.has_come returned true
-        and result.outcomes.all(outcome => outcome is :untried))
+    result.outcomes.count(outcome => outcome is :signaled)
+        + result.aftermath.follow_ups.values().count(outcome => outcome is :signaled)
+      == ProcessControl.signal_exact.calls.count(call => call.result is :done)
+  }
+
+  // The wait is the plan's, and is for that round. Without one, there's nothing more.
+  claim before follow_up(first, wait, _, _, _) {
+    plan.terms.wait == wait and last send_round returned round and first == round
+  }
+
+  claim if succeeds {
+    (last follow_up returned aftermath and identical(result.aftermath, aftermath))
+      or (waiting.wait_for never called
+        and result.aftermath == Aftermath {}
+        and (plan.terms.wait is none or send_round never called))
+  }
+
+  // A signaled target is only left out of those that are running if it was seen to have exited.
+  claim if succeeds and plan.terms.wait is not none {
+    every at, target in plan.targets {
+      if result.outcomes[at] == :signaled {
+        result.aftermath.running.has(target.pid) or was_seen_to_exit(target)
+      }
+    }
   }
 
   // If it fails, there's no report, so there mustn't have been a signal.
@@ -101,7 +160,45 @@ fn follow_up(
   seen: Survey,
   interrupts: Interrupts,
 ) -> Aftermath {
-  proved require seen.root == terms.root
+  proved require seen.root == terms.root and are_distinct(first.signaled)
+  claim every target in first.signaled {
+    result.running.has(target.pid) or was_seen_to_exit(target)
+  }
+
+  // Each wait is for just those that the latest round signaled, and is counted from its last
+  // signal.
+  claim before waiting.wait_for(targets, deadline, _) {
+    if send_round called {
+      last send_round returned second
+        and targets == second.signaled
+        and deadline == second.last_signal + wait.time
+    } else {
+      targets == first.signaled and deadline == first.last_signal + wait.time
+    }
+  }
+
+  // Only an interrupt keeps the second round from those that outlast the wait.
+  claim if wait.then is not none and result.running.size > 0 {
+    send_round called or first.outcomes.has(:untried) or Interrupts.has_come returned true
+  }
+
+  claim before send_round(targets, _, _, _, _) {
+    last waiting.wait_for returned waited and targets == waited.running
+  }
+
+  // The follow-ups are that round's outcomes, and without it none is said to have been sent.
+  claim if send_round called {
+    last send_round(targets, _, _, _, _) returned second
+      and result.follow_ups.size == targets.size
+      and every at, target in targets {
+        result.follow_ups.get(target.pid) == second.outcomes.get(at)
+      }
+  } else {
+    every _, outcome in result.follow_ups { outcome == :untried }
+  }
+
+  claim result.follow_ups.values().count(outcome => outcome is :signaled)
+    == ProcessControl.signal_exact.calls.count(call => call.result is :done)
 
   waited = waiting.wait_for(first.signaled, first.last_signal + wait.time, interrupts)
   survivors = waited.running
@@ -114,6 +211,18 @@ fn follow_up(
   second = send_round(survivors, signal, terms, seen, interrupts)
   var follow_ups = Map<Int, Outcome>(), unsent = List<Target>()
   for at, target in survivors {
+    invariant follow_ups.size == at and follow_ups.values() == second.outcomes[..at]
+    invariant every pid, _ in follow_ups {
+      any done in 0..at { survivors[done].pid == pid }
+    }
+
+    invariant every done in 0..at {
+      follow_ups.get(survivors[done].pid) == second.outcomes[done]
+        and (second.outcomes[done] == :signaled
+          or shows_exit(second.outcomes[done])
+          or unsent.has(survivors[done]))
+    }
+
     outcome = second.outcomes[at]
     follow_ups[target.pid] = outcome
     if not (outcome is :signaled or shows_exit(outcome)) { unsent.push(target) }
@@ -121,12 +230,31 @@ fn follow_up(
 
   // Those that weren't sent it aren't waited for, but may have exited by the end.
   stubborn = waiting.wait_for(second.signaled, second.last_signal + wait.time, interrupts).running
-  Aftermath { running: pids_of(stubborn + waiting.still_running(unsent)), follow_ups }
+  running = stubborn + waiting.still_running(unsent)
+  prove every target in second.signaled { running.has(target) or was_seen_to_exit(target) }
+  prove every target in unsent { running.has(target) or was_seen_to_exit(target) }
+  prove every at, target in survivors {
+    second.signaled.has(target) or unsent.has(target) or shows_exit(second.outcomes[at])
+  }
+
+  prove every target in survivors { running.has(target) or was_seen_to_exit(target) }
+  prove every target in first.signaled { running.has(target) or was_seen_to_exit(target) }
+  Aftermath { running: pids_of(running), follow_ups }
 }
 
 fn shows_exit(outcome: Outcome) -> Bool { outcome is :gone | :changed(:start_time) }
 
-fn pids_of(targets: [Target]) -> Set<Int> { Set.of(targets.map(target => Int(target.pid))) }
+spec fn was_seen_to_exit(target: Target) -> Bool {
+  waiting.has_exited(target) returned true
+    or apply_entry(target) returned :gone
+    or apply_entry(target) returned :changed(:start_time)
+}
+
+fn pids_of(targets: [Target]) -> Set<Int> {
+  claim every target in targets { result.has(target.pid) }
+
+  Set.of(targets.map(target => Int(target.pid)))
+}
 
 fn send_round(
   targets: [Target],
@@ -140,7 +268,10 @@ fn send_round(
 
   // Each entry is handled once, in order, and its outcome goes in its own place. Just those that
   // weren't reached are untried.
-  claim before apply_entry(target, _, _, _) { targets.get(apply_entry.calls.size) == target }
+  claim before apply_entry(target, sent, _, _) {
+    targets.get(apply_entry.calls.size) == target and sent == signal
+  }
+
   claim apply_entry.calls.size <= targets.size and every at, outcome in result.outcomes {
     if at < apply_entry.calls.size {
       apply_entry.calls[at].result == outcome and outcome != :untried
@@ -155,15 +286,30 @@ fn send_round(
       and not Interrupts.has_come returned true
   }
 
-  claim if result.outcomes.has(:untried) { Interrupts.has_come returned true }
+  claim result.outcomes.has(:untried) == (Interrupts.has_come returned true)
 
-  // An entry is only reported as signaled if its own signal was accepted, and no signal is hidden.
+  // The outcomes agree with what the kernel accepted.
   claim every at, outcome in result.outcomes {
     if outcome == :signaled { was_signaled(targets[at]) }
   }
 
   claim result.outcomes.count(outcome => outcome is :signaled)
     == ProcessControl.signal_exact.calls.count(call => call.result is :done)
+
+  claim every at, target in targets {
+    if result.outcomes[at] == :signaled { result.signaled.has(target) }
+  }
+
+  claim every at, target in targets {
+    if shows_exit(result.outcomes[at]) { was_seen_to_exit(target) }
+  }
+
+  claim every target in result.signaled { targets.has(target) and was_signaled(target) }
+  claim if are_distinct(targets) { are_distinct(result.signaled) }
+
+  // The clock is read after the last signal.
+  claim last Clock.monotonic returned now and result.last_signal == now
+  claim after apply_entry(_, _, _, _) returned :signaled { Clock.monotonic called }
 
   var outcomes = List<Outcome>(), signaled = List<Target>(), last_signal = Clock.monotonic()
   for done, target in targets {
@@ -179,6 +325,18 @@ fn send_round(
 
     invariant outcomes.count(outcome => outcome is :signaled)
       == ProcessControl.signal_exact.calls.count(call => call.result is :done)
+
+    invariant every at, outcome in outcomes {
+      if outcome == :signaled { signaled.has(targets[at]) }
+    }
+
+    invariant every at, outcome in outcomes {
+      if shows_exit(outcome) { was_seen_to_exit(targets[at]) }
+    }
+
+    invariant every sent in signaled { was_signaled(sent) and targets[..done].has(sent) }
+    invariant if are_distinct(targets) { are_distinct(signaled) }
+    invariant last Clock.monotonic returned now and last_signal == now
 
     if interrupts.has_come() { break }
     outcome = apply_entry(target, signal, terms, seen)
@@ -203,8 +361,9 @@ fn apply_entry(target: Target, signal: SignalKind, terms: Terms, seen: Survey) -
   proved require seen.root == terms.root
 
   // The process has just been read, and has the start time and program that the plan gives.
-  claim before ProcessControl.signal_exact(pid, started, _) {
-    pid == target.pid
+  claim before ProcessControl.signal_exact(pid, started, sent) {
+    sent == signal
+      and pid == target.pid
       and started == target.started
       and last procfs.inspect(pid) returned sighting
       and sighting is :running(process)

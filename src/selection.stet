@@ -15,6 +15,12 @@ pub spec fn identifies(target: Target, process: Process) -> Bool {
     and process.program == :known(target.program)
 }
 
+pub spec fn are_distinct(targets: [Target]) -> Bool {
+  every later in 0..targets.size {
+    every at in 0..later { targets[at].pid != targets[later].pid }
+  }
+}
+
 pub type Standing = target(Target) | near_miss(Miss) | far
 
 pub table Miss    | explanation: Str {

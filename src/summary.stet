@@ -9,6 +9,20 @@ pub fn format(applied: Plan, results: Results) -> List<Text> {
   require results.outcomes.size == applied.targets.size
   claim result.size == applied.targets.size + if applied.terms.wait is none { 1 } else { 2 }
   claim every at, target in applied.targets { reports(result[at], target, results.outcomes[at]) }
+  claim if applied.terms.wait is not none {
+    every at, target in applied.targets {
+      if results.outcomes[at] == :signaled {
+        result[at].starts_with(
+          "signaled "
+            + signed_decimal(target.pid)
+            + " "
+            + quote(target.program.name)
+            + ": "
+            + standing_of(target, results.aftermath)
+        )
+      }
+    }
+  }
 
   Results { outcomes, aftermath } = results
   wait = applied.terms.wait
@@ -36,6 +50,10 @@ pub spec fn reports(line: [u8], target: Target, outcome: Outcome) -> Bool {
   line.starts_with(word + signed_decimal(target.pid) + " ") and line.ends_with("\n")
 }
 
+spec fn standing_of(target: Target, aftermath: Aftermath) -> [u8] {
+  if aftermath.running.has(target.pid) { "still running" } else { "exited" }
+}
+
 // `ending` is only for an entry that was signaled.
 fn format_entry(target: Target, outcome: Outcome, ending: Str) -> Text {
   claim reports(result, target, outcome)
@@ -51,6 +69,8 @@ fn format_entry(target: Target, outcome: Outcome, ending: Str) -> Text {
 }
 
 fn format_ending(target: Target, wait: Wait, aftermath: Aftermath) -> Text {
+  claim result.starts_with(standing_of(target, aftermath))
+
   is_running = aftermath.running.has(target.pid)
   standing = if is_running { "still running" } else { "exited" }
   signal = wait.then else return standing

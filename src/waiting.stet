@@ -2,7 +2,7 @@
 import tasks
 import ./interrupts { Interrupts }
 import ./procfs
-import ./selection { Target }
+import ./selection { Target, are_distinct }
 
 const poll_interval = 10ms
 
@@ -13,8 +13,21 @@ pub type End = all_exited | time_is_up | interrupted
 // The wait can't end before any one target has exited, so it only polls the first that's left. That
 // costs no more for thousands than for one.
 pub fn wait_for(targets: [Target], deadline: MonotonicTime, interrupts: Interrupts) -> Waited {
+  claim are_those_left(result.running, targets)
+  claim (result.end == :interrupted) == (Interrupts.has_come returned true)
+  claim if result.end == :all_exited { result.running.is_empty() }
+  claim if result.end == :time_is_up {
+    any Clock.monotonic() returned now { now >= deadline }
+  }
+
   for at, target in targets {
+    invariant every done in targets[..at] { has_exited(done) returned true }
+    invariant not Interrupts.has_come returned true
+
     while not has_exited(target) {
+      invariant every done in targets[..at] { has_exited(done) returned true }
+      invariant not Interrupts.has_come returned true
+
       if reason_to_stop(deadline, interrupts) is some(end) {
         return Waited { end, running: still_running(targets[at..]) }
       }
@@ -32,11 +45,32 @@ fn reason_to_stop(deadline: MonotonicTime, interrupts: Interrupts) -> End? {
 }
 
 pub fn still_running(targets: [Target]) -> List<Target> {
-  targets.filter(target => not has_exited(target))
+  claim are_those_left(result, targets)
+
+  var running = List<Target>()
+  for at, target in targets {
+    invariant are_those_left(running, targets[..at])
+
+    if not has_exited(target) { running.push(target) }
+  }
+
+  running
+}
+
+// Whether each target is in `running` or was seen to have exited, and nothing else is there.
+spec fn are_those_left(running: [Target], targets: [Target]) -> Bool {
+  (every target in targets { running.has(target) or has_exited(target) returned true })
+    and (every target in running { targets.has(target) and has_exited(target) returned false })
+    and (not are_distinct(targets) or are_distinct(running))
 }
 
 // A target that has done an exec, or can't be read, is still running.
 fn has_exited(target: Target) -> Bool {
+  claim last procfs.stat(pid) returned sighting
+    and pid == target.pid
+    and result
+      == (sighting is :gone or (sighting is :running(other) and other.started != target.started))
+
   match procfs.stat(target.pid) {
     :gone => true
     :running(found) => found.started != target.started
