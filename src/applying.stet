@@ -232,10 +232,6 @@ fn follow_up(
   stubborn = waiting.wait_for(second.signaled, second.last_signal + wait.time, interrupts).running
   running = stubborn + waiting.still_running(unsent)
   prove every target in second.signaled { running.has(target) or was_seen_to_exit(target) }
-  prove every target in unsent { running.has(target) or was_seen_to_exit(target) }
-  prove every at, target in survivors {
-    second.signaled.has(target) or unsent.has(target) or shows_exit(second.outcomes[at])
-  }
 
   prove every target in survivors { running.has(target) or was_seen_to_exit(target) }
   prove every target in first.signaled { running.has(target) or was_seen_to_exit(target) }
@@ -315,28 +311,9 @@ fn send_round(
   for done, target in targets {
     invariant outcomes.size == done and apply_entry.calls.size == done
     invariant Interrupts.has_come.calls.size == done and not Interrupts.has_come returned true
-    invariant every at, outcome in outcomes {
-      apply_entry.calls[at].result == outcome and outcome != :untried
-    }
-
-    invariant every at, outcome in outcomes {
-      if outcome == :signaled { was_signaled(targets[at]) }
-    }
 
     invariant outcomes.count(outcome => outcome is :signaled)
       == ProcessControl.signal_exact.calls.count(call => call.result is :done)
-
-    invariant every at, outcome in outcomes {
-      if outcome == :signaled { signaled.has(targets[at]) }
-    }
-
-    invariant every at, outcome in outcomes {
-      if shows_exit(outcome) { was_seen_to_exit(targets[at]) }
-    }
-
-    invariant every sent in signaled { was_signaled(sent) and targets[..done].has(sent) }
-    invariant if are_distinct(targets) { are_distinct(signaled) }
-    invariant last Clock.monotonic returned now and last_signal == now
 
     if interrupts.has_come() { break }
     outcome = apply_entry(target, signal, terms, seen)

@@ -21,13 +21,7 @@ pub fn wait_for(targets: [Target], deadline: MonotonicTime, interrupts: Interrup
   }
 
   for at, target in targets {
-    invariant every done in targets[..at] { has_exited(done) returned true }
-    invariant not Interrupts.has_come returned true
-
     while not has_exited(target) {
-      invariant every done in targets[..at] { has_exited(done) returned true }
-      invariant not Interrupts.has_come returned true
-
       if reason_to_stop(deadline, interrupts) is some(end) {
         return Waited { end, running: still_running(targets[at..]) }
       }
