@@ -19,6 +19,8 @@ Build it with `stet release -o out/sigplan`, and put out/ on your PATH. Then try
 | `--out FILE` | Saves the plan in a new file that only you can read. Without it, the plan is printed. |
 | `--signal NAME` | The signal to plan, such as `HUP` or `9`. It's `TERM` by default. |
 | `--watch TIME` | How long to watch, if the query asks about activity. It's 1s by default, and at least 100ms. |
+| `--wait TIME` | How long `apply` is to wait for the targets to exit. It's at least 100ms. Without it, there's no wait. |
+| `--then SIGNAL` | A second signal, for targets that are still running after the wait. It needs `--wait`. |
 
 The query is one argument. It joins these tests with parentheses, `not`, `and` and `or`, which bind
 in that order. Quote a value that has spaces or any of `()<>"'`.
@@ -78,20 +80,23 @@ To spare a process, delete its `target` line or put `#` before it. A near miss i
 It's a process that's one test away, or whose answer is unknown, or that matches but is spared:
 process 1, those that sigplan is running under, and any whose program can't be read.
 
+`--wait` and `--then` become lines such as `wait 10s` and `then KILL`, in that order, between `watch`
+and `where`. You can edit, add or strike out either, but `then` needs `wait`.
+
 ## Applying
 
 `sigplan apply PLAN` checks each target afresh, and prints a line for it:
 
 | | |
 |-|-|
-| `signaled` | The signal was sent. sigplan doesn't wait to see what it does. |
+| `signaled` | The signal was sent. Unless the plan has a `wait`, sigplan doesn't see what it does. |
 | `gone` | It has exited, or is exiting. |
 | `changed` | It was skipped, for the reason given: its start time or program differs, it can't be found in the tree, it no longer matches, or that can't be told. |
 | `failed` | The kernel refused the signal. |
 | `untried` | sigplan was interrupted before it reached this entry, which was sent nothing. |
 
-The exit code is 1 if any entry was `changed` or `failed`, 2 for a mistake or an error before any
-signal, 3 if output was lost, and otherwise 0.
+The exit code is 1 if any entry was `changed` or `failed`, or is still running after a wait, 2 for a
+mistake or an error before any signal, 3 if output was lost, and otherwise 0.
 
 A target that has done an exec is running another program, even if the file and the name are the
 same, as when one script execs another. One that has only rewritten its command line is not. sigplan
@@ -107,6 +112,31 @@ untried. A second Ctrl-C may still lose the report, and so may a stuck reader, w
 
 From Linux 5.3, a signal can't reach a process that reuses the pid after the check. But Linux can't
 check and signal in one step, so a process that execs in the instant between them still gets it.
+
+### Waiting and following up
+
+With `wait`, `apply` then waits until every signaled target has exited, or that long has passed since
+the last signal. A target has exited if it's gone, as a zombie is, or another process has its pid.
+Otherwise it's still running, even if it has done an exec or can't be read.
+
+With `then`, each target that's still running is checked again, in the plan's order, and is sent the
+second signal if it passes. There's then one more wait, for those that were sent it. A target's place
+in the tree, its ancestors and its activity stay as they were read before the first signal. So a
+worker that was orphaned gets the second signal, but one that has done an exec or no longer matches
+doesn't. Nor does a child that was started meanwhile.
+
+The report comes at the end, and says how each signaled process then stands:
+
+    signaled 811 master: exited
+    signaled 812 worker: exited after SIGKILL
+    signaled 813 worker: still running after SIGKILL
+    signaled 814 worker: still running, not sent SIGKILL: it no longer matches
+    gone     815 worker
+    SIGTERM: 4 signaled, 1 gone, 0 changed
+    2 exited, 2 still running, 2 sent SIGKILL
+
+An interrupt ends either wait at once, and no further entry is started for either signal. A running
+target that it keeps from the second signal has the reason `interrupted`.
 
 ## What's proved, and what's only tested
 
@@ -139,41 +169,55 @@ Planning:
 Applying:
 - The entries are just the file's `target` lines that weren't struck out, in order, and each has the
   pid that its line shows. No pid is there twice.
-- Every signal is the plan's own, and goes to a pid and start time that the plan lists. The plan has
-  this boot's id.
-- Just before its signal, the process was read again, had the planned start time, file and name and
+- Every signal goes to a pid and start time that the plan lists, and a target's first is the plan's
+  `signal`. The plan has this boot's id.
+- Just before each signal, the process was read again, had the planned start time, file and name and
   any planned `stack`, and matched the plan's query. Its place in the tree, its activity and its
   ancestors were read earlier in the same run. An entry that passes these checks is always tried.
 - Before each entry, sigplan asks whether it has been interrupted, and once it has, starts no more.
   Those are the only entries that are `untried`.
-- Each other entry is handled once. The report has a line for every entry, with its pid and its own
-  outcome. That's `signaled` just if the kernel accepted its signal, and `failed` just if the kernel
-  refused it. It's `gone` just if it was seen to have exited, and otherwise `changed`, for a reason
-  that's true.
+- Each other entry is handled once for the first signal. The report has a line for every entry, with
+  its pid and its own outcome. That's `signaled` just if the kernel accepted that signal, and
+  `failed` just if the kernel refused it. It's `gone` just if it was seen to have exited, and
+  otherwise `changed`, for a reason that's true.
 - An exit is looked for after the last reading of a process's properties. A process that's missing
   from /proc is only `gone` if the kernel agrees.
-- Once the report is printed, the exit code is 1 just if an entry was `changed` or `failed`, unless
-  sigplan was interrupted. The only error that can follow a signal is lost output. A crash isn't
-  ruled out, and would lose the report.
+- Once the report is printed, the exit code is 1 just if an entry was `changed` or `failed`, or the
+  wait left something running, unless sigplan was interrupted. The only error that can follow a
+  signal is lost output. A crash isn't ruled out, and would lose the report.
+
+Waiting and following up:
+- A second signal is the one that was read as the plan's `then`. It goes only to a target that was
+  sent the first, at most once, and only when the whole wait has passed since the last first signal.
+- Every target that outlasts the wait is checked for it, and is tried if it passes, unless sigplan
+  is interrupted. Once it has seen an interrupt, it starts no entry for either signal.
+- A signaled target's line says `exited` only if it was seen to be gone, or another process was seen
+  to have its pid. Otherwise it says `still running`. Being unreadable is never taken for an exit.
+- A plan without `wait` has no wait and no second signal.
 
 ### Checked on every run
 
-Before a plan is saved or printed, it's read back, and has to give the same query, signal, root and
-targets that were meant.
+Before a plan is saved or printed, it's read back, and has to give the same query, signals, wait,
+root and targets that were meant.
 
 ### Only tested
 
 The proofs take what the kernel returns as given, and stop at these jobs:
 - Reading a signal's name and a query's text, resolving its paths, and refusing tests that can never
   be true. Resolving is proved to change nothing else.
-- Reading a plan's header, and the start time and program in a `target` line.
+- Reading a plan's header, with its `wait` and `then`, and the start time and program in a `target`
+  line.
 - Choosing the files in /proc, reading the fields of a stat file, and working out age and activity.
 - Telling an exec by the stack's address, which rests on what Linux does.
-- Telling whether a process that has several threads is exiting.
+- Telling whether a process that has several threads is exiting. They can't all be read at one
+  instant, so they're searched four times, and it would take a new thread or an exec during each of
+  those to hide one that's running.
 - Finding every process. The search of a listing is proved to miss no descendant, but making that
   listing and then reading each descendant are only tested.
+- Ending a wait promptly, and reporting a target that has exited as such.
 - Catching an interrupt, cutting the watch short, and ending by the signal.
-- Finding near misses, and the wording of a plan's comments and of the report's reasons and totals.
+- Finding near misses, and the wording of a plan's comments and of the report's reasons and totals,
+  and of what a line says about the second signal.
 
 The tests use a fake /proc. One compares both commands with a plain model, on generated trees,
 queries and changes, and others make each read fail, or make a target exit or an interrupt come
