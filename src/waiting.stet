@@ -34,6 +34,10 @@ pub fn wait_for(targets: [Target], deadline: MonotonicTime, interrupts: Interrup
 }
 
 fn reason_to_stop(deadline: MonotonicTime, interrupts: Interrupts) -> End? {
+  claim result != :all_exited
+  claim (result == :interrupted) == (Interrupts.has_come returned true)
+  claim if result == :time_is_up { last Clock.monotonic returned now and now >= deadline }
+
   if interrupts.has_come() { return :interrupted }
   if Clock.monotonic() >= deadline { :time_is_up } else { none }
 }
