@@ -16,6 +16,8 @@ None.
 9. A second signal goes only to a target that was sent the first, at most once, after the whole
    wait, and only if the plan that I reviewed names that signal.
 10. A process that's still running is never reported as exited.
+11. A process that matches `program is` still matches after its file is deleted, or a new one is
+    moved over it, within the limits that README.md gives.
 
 ## Other rules
 - An entry that passes every check can still be refused by the kernel. It's reported as `failed`,
@@ -51,8 +53,12 @@ None.
   though it may still be freeing its memory. So a zombie is gone.
 - A pid that another process has taken is reported as changed, or as gone if that happens between
   the start of its check and its signal.
-- A deleted folder or program file has an unknown path, as does one that can't be reached from here.
-  So a target that needs `program is` to match is skipped once its file has been upgraded.
+- A deleted folder has an unknown path. So has a folder that can't be reached from here, or such a
+  program that isn't stale. Where a program's path is unknown, so is `stale`.
+- A file whose own name ends in ` (deleted)` keeps its whole name, by rule 5, and isn't stale until
+  it's deleted. If it can't be told whose ending that is, the path is unknown.
+- A program that's run from memory (`memfd_create`) is stale, as Linux shows `/memfd:LABEL (deleted)`.
+  If the label has a slash, the path is unknown, by rule 8, or `x/web` would pass for `web`.
 - A process whose main thread has exited before its others has an unknown program, folder and
   command line, and so is never signaled. If the first signal leaves it that way, it's still
   running, and isn't sent the second.
