@@ -1,6 +1,6 @@
 // Says why a process does or doesn't match, with a line for each part of the query.
 import ./matching { Verdict, judge }
-import ./process { Activity, Lineage, Process, Reading }
+import ./process { Activity, Lineage, Location, Process, Reading, stale_ending }
 import ./query { Query, Test }
 import ./syntax { format_duration }
 import ./words { quote }
@@ -12,7 +12,7 @@ pub fn describe(lineage: Lineage) -> List<Text> {
   process = lineage[0].value
   [
     "command  {show(process.arguments, arguments => quote_all(arguments))}",
-    "program  {show(process.program_path, path => quote(path))}",
+    "program  {show(process.location, location => describe_location(location))}",
     "folder   {show(process.folder, path => quote(path))}",
     "age      {age_of(process)}",
     "parent   {parent_of(lineage)}",
@@ -81,13 +81,19 @@ fn evidence(test: Test, process: Process) -> Text {
     :argument_is(_) | :argument_like(_) => {
       show(process.arguments, arguments => "it has {quote_all(arguments)}")
     }
-    :program_is(name) => show(process.program_path, path => describe_program(process, path, name))
+    :program_is(name) => {
+      show(process.location, location => describe_program(process, location, name))
+    }
     :active | :cpu(_, _) => show(process.activity, activity => describe_activity(activity))
   }
 }
 
-fn describe_program(process: Process, path: Str, name: Str) -> Text {
-  runs = "runs {quote(path)}"
+fn describe_location(location: Location) -> Text {
+  quote(location.path) + if location.is_stale { stale_ending } else { "" }
+}
+
+fn describe_program(process: Process, location: Location, name: Str) -> Text {
+  runs = "runs {describe_location(location)}"
   if matching.judge_test(:program_is(name), process) != :unknown { return "it {runs}" }
   if matching.alias(process, name) is some(alias) { return "it goes by {quote(alias)}, but {runs}" }
 

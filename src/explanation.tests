@@ -26,7 +26,7 @@ test "an unknown answer says what couldn't be read" {
 }
 
 test "a name that isn't the file's is shown beside the file" {
-  python = Process { ..worker(), program_path: :known("/usr/bin/python3.11") }
+  python = Process { ..worker(), location: :known(Location { path: "/usr/bin/python3.11" }) }
   expect explained("not program is python3 and program is python3.11", [python]) == """
     unknown  not program is python3  (it goes by python3, but runs /usr/bin/python3.11)
     yes      program is python3.11  (it runs /usr/bin/python3.11)
@@ -37,6 +37,20 @@ test "a name that isn't the file's is shown beside the file" {
   expect explained("program is py", [Process { ..python, arguments: :unreadable(:denied) }])
     == "unknown  program is py  (it goes by python3 and runs /usr/bin/python3.11, "
       + "but its command line is unreadable: access was denied)"
+}
+
+test "a stale program is shown with its ending, which is outside any quotes" {
+  (location, shown) = each(
+    (Location { path: "/usr/sbin/web", is_stale: true }, "/usr/sbin/web (deleted)"),
+    (Location { path: "/my app/web", is_stale: true }, `"/my app/web" (deleted)`),
+    (Location { path: "/usr/sbin/web" }, "/usr/sbin/web"),
+  )
+
+  web = Process { ..worker(), location: :known(location) }
+  expect describe(lineage_of([web]))[1] == "program  {shown}"
+  expect explained("program is web", [web]) == "yes      program is web  (it runs {shown})"
+  expect explained("program is python3", [web])
+    == "unknown  program is python3  (it goes by python3, but runs {shown})"
 }
 
 test "parentage names the relative that decided it" {

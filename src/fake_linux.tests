@@ -1,12 +1,13 @@
 // Keeps a /proc on the fake disk, laid out as Linux lays it out.
 import file_details
 import io
-import system
+import system { Disk }
 
 pub data Task {
   pid: Int,
   parent: Int = 10,
   program: Text = "/usr/bin/sleep",
+  is_stale: Bool = false,
   name: Text? = none,  // the program's file name by default
   arguments: List<Text> = ["sleep", "600"],
   folder: Text = "/srv/app",
@@ -63,6 +64,39 @@ pub fn spawn(task: Task) {
   io.make_folders(system.any_path(task.folder))
   link(task.program, "/proc/{task.pid}/exe")
   link(task.folder, "/proc/{task.pid}/cwd")
+  if task.is_stale { make_stale(task) }
+}
+
+// Has /proc show the process's file as deleted. It lives on in /unlinked, so the test may then
+// remove or replace it. This needs `with Disk = ProcLinks {}`.
+pub fn make_stale(task: Task) {
+  path = system.any_path(task.program)
+  file = file_details.metadata(path, true) else panic("the process has been spawned")
+  kept = "/unlinked/{file.inode}"
+  io.make_folders("/unlinked")
+  if not io.exists(system.any_path(kept)) {
+    file_details.make_hard_link(path, system.any_path(kept))
+  }
+
+  write("/proc/{task.pid}/maps", "1000-2000 r-xp 0 fe:00 {file.inode}  {task.program} (deleted)\n")
+  remove("/proc/{task.pid}/exe")
+  link(kept, "/proc/{task.pid}/exe")
+}
+
+// Goes over the fake disk, so that a link can lead to a file that has no path, as those in /proc
+// can.
+pub data ProcLinks {}
+
+pub ProcLinks is Disk {
+  fn real_path(self, path: Path) -> Disk.real_path {
+    found = Disk.real_path(path)
+    if found is :ok(real) and real.starts_with("/unlinked/") { :failed(:missing) } else { found }
+  }
+
+  forward open, open_like, open_to_change, open_above, save_target, draft, draft_in_turn
+  forward draft_like, create_to_replace, publish, copy_range, read_at, read_at_yielding, write_at
+  forward sync, sync_yielding, resize, reserve, truncate_and_reopen, size, stat_file, lock
+  forward is_locked, sync_parent, unlink, keep_open, free_space, close
 }
 
 pub fn set_stage(pid: Int, thread: Int, stage: Stage) {

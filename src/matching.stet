@@ -3,7 +3,7 @@
 part proofs/meaning, proofs/unknowns, proofs/whole_names
 
 import glob
-import ./process { Activity, Lineage, Process, Reading }
+import ./process { Activity, Lineage, Location, Process, Reading }
 import ./query { Comparison, Query, Test }
 
 pub type Verdict = yes | no | unknown
@@ -89,7 +89,7 @@ pub fn judge_test(test: Test, process: Process) -> Verdict {
     :argument_like(pattern) => ask(process.arguments, arguments => {
       arguments.any(argument => glob.matches_wildcard(pattern, argument))
     })
-    :program_is(name) => match ask(process.program_path, path => is_program(path, name)) {
+    :program_is(name) => match ask(process.location, location => is_program(location.path, name)) {
       :no if might_go_by(process, name) => :unknown
       verdict => verdict
     }

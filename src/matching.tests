@@ -51,7 +51,12 @@ fn on_python(name: Str, command: Str?) -> Verdict {
     :unreadable(:empty)
   }
 
-  process = Process { ..worker(), program_path: :known("/usr/bin/python3.11"), arguments }
+  process = Process {
+    ..worker(),
+    location: :known(Location { path: "/usr/bin/python3.11" }),
+    arguments,
+  }
+
   judge(:check(:program_is(name)), lineage_of([process]))
 }
 

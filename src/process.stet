@@ -7,6 +7,7 @@ pub table Reason | explanation: Str {
   denied         | "access was denied"
   missing        | "it has been deleted, or can't be reached from here"
   empty          | "the kernel shows none"
+  ambiguous      | "what the kernel shows is ambiguous"
   unsteady       | "it changed while it was being read"
   not_watched    | "the process wasn't watched from start to finish"
   failed         | "reading it failed"
@@ -26,6 +27,13 @@ pub fn Program.is_still(self, earlier: Program) -> Bool {
   self == Program { ..earlier, stack: earlier.stack else @stack }
 }
 
+// Where a program's file is. If it's stale, the file has been deleted or replaced, and this is
+// where it was.
+pub data Location { path: Text, is_stale: Bool = false }
+
+// What Linux shows after the path of a stale program.
+pub const stale_ending = " (deleted)"
+
 // What a process did while it was watched. `cpu` is the total of its threads.
 pub data Activity { watched: Duration, cpu: Duration, has_run: Bool }
 
@@ -36,7 +44,7 @@ pub data Process {
   name: Text,
   age: Duration,
   program: Reading<Program>,
-  program_path: Reading<Text>,
+  location: Reading<Location>,
   folder: Reading<Text>,
   arguments: Reading<List<Text>>,
   activity: Reading<Activity>,

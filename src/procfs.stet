@@ -4,7 +4,8 @@ import io
 import system
 import unix
 import ./activity { Sample, Thread }
-import ./process { Process, Program, Reading, Reason }
+import ./mappings
+import ./process { Location, Process, Program, Reading, Reason, stale_ending }
 
 // The unit of the times in /proc, which Linux keeps the same whatever its own timer's rate.
 const tick = 10ms
@@ -168,6 +169,7 @@ pub fn inspect(pid: Int) -> Sighting<Process> {
 
   // An exit makes a reading fail, so after every reading, it's asked whether the process is there.
   claim after read_program(_) returned _ { stat called }
+  claim after read_location(_, _) returned _ { stat called }
   claim after read_link(_) returned _ { stat called }
   claim after read_arguments(_) returned _ { stat called }
 
@@ -176,8 +178,8 @@ pub fn inspect(pid: Int) -> Sighting<Process> {
     (any read_link(_) returned path { path == process.folder })
       and (process.program is :unreadable(_)
         or every read_program(_) returned program { program == process.program })
-      and (process.program_path is :unreadable(_)
-        or any read_link(_) returned path { path == process.program_path })
+      and (process.location is :unreadable(_)
+        or any read_location(_, _) returned location { location == process.location })
       and (process.arguments is :unreadable(_)
         or any read_arguments(_) returned arguments { arguments == process.arguments })
   }
@@ -188,13 +190,14 @@ pub fn inspect(pid: Int) -> Sighting<Process> {
     :hidden(reason) => return :hidden(reason)
   }
 
+  first_program = read_program(first)
   var process = Process {
     pid,
     started: first.started,
     name: first.name,
     age: since_boot() - tick * first.started,
-    program: read_program(first),
-    program_path: read_link("/proc/{pid}/exe"),
+    program: first_program,
+    location: read_location(pid, first_program),
     folder: read_link("/proc/{pid}/cwd"),
     arguments: read_arguments(pid),
     activity: :unreadable(:not_watched),
@@ -209,7 +212,7 @@ pub fn inspect(pid: Int) -> Sighting<Process> {
 
   if program_again != process.program or last.name != first.name or last.stack != first.stack {
     process.program = :unreadable(:unsteady)
-    process.program_path = :unreadable(:unsteady)
+    process.location = :unreadable(:unsteady)
     process.arguments = :unreadable(:unsteady)
   }
 
@@ -280,8 +283,49 @@ fn read_program(process: Stat) -> Reading<Program> {
   })
 }
 
-// This fails unless the path that the kernel gives still leads to the same file, so a deleted
-// "app" is never taken for one named "app (deleted)".
+fn read_location(pid: Int, reading: Reading<Program>) -> Reading<Location> {
+  program = match reading {
+    :known(found) => found
+    :unreadable(reason) => return :unreadable(reason)
+  }
+
+  match read_link("/proc/{pid}/exe") {
+    :known(path) => {
+      is_marked = is_marked_deleted(pid, program, path) catch e {
+        return :unreadable(reason_for(e))
+      }
+
+      if not is_marked { return :known(Location { path }) }
+    }
+    :unreadable(:missing) => {}
+    :unreadable(reason) => return :unreadable(reason)
+  }
+
+  // The link still has the path, but `file_details.link_target` is denied in /proc.
+  maps = io.read("/proc/{pid}/maps") catch e { return :unreadable(reason_for(e)) }
+  mappings.locate(program, maps)
+}
+
+// The ending isn't Linux's if the file really has that name, here or in the process's container.
+fn is_marked_deleted(pid: Int, program: Program, shown: Str) -> Bool {
+  shown.ends_with(stale_ending)
+    and not is_file_at(program, "/", shown)
+    and not is_file_at(program, "/proc/{pid}/root", shown)
+}
+
+fn is_file_at(program: Program, root: Path, path: Str) -> Bool {
+  place = root.inside(path.trim_prefix("/")) else return false
+
+  // The ending can make a name longer than any file's.
+  found = file_details.metadata(place.any_links(), false) catch io.Error { reason: :invalid, .. } {
+    return false
+  }
+
+  found is some(file) and file.device == program.device and file.inode == program.inode
+}
+
+// The path is missing once the file has no name left. If it was deleted but has another hard link,
+// the path has Linux's ending.
 fn read_link(link: Path) -> Reading<Text> {
   claim if result is :known(known) { last io.real_path returned real and real == known }
 

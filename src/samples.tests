@@ -1,5 +1,5 @@
 // Processes for the tests of the modules that don't touch the machine.
-import ./process { Activity, Process, Program }
+import ./process { Activity, Location, Process, Program }
 
 // A ten-minute-old Python worker in /srv/app, which used a quarter of a core.
 pub fn worker() -> Process {
@@ -9,7 +9,7 @@ pub fn worker() -> Process {
     name: "python3",
     age: 10m,
     program: :known(Program { name: "python3", device: 8, inode: 300 }),
-    program_path: :known("/usr/bin/python3"),
+    location: :known(Location { path: "/usr/bin/python3" }),
     folder: :known("/srv/app"),
     arguments: :known(["python3", "worker.py", "--queue=mail"]),
     activity: :known(Activity { watched: 1s, cpu: 250ms, has_run: true }),
@@ -23,7 +23,7 @@ pub fn running(pid: Int, name: Str) -> Process {
     pid,
     name,
     program: :known(Program { name, device: 8, inode: pid }),
-    program_path: :known("/usr/bin/{name}"),
+    location: :known(Location { path: "/usr/bin/{name}" }),
     arguments: :known([name]),
     activity: :known(Activity { watched: 1s, cpu: 0s, has_run: false }),
   }
@@ -34,7 +34,7 @@ pub fn hidden(pid: Int) -> Process {
   Process {
     ..running(pid, "secret"),
     program: :unreadable(:denied),
-    program_path: :unreadable(:denied),
+    location: :unreadable(:denied),
     folder: :unreadable(:denied),
     arguments: :unreadable(:denied),
     activity: :unreadable(:denied),

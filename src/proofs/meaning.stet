@@ -25,7 +25,7 @@ spec fn can_tell(test: Test, process: Process) -> Bool {
     :pid(_) | :age(_, _) => true
     :folder_is(_) | :folder_under(_) => process.folder is :known(_)
     :argument_is(_) | :argument_like(_) => process.arguments is :known(_)
-    :program_is(name) => process.program_path is :known(_)
+    :program_is(name) => process.location is :known(_)
       and (name.has('/') or passes(test, process) or has_only_other_names(process, name))
     :active | :cpu(_, _) => process.activity is :known(_)
   }
@@ -49,7 +49,7 @@ spec fn passes(test: Test, process: Process) -> Bool {
       and any argument in arguments { argument == text }
     :argument_like(pattern) => process.arguments is :known(arguments)
       and any argument in arguments { glob.matches_wildcard(pattern, argument) }
-    :program_is(name) => process.program_path is :known(path)
+    :program_is(name) => process.location is :known(Location { path, .. })
       and if name.has('/') { path == name } else { path.ends_with("/" + name) }
     :active => process.activity is :known(activity) and activity.has_run
     :cpu(:above, percent) => process.activity is :known(activity)

@@ -6,7 +6,7 @@ pub spec fn is_view_of(seen: Process, actual: Process) -> Bool {
   seen.pid == actual.pid
     and seen.name == actual.name
     and seen.age == actual.age
-    and (seen.program_path is :unreadable(_) or seen.program_path == actual.program_path)
+    and (seen.location is :unreadable(_) or seen.location == actual.location)
     and (seen.folder is :unreadable(_) or seen.folder == actual.folder)
     and (seen.arguments is :unreadable(_) or seen.arguments == actual.arguments)
     and (seen.activity is :unreadable(_) or seen.activity == actual.activity)

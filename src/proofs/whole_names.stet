@@ -21,7 +21,7 @@ pub proof fn part_of_a_name_never_matches(test: Test, lineage: Lineage) {
 
 // Whether `program is` matches depends on the file alone.
 pub proof fn own_name_never_makes_a_match(name: Text, a: Lineage, b: Lineage) {
-  require not a.is_empty() and not b.is_empty() and a[0].program_path == b[0].program_path
+  require not a.is_empty() and not b.is_empty() and a[0].location == b[0].location
   claim (judge(:check(:program_is(name)), a) == :yes)
     == (judge(:check(:program_is(name)), b) == :yes)
 }
@@ -44,7 +44,7 @@ spec fn has_whole_name(test: Test, process: Process) -> Bool {
     :folder_under(name) => process.folder is :known(path)
       and path.starts_with(name)
       and (path.size == name.size or name == "/" or path[name.size] == '/')
-    :program_is(name) => process.program_path is :known(path)
+    :program_is(name) => process.location is :known(Location { path, .. })
       and path.ends_with(name)
       and (path.size == name.size or (not name.has('/') and path[path.size - name.size - 1] == '/'))
     :pid(_) | :age(_, _) | :active | :cpu(_, _) => true
