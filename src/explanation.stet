@@ -84,6 +84,7 @@ fn evidence(test: Test, process: Process) -> Text {
     :program_is(name) => {
       show(process.location, location => describe_program(process, location, name))
     }
+    :stale => show(process.location, location => "it runs {describe_location(location)}")
     :active | :cpu(_, _) => show(process.activity, activity => describe_activity(activity))
   }
 }

@@ -49,6 +49,8 @@ test "a stale program is shown with its ending, which is outside any quotes" {
   web = Process { ..worker(), location: :known(location) }
   expect describe(lineage_of([web]))[1] == "program  {shown}"
   expect explained("program is web", [web]) == "yes      program is web  (it runs {shown})"
+  expect explained("stale", [web])
+    == "{if location.is_stale { "yes" } else { "no " }}      stale  (it runs {shown})"
   expect explained("program is python3", [web])
     == "unknown  program is python3  (it goes by python3, but runs {shown})"
 }

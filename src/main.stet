@@ -40,6 +40,7 @@ claim never uses programs except [unix.ProcessControl.signal_exact]
 //   folder is DIR, folder under DIR    its working folder
 //   arg is TEXT, arg like PATTERN      one whole argument, exactly or with * and ?
 //   program is NAME, program is PATH   the file that it runs
+//   stale                              that file has been deleted or replaced
 //   pid is N                           its process id
 //   active                             it ran at all while it was watched
 //   cpu > 50%, cpu < 5%                its share of one core while it was watched

@@ -6,7 +6,7 @@ import sockets { FakeSignals }
 import system { FakeDisk, FakeEnv, FakeLog, FakeStdout }
 import tasks
 import unix { FakeProcess, SignalKind }
-import ./fake_linux { Task, boot, spawn }
+import ./fake_linux { ProcLinks, Task, boot, spawn }
 import ./model { Job, Machine, Question, Slot, Traits }
 
 with Fs, Disk, FileInfo, FileControl = FakeDisk.new()
@@ -124,6 +124,57 @@ test "a test that could be true is accepted" {
     `folder under logs and not program is ./tool and not program is backup.sh and not arg is ""`
   expect sigplan("plan --root 4194304 '{query}'")
     == refusal("process 4194304 isn't running, or can't be read")
+}
+
+test "`stale` is one word that goes wherever a test can, and is an ordinary value" {
+  boot()
+  fake_linux.write("./bin/web", "the new version\n")
+  accepted = "process 4194304 isn't running, or can't be read"
+  (query, message) = each(
+    ("program is web and stale", accepted),
+    ("not stale and (parent stale or ancestor (stale and age > 1h))", accepted),
+    ("stale and (arg is stale or program is stale)", accepted),
+    ("stale web", "the query is invalid: expected `and` or `or`, but found web"),
+    ("stale and program is ./bin/web", accepted),
+    ("stale and program is ./bin/removed", `"./bin/removed": no such file or folder`),
+  )
+
+  expect sigplan("plan --root 4194304 '{query}'") == refusal(message)
+}
+
+test "a plan's `where` line can have `stale`" {
+  boot()
+  io.save(
+    "old.plan",
+    "sigplan 1\nboot 00000000-0000-0000-0000-000000000000\nroot 4194304 started 1\n"
+      + "signal TERM\nwatch 1s\nwait 10s\nthen KILL\nwhere program is web and stale\n\n"
+      + "target 4194304 web started 1 device 1 inode 1 stack 1\n",
+  )
+
+  expect sigplan("apply old.plan")
+    == refusal("the plan is from another machine, or from before a reboot")
+}
+
+test "after an upgrade, `program is` finds every worker, and `stale` the old ones, with no watch"
+    with Disk = ProcLinks {} {
+  start_workers()
+  for pid in [20, 21] {
+    spawn(Task { pid, program: "/usr/sbin/web", is_stale: true })
+  }
+
+  fake_linux.write("/usr/sbin/web", "the new version")
+  spawn(Task { pid: 22, program: "/usr/sbin/web" })
+  (query, targets): (Str, List<Int>) = each(
+    ("program is web", [20, 21, 22]),
+    ("program is /usr/sbin/web", [20, 21, 22]),
+    ("program is web and stale", [20, 21]),
+    ("not stale", [10, 22]),
+    (`program is "web (deleted)"`, []),
+  )
+
+  began = Clock.monotonic()
+  expect pids_after("target ", sigplan("plan -r 10 -w 1h '{query}'").output) == targets
+  expect Clock.monotonic() - began < 1h
 }
 
 fn signaled() -> List<Int> { unix.ProcessControl.sent_signals.map(signal => signal.pid) }

@@ -93,6 +93,7 @@ pub fn judge_test(test: Test, process: Process) -> Verdict {
       :no if might_go_by(process, name) => :unknown
       verdict => verdict
     }
+    :stale => ask(process.location, location => location.is_stale)
     :active => ask(process.activity, activity => activity.has_run)
     :cpu(comparison, percent) =>
       ask(process.activity, activity => { compare_cpu(activity, comparison, percent) })

@@ -30,6 +30,7 @@ test on_worker {
   :program_is("python")           => :no
   :program_is("thon3")            => :no
   :program_is("/bin/python3")     => :no
+  :stale                          => :no
   :active                         => :yes
   :cpu(:above, 24)                => :yes
   :cpu(:above, 25)                => :no

@@ -25,6 +25,7 @@ pub type Test =
   | argument_is(Text)
   | argument_like(Text)
   | program_is(Text)  // a whole path, or else the whole of a file's name
+  | stale
   | active
   | cpu(Comparison, percent: u32)
 

@@ -62,6 +62,8 @@ fn Parser.test(edit self) -> Test {
   } else if @eat("program") {
     @keyword("is", "`is`")
     :program_is(@exact_value())
+  } else if @eat("stale") {
+    :stale
   } else if @eat("pid") {
     @keyword("is", "`is`")
     :pid(@read("a process id", parse_pid))
@@ -70,7 +72,9 @@ fn Parser.test(edit self) -> Test {
   } else if @eat("active") {
     :active
   } else {
-    fail @expected("age, folder, arg, program, pid, cpu, active, parent, ancestor, not or `(`")
+    fail @expected(
+      "age, folder, arg, program, stale, pid, cpu, active, parent, ancestor, not or `(`"
+    )
   }
 }
 
@@ -156,6 +160,7 @@ fn format_test(test: Test) -> Text {
     :argument_is(text) => "arg is {quote(text)}"
     :argument_like(pattern) => "arg like {quote(pattern)}"
     :program_is(name) => "program is {quote(name)}"
+    :stale => "stale"
     :active => "active"
     :cpu(comparison, percent) => "cpu {comparison.symbol} {percent}%"
   }

@@ -13,6 +13,8 @@ test "each test is read" {
   expect parse("pid is 7") == :check(:pid(7))
   expect parse("cpu > 150%") == :check(:cpu(:above, 150))
   expect parse("active") == :check(:active)
+  expect parse("stale") == :check(:stale)
+  expect parse("arg is stale") == :check(:argument_is("stale"))
 }
 
 test "not binds tighter than and, and that tighter than or" {

@@ -79,3 +79,4 @@ done
 
 expect_exit 0 "$PROGRAM" --help
 expect_text out 'ancestor TEST'
+expect_text out '  stale  '

@@ -27,6 +27,7 @@ spec fn can_tell(test: Test, process: Process) -> Bool {
     :argument_is(_) | :argument_like(_) => process.arguments is :known(_)
     :program_is(name) => process.location is :known(_)
       and (name.has('/') or passes(test, process) or has_only_other_names(process, name))
+    :stale => process.location is :known(_)
     :active | :cpu(_, _) => process.activity is :known(_)
   }
 }
@@ -51,6 +52,7 @@ spec fn passes(test: Test, process: Process) -> Bool {
       and any argument in arguments { glob.matches_wildcard(pattern, argument) }
     :program_is(name) => process.location is :known(Location { path, .. })
       and if name.has('/') { path == name } else { path.ends_with("/" + name) }
+    :stale => process.location is :known(location) and location.is_stale
     :active => process.activity is :known(activity) and activity.has_run
     :cpu(:above, percent) => process.activity is :known(activity)
       and activity.cpu.micros() * 100 > activity.watched.micros() * percent

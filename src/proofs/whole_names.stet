@@ -47,7 +47,7 @@ spec fn has_whole_name(test: Test, process: Process) -> Bool {
     :program_is(name) => process.location is :known(Location { path, .. })
       and path.ends_with(name)
       and (path.size == name.size or (not name.has('/') and path[path.size - name.size - 1] == '/'))
-    :pid(_) | :age(_, _) | :active | :cpu(_, _) => true
+    :pid(_) | :age(_, _) | :stale | :active | :cpu(_, _) => true
   }
 }
 
