@@ -632,8 +632,24 @@ test "a target that exits is never said to be spared the second signal, whicheve
   expect applied.output.contains("after SIGKILL") == sent(:kill).has(20)
 }
 
+test "a target gets both its signals, whichever read an upgrade comes before"
+    with Disk = ProcLinks {} {
+  set_time_limit(120s)    // It runs apply 200 times.
+  sim.set_max_delay(0ms)  // So there's the same number of reads each time.
+  save_plan_with("wait 100ms\nthen KILL", "pid is 20 and program is /usr/bin/sleep")
+  _ = apply_during(() => fake_linux.make_stale(Task { pid: 20 }), most_reads: 200)
+  expect sent(:term) == [20] and sent(:kill) == [20]
+}
+
 // What may happen to a job while the plan is being reviewed.
-type Event = struck_out | exits | loses_its_pid | is_orphaned | execs | becomes(Traits)
+type Event =
+  | struck_out
+  | exits
+  | loses_its_pid
+  | is_orphaned
+  | execs
+  | is_upgraded
+  | becomes(Traits)
 
 // The first job is the root. Each slot picks a parent among the jobs before it, or else init.
 fn machine_of(jobs: [(Slot, Traits)]) -> Machine {
@@ -657,6 +673,10 @@ fn after_events(planned: Machine, events: [(Slot, Event)]) -> Machine {
       :loses_its_pid => machine[pid] = Job { ..planned[pid], started: 100 + pid }
       :is_orphaned => machine[pid] = Job { ..planned[pid], parent: 1 }
       :execs => machine[pid] = Job { ..planned[pid], execs: 1 }
+      :is_upgraded => {
+        traits = Traits { ..planned[pid].traits, is_stale: true }
+        machine[pid] = Job { ..planned[pid], traits }
+      }
       :becomes(traits) => machine[pid] = Job { ..planned[pid], traits }
     }
   }
@@ -684,7 +704,7 @@ test "planning and applying agree with a plain model" (
   jobs: [(Slot, Traits); 5],
   events: [(Slot, Event); 2],
   drawn: Question,
-) {
+) with Disk = ProcLinks {} {
   question = each(drawn, Question.negation(drawn))  // One of the two usually has many targets.
   planned = machine_of(jobs)
   current = after_events(planned, events)
@@ -721,7 +741,7 @@ test "waiting and following up agree with a plain model" (
   jobs: [(Slot, Traits); 5],
   events: [(Slot, Event); 3],
   drawn: Question,
-) {
+) with Disk = ProcLinks {} {
   question = each(drawn, Question.negation(drawn))
   before = machine_of(jobs)
   after = after_events(before, events)
@@ -758,7 +778,8 @@ test "waiting and following up agree with a plain model" (
   )
 }
 
-test "`program is` agrees with the plain model, wherever a process shows a name" (traits: Traits) {
+test "`program is` agrees with the plain model, wherever a process shows a name" (traits: Traits)
+    with Disk = ProcLinks {} {
   name = each(model.Name.all)
   question = each(Question.program_is(name), Question.negation(:program_is(name)))
   machine = machine_of([(0, traits)])

@@ -18,6 +18,7 @@ pub type Alias = nowhere | as_name(Name) | as_word(Name) | as_path(Name)
 
 pub data Traits {
   program: Name,
+  is_stale: Bool,
   alias: Alias,
   argument: Name,
   folder: Folder,
@@ -50,6 +51,7 @@ pub fn Job.task(self, pid: Int) -> Task {
     parent: @parent,
     started: @started,
     program: "/bin/{@traits.program.name}",
+    is_stale: @traits.is_stale,
     name: @traits.shown_name().name,
     arguments: [@traits.first_word(), @traits.argument.name],
     folder: @traits.folder.path,
@@ -72,6 +74,7 @@ pub type Question =
   | arg_starts_with(Name)
   | folder_is(Folder)
   | folder_under(Folder)
+  | stale
   | active
   | parent(Question)
   | ancestor(Question)
@@ -88,6 +91,7 @@ pub fn Question.spelled(self, binding: Int = 0) -> Text {
     :arg_starts_with(name) => "arg like {name.name}*"
     :folder_is(folder) => "folder is {folder.path}"
     :folder_under(folder) => "folder under {folder.path}/"
+    :stale => "stale"
     :active => "active"
     :parent(inner) => "parent {inner.spelled(2)}"
     :ancestor(inner) => "ancestor {inner.spelled(2)}"
@@ -117,6 +121,7 @@ pub fn Question.answer(self, line: [Traits]) -> Int {
     :folder_is(folder) => job.unless_secret(:cwd, job.folder == folder)
     :folder_under(folder) =>
       job.unless_secret(:cwd, job.folder == folder or (folder == :app and job.folder == :logs))
+    :stale => job.unless_secret(:exe, job.is_stale)
     :active => if job.is_busy { yes } else { no }
     :parent(inner) => inner.answer(line[1..])
     :ancestor(inner) =>
