@@ -18,6 +18,8 @@ expect_text() {
   grep -qF -- "$2" "$1" || fail "expected '$2' in $1, but got: $(cat "$1")"
 }
 
+expect_line() { grep -qxF -- "$1" out || fail "expected the line '$1', but got: $(cat out err)"; }
+
 # Checks that the plan in the file $1 has just the other arguments as its targets.
 expect_targets() {
   file=$1
@@ -25,6 +27,13 @@ expect_targets() {
   found=$(awk '$1 == "target" { print $2 }' "$file" | sort -n | xargs)
   wanted=$(printf '%s\n' "$@" | sort -n | xargs)
   [ "$found" = "$wanted" ] || fail "expected the targets '$wanted', but got: $(cat "$file")"
+}
+
+# Checks that the query $1 selects just the other arguments.
+expect_selected() {
+  expect_exit 0 "$PROGRAM" plan --root $$ "$1"
+  shift
+  expect_targets out "$@"
 }
 
 # Repeats a command until it succeeds, for up to 30 seconds.

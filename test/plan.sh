@@ -3,13 +3,6 @@
 set -eu
 . "$(dirname "$0")/helpers.sh"
 
-# Checks that the query $1 selects just the other arguments.
-expect_selected() {
-  expect_exit 0 "$PROGRAM" plan --root $$ "$1"
-  shift
-  expect_targets out "$@"
-}
-
 mkdir app app-old deleted
 ln -s app current
 cp "$(command -v sleep)" nap
@@ -79,4 +72,4 @@ done
 
 expect_exit 0 "$PROGRAM" --help
 expect_text out 'ancestor TEST'
-expect_text out '  stale  '
+expect_line 'stale                              that file has been deleted or replaced'

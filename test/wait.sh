@@ -3,7 +3,6 @@
 set -eu
 . "$(dirname "$0")/helpers.sh"
 
-expect_line() { grep -qxF -- "$1" out || fail "expected the line '$1', but got: $(cat out err)"; }
 is_running() { grep -qs ') [RSD] ' "/proc/$1/stat"; }
 
 # The master's workers answer TERM in different ways. Each ends by itself within 100 seconds.
