@@ -5,6 +5,15 @@ import ./process { Location, Program, Reading, stale_ending }
 data Mapping { device: [u8], inode: Int, shown: [u8] }
 
 pub fn locate(program: Program, maps: [u8]) -> Reading<Location> {
+  // The path is never that of another inode, such as a library's.
+  claim if result is :known(_) {
+    any line in maps.parts('\n') {
+      parse_mapping(line) is some(mapping)
+        and mapping.inode == program.inode
+        and result == location_of(system.decode_file_name(mapping.shown))
+    }
+  }
+
   var mappings = maps.split('\n').filter_map(line => parse_mapping(line))
   mappings.retain(mapping => mapping.inode == program.inode)
 
@@ -40,6 +49,14 @@ fn format_device(device: Int) -> Text {
 }
 
 fn location_of(shown: Str) -> Reading<Location> {
+  // Just one ending is taken off, and that's what makes it stale.
+  claim if result is :known(location) {
+    location.is_stale == shown.ends_with(" (deleted)")
+      and shown == location.path + if location.is_stale { " (deleted)" } else { "" }
+  }
+
+  claim result is :known(_) or shown.contains(`\012`) or shown.starts_with("/memfd:")
+
   // Linux writes a line break like this, and also writes those four characters as they are.
   if shown.contains(`\012`) { return :unreadable(:ambiguous) }
 

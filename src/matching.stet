@@ -1,6 +1,6 @@
 // Decides whether a process matches a query, in a logic that has a third answer for what couldn't
 // be read.
-part proofs/meaning, proofs/unknowns, proofs/whole_names
+part proofs/meaning, proofs/unknowns, proofs/upgrades, proofs/whole_names
 
 import glob
 import ./process { Activity, Lineage, Location, Process, Reading }

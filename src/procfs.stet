@@ -284,6 +284,14 @@ fn read_program(process: Stat) -> Reading<Program> {
 }
 
 fn read_location(pid: Int, reading: Reading<Program>) -> Reading<Location> {
+  // A known path is the link's, or else what the mappings show for this program.
+  claim if result is :known(location) {
+    (not location.is_stale and last read_link returned path and path == :known(location.path))
+      or (reading is :known(program)
+        and last io.read returned maps
+        and result == mappings.locate(program, maps))
+  }
+
   program = match reading {
     :known(found) => found
     :unreadable(reason) => return :unreadable(reason)
