@@ -1,7 +1,8 @@
 # Notes
 
 ## Open questions
-None.
+- Should `\012` in a stale program's path be taken for a line break? Linux's list of mappings shows
+  both alike. For now the path is unknown, so there rule 4 outranks rule 11.
 
 ## Rules that must always hold
 1. Nothing is signaled unless it's in the plan that I reviewed, even if it matches now.
@@ -53,12 +54,8 @@ None.
   though it may still be freeing its memory. So a zombie is gone.
 - A pid that another process has taken is reported as changed, or as gone if that happens between
   the start of its check and its signal.
-- A deleted folder has an unknown path. So has a folder that can't be reached from here, or such a
-  program that isn't stale. Where a program's path is unknown, so is `stale`.
-- A file whose own name ends in ` (deleted)` keeps its whole name, by rule 5, and isn't stale until
-  it's deleted. If it can't be told whose ending that is, the path is unknown.
-- A program that's run from memory (`memfd_create`) is stale, as Linux shows `/memfd:LABEL (deleted)`.
-  If the label has a slash, the path is unknown, by rule 8, or `x/web` would pass for `web`.
+- A deleted folder has an unknown path.
+- Where a program's path is unknown, so is `stale`.
 - A process whose main thread has exited before its others has an unknown program, folder and
   command line, and so is never signaled. If the first signal leaves it that way, it's still
   running, and isn't sent the second.

@@ -32,6 +32,7 @@ in that order. Quote a value that has spaces or any of `()<>"'`.
 | `arg is TEXT` | One whole word of its command line, which may be the first, is exactly TEXT. |
 | `arg like PATTERN` | The same, with `*` and `?` as wildcards. |
 | `program is NAME`, `program is PATH` | The file that it runs has that whole name or path. Links are resolved, so `python3` may really be `python3.11`. A script's program is its interpreter, so name a script with `arg`. |
+| `stale` | The file that it runs has been deleted, or a new one has been moved over it. |
 | `pid is N` | It has that process id. |
 | `active` | Any of its threads ran, or was waiting to, while it was watched. Its children don't count. |
 | `cpu > 50%`, `cpu < 5%` | It used that share of one core while it was watched. |
@@ -57,6 +58,27 @@ That also spares a script that's run directly and names its interpreter, as with
 since the kernel names the process after it. But `not program is backup.sh` **doesn't spare** a
 script that begins `#!/usr/bin/env bash`, one that's run as `bash backup.sh`, or one whose name is
 over 15 bytes, where the kernel cuts it. Spare those with `arg`, as in `not arg like *backup.sh`.
+
+### After an upgrade
+
+Linux shows a deleted or replaced program as `/usr/sbin/web (deleted)`, and so do a plan's comments.
+Such a process is `stale`, and `program is` judges the path without that ending. So `program is web`
+chooses old and new workers alike, even if the upgrade comes before `apply` or during its wait, and
+`program is web and stale` chooses just the old ones. Ask for a removed program by its name.
+
+**The path isn't looked up again, even for a process in a container.** So `program is /usr/sbin/web`
+also matches a stale process whose /usr/sbin/web was its container's, and never yours.
+
+- A file that was only renamed isn't stale, and has its new path. So if an upgrade renames web to
+  web.old and then deletes that, the program is web.old.
+- A file that's really named `web (deleted)` keeps that whole name, and isn't stale until it's
+  deleted. A deleted web with a hard link of just that name looks the same.
+- A program that's run from memory (`memfd_create`) is stale, with the path `/memfd:LABEL`. If the
+  label has a slash, the path is unknown, since a process could choose `x/web` to pass for web.
+- A stale path is read from /proc/PID/maps. It's unknown if it has a line break or `\012`, which look
+  alike there, or if the process has unmapped its file or has mapped it under two names.
+- It's also unknown if the file has another hard link, and you may not search the folder that it was
+  in, since the ending could then be part of its name.
 
 ## Reviewing
 
@@ -150,6 +172,8 @@ Matching:
   `\`.
 - Whether `program is` matches depends on the process's file alone. `not program is NAME` never
   matches a process that goes by NAME, or whose command line can't be read.
+- `program is` gives the same answer for a path whether or not it's stale. A stale path is what the
+  process's mappings show for its program's inode, less one ` (deleted)`.
 - A process that matches would match whatever its unreadable properties, and its ancestors', are.
 - A folder, program or command line that couldn't be read is unknown. A command line is cut into
   words at its NULs and nowhere else.
@@ -208,6 +232,8 @@ The proofs take what the kernel returns as given, and stop at these jobs:
 - Reading a plan's header, with its `wait` and `then`, and the start time and program in a `target`
   line.
 - Choosing the files in /proc, reading the fields of a stat file, and working out age and activity.
+- Noticing that a program has been deleted, telling Linux's ending from part of a name, and finding
+  the program's line among the mappings. So that a match outlasts an upgrade rests on tests too.
 - Telling an exec by the stack's address, which rests on what Linux does.
 - Telling whether a process that has several threads is exiting. They can't all be read at one
   instant, so they're searched four times, and it would take a new thread or an exec during each of
@@ -220,6 +246,6 @@ The proofs take what the kernel returns as given, and stop at these jobs:
   and of what a line says about the second signal.
 
 The tests use a fake /proc. One compares both commands with a plain model, on generated trees,
-queries and changes, and others make each read fail, or make a target exit or an interrupt come
-before each read. The scripts in test/ use real processes. Denied access, `hidepid` and threads are
-only tested on the fake.
+queries and changes, and others make each read fail, or make an exit, an upgrade or an
+interrupt come before each read. The scripts in test/ use real processes. Denied access, `hidepid`,
+containers and threads are only tested on the fake.
