@@ -170,19 +170,22 @@ Matching:
 - Part of a name never matches: `arg`, `program` and `folder` compare whole words and names, so
   /srv/app-old isn't under /srv/app. That includes `arg like`, if its pattern has no `*`, `?` or
   `\`.
-- Whether `program is` matches depends on the process's file alone. `not program is NAME` never
-  matches a process that goes by NAME, or whose command line can't be read.
-- `program is` gives the same answer for a path whether or not it's stale. A stale path is what the
-  process's mappings show for its program's inode, less one ` (deleted)`.
-- A process that matches would match whatever its unreadable properties, and its ancestors', are.
+- Whether `program is` matches depends only on the path that was read for the process's file. Another
+  hard link to that file is another path, so negating one doesn't spare the other.
+- `not program is NAME` never matches a process that goes by NAME, or whose command line can't be
+  read.
+- `program is` gives the same answer for a path whether or not it's stale. A stale path is one that
+  /proc/PID/maps shows for the program's inode, less one ` (deleted)`.
+- A match never depends on what couldn't be read, of the process or of its ancestors.
 - A folder, program or command line that couldn't be read is unknown. A command line is cut into
   words at its NULs and nowhere else.
 
 The tree:
-- Every process that's counted in the tree has the parent that was read for it, which is in the tree
-  too and is no younger. `parent` and `ancestor` follow those parents, as far as the root.
+- Every process in the tree but the root has its parent in the tree, and that parent is no younger.
+  `parent` and `ancestor` follow those parents, as far as the root.
 - The processes that sigplan is running under are spared, up to the first that can't be read.
-- Each process that /proc lists, but that's left out because it can't be read, is counted.
+- Each process that's left out because it can't be read is counted. Showing that count in the plan is
+  only tested.
 
 Planning:
 - Making a plan signals nothing.
@@ -194,21 +197,24 @@ Applying:
 - The entries are just the file's `target` lines that weren't struck out, in order, and each has the
   pid that its line shows. No pid is there twice.
 - Every signal goes to a pid and start time that the plan lists, and a target's first is the plan's
-  `signal`. The plan has this boot's id.
-- Just before each signal, the process was read again, had the planned start time, file and name and
-  any planned `stack`, and matched the plan's query. Its place in the tree, its activity and its
-  ancestors were read earlier in the same run. An entry that passes these checks is always tried.
-- Before each entry, sigplan asks whether it has been interrupted, and once it has, starts no more.
-  Those are the only entries that are `untried`.
-- Each other entry is handled once for the first signal. The report has a line for every entry, with
-  its pid and its own outcome. That's `signaled` just if the kernel accepted that signal, and
-  `failed` just if the kernel refused it. It's `gone` just if it was seen to have exited, and
-  otherwise `changed`, for a reason that's true.
-- An exit is looked for after the last reading of a process's properties. A process that's missing
-  from /proc is only `gone` if the kernel agrees.
-- Once the report is printed, the exit code is 1 just if an entry was `changed` or `failed`, or the
-  wait left something running, unless sigplan was interrupted. The only error that can follow a
-  signal is lost output. A crash isn't ruled out, and would lose the report.
+  `signal`. A plan from another boot signals nothing.
+- Just before each signal, the process is read again. It has to have the planned start time, file,
+  name and any `stack`, be in the tree, match the query, and not be one that sigplan is running
+  under. If it passes, the signal is tried. Its place in the tree, its ancestors and its activity
+  are read earlier in the same run.
+- sigplan checks for an interrupt before each entry, and starts none after it has seen one. Only the
+  entries that it didn't start are `untried`. Each other is handled once for the first signal.
+- The report has a line for every entry, with its pid and its own outcome: `signaled` if the kernel
+  accepted the first signal, `failed` if the kernel refused it, `gone` if the process was seen to be
+  gone, and otherwise `changed`.
+- A `changed` entry really failed the check that's named. But "it's running another program" only
+  means that its file, name or `stack` differs, so it's also said of a process that renamed itself.
+- After reading a process, sigplan checks again whether it's gone. One that's missing from /proc is
+  only `gone` if the kernel agrees.
+- If the report is printed and there was no interrupt, the exit code is 1 if an entry was `changed`
+  or `failed` or the wait left something running, and otherwise 0.
+- The only error that can follow a signal is lost output. A crash isn't ruled out, and would lose the
+  report.
 
 Waiting and following up:
 - A second signal is the one that was read as the plan's `then`. It goes only to a target that was
@@ -216,8 +222,12 @@ Waiting and following up:
 - Every target that outlasts the wait is checked for it, and is tried if it passes, unless sigplan
   is interrupted. Once it has seen an interrupt, it starts no entry for either signal.
 - A signaled target's line says `exited` only if it was seen to be gone, or another process was seen
-  to have its pid. Otherwise it says `still running`. Being unreadable is never taken for an exit.
+  to have its pid. Otherwise it says `still running`, as it does if the process can't be read.
 - A plan without `wait` has no wait and no second signal.
+
+**`gone` and `exited` don't mean that a process has finished exiting.** What's proved is that it had
+disappeared, or that its main thread had begun to exit. That its other threads are ending too is only
+tested. It may still hold its memory and its ports for a moment after `apply` returns.
 
 ### Checked on every run
 
