@@ -69,3 +69,67 @@ These look deliberate, or could fairly be wanted, but could hurt. I saw each one
 - **Under `setarch -R`, an exec can be missed.** `python3 a.py` did an exec of `python3 b.py` after the
   plan was made, and was signaled. README.md gives this limit, but neither the plan nor the report
   warns of it.
+
+## 2027-01-07, of 83be7ed
+
+The code is the same as in the review above, so its findings stand, and I looked elsewhere. I ran the
+built program on real processes, and found one small bug.
+
+What I tried:
+- A pid that was really reused: a target's, before `apply` and during its wait, and the root's.
+- Sending each signal that `plan` accepts, other than STOP, and applying to processes with odd names.
+- Twelve ways to delete or replace a program, with and without another hard link, on ext4 and tmpfs,
+  and 150 upgrades that raced with `apply`.
+- Processes that nonstop exec, fork, start threads, change folder or change their mappings.
+- Ctrl-Z, Ctrl-Backslash, `timeout`, closed standard streams, a wait of 10,000 years, and odd paths
+  in a query and in `--out`.
+- 10,000 targets with a watch and two signals, 1,000 tests on 1,000 processes, and long command lines
+  that many processes share.
+
+I couldn't try containers, `hidepid` or other users either.
+
+### Bugs
+
+1. **A running process is reported as `exited` or `gone` if its main thread has ended and its other
+   threads are short-lived.**
+   - Input: a C program in which each detached thread starts the next and returns. Its main thread
+     waits for TERM with `sigwait`, and then calls `pthread_exit`. Plan `program is relay` with
+     `--wait 1s --then KILL`, and apply.
+   - Right: `still running` and exit code 1, by rule 10 in NOTES.md. That's the answer if each thread
+     sleeps for 100 µs first. README.md says that new threads could hide a running one, but rule 10
+     has no such limit, and here it's the usual result.
+   - Seen: `signaled PID relay: exited` and exit code 0 in 20 runs of 20, or in 5 of 20 if each thread
+     sleeps for 20 µs. The process ran on. With no sleep, applying the plan again said `gone` in 19
+     of 20, and 199 of 200 new plans left out its child, with no warning.
+
+### For the owner to decide
+
+These look deliberate, or could fairly be wanted, but could hurt. I saw each one.
+
+- **After Ctrl-Z and `fg`, `apply` can signal a process that has long been running another program.**
+  I suspended it partway through 300 targets, had the rest exec `sleep`, and resumed it a second
+  later. In 5 runs of 20, one `sleep` got TERM. README.md allows for an exec in "the instant" between
+  a check and its signal, but here that instant lasts as long as the pause. Should an entry be checked
+  again after one?
+- **A stopped target gets KILL without a chance to act on TERM.** A Python job that saves its work on
+  TERM was suspended, as by Ctrl-Z, so it matched `not active`. With `--wait 1s --then KILL` it
+  `exited after SIGKILL`, and saved nothing. Nothing in the plan showed that it was stopped.
+- **Ctrl-Backslash (QUIT) during a wait loses the whole report,** though signals have been sent, and
+  prints a stack trace. README.md promises the report only for INT, TERM and HUP.
+- **More queries that target what they were meant to spare:**
+  - `not program is perl5` spares a process that was started through a link of that name, but targets
+    it once it has set `$0 = "worker: idle"`. README.md says that such a query "spares a process that
+    was started as python3", and servers often retitle themselves.
+  - `not program is ./job.py` is accepted if that file has no `#!` and can't be executed, and targets
+    `python3 job.py`.
+  - `not arg like worker[12]` targets `worker1`, since brackets are literal.
+  - `not program is sleep` targets a `sleep` that was started through ld-linux-x86-64.so.2.
+  - `program is /usr/bin/rbash` targets a plain bash, since rbash is a link to it.
+- **A plan leaves out a process whose parent is still exiting, and doesn't say so.** The root was a
+  subreaper, so the child never left the tree. Just after TERM to a parent with 2 GB of memory, the
+  child was neither a target nor a near miss, and an earlier plan called it `changed`, in 5 runs of 5.
+  A plan made once the parent had gone had it again. NOTES.md gives this limit.
+- **Long command lines make a plan too big to review.** A script that's given 5,000 file names and
+  forks for each gives a plan of 500 MB for `pid is N`, which takes 2.4 GB of memory to make. A parent
+  with 60,000 arguments and 200 children gives 250 MB for `parent arg is job`. Should comments shorten
+  a command line?
