@@ -47,10 +47,11 @@ await() {
 }
 
 is_asleep_as() { grep -qF "($2) S " "/proc/$1/stat"; }
+is_stopped() { read -r _ _ state _ < "/proc/$1/stat" && [ "$state" = T ]; }
 
 # Ends the background jobs that are still this shell's own.
 stop_jobs() {
-  for pid in $(jobs -pr); do kill -KILL "$pid" || true; done
+  for pid in $(jobs -pr; jobs -ps); do kill -KILL "$pid" || true; done
   wait
 }
 trap 'stop_jobs 2> /dev/null' EXIT

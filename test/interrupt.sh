@@ -11,7 +11,6 @@ cd ..
 targets=$(jobs -p)
 for pid in $targets; do await is_asleep_as "$pid" sleep; done
 
-is_stopped() { read -r _ _ state _ < "/proc/$1/stat" && [ "$state" = T ]; }
 stopped() { for pid in $targets; do if is_stopped "$pid"; then echo "$pid"; fi; done | sort -n; }
 listed() { awk -v word="$1" '$1 == word { print $2 }' "$2"; }
 is_report_true() { [ "$(stopped)" = "$(listed signaled out | sort -n)" ]; }

@@ -1,0 +1,54 @@
+#!/bin/bash
+# Presses Ctrl-Z during `apply`. The plans' signals are STOP and CONT, so /proc shows who was sent
+# each.
+set -eu
+. "$(dirname "$0")/helpers.sh"
+
+count=1000
+mkdir jobs
+cd jobs
+for _ in $(seq $count); do sleep 200 & done
+cd ..
+targets=$(jobs -p)
+for pid in $targets; do await is_asleep_as "$pid" sleep; done
+
+is_going() { ! is_stopped "$1"; }
+
+# Linux drops TSTP unless the job has a process group of its own, as it would at a terminal.
+start_apply() {
+  set -m
+  env --default-signal "$PROGRAM" apply "$1" > out 2> err &
+  applier=$!
+  set +m
+}
+
+# Presses Ctrl-Z once the test $1 is true of the first target, and again until that suspends it. By
+# then the test has to be true of the last target too.
+suspend_during_round() {
+  deadline=$((SECONDS + 60))
+  until "$1" "$first"; do ((SECONDS < deadline)) || fail "nothing was signaled"; done
+  await is_suspended
+  "$1" "$last" || fail "it was suspended while it was sending signals"
+  kill -CONT $applier
+}
+
+is_suspended() { is_stopped $applier || { kill -TSTP $applier && false; }; }
+
+expect_exit 0 "$PROGRAM" plan --root $$ --signal STOP --wait 5s --then CONT --out plan 'folder is jobs'
+first=$(awk '$1 == "target" { print $2 }' plan | head -1)
+last=$(awk '$1 == "target" { print $2 }' plan | tail -1)
+
+# Neither round of signals is suspended, but the wait after each is.
+start_apply plan
+suspend_during_round is_stopped
+suspend_during_round is_going
+await grep -q 'still running, ' out
+expect_line "0 exited, $count still running, $count sent SIGCONT"
+
+# So is the watch.
+sed 's/^watch .*/watch 100s/; s/^where .*/& and not active/' plan > watched
+start_apply watched
+await is_asleep_as $applier "$(basename "$PROGRAM" | head -c 15)"
+sleep 0.5
+await is_suspended
+kill -KILL $applier
