@@ -1,6 +1,7 @@
 // The command line: reads the arguments, runs a command and reports its failure.
 import cli
 import io
+import sockets
 import system
 import unix
 import ./activity { Window }
@@ -26,6 +27,13 @@ claim before unix.ProcessControl.signal_exact(pid, started, signal) {
 // Each entry is checked against the program and the query that the plan gives.
 claim before applying.apply_entry(target, _, terms, _) {
   any plan.parse(_) returned reviewed { reviewed.targets.has(target) and terms == reviewed.terms }
+}
+
+// Ctrl-Z is caught from before a process is read until it has been signaled.
+claim before sockets.receive_signals(caught, _) { caught.has(:tstp) }
+
+claim before unix.ProcessControl.signal_exact(pid, _, _) inside sockets.receive_signals {
+  procfs.inspect(pid) returned _
 }
 
 // There's no other way to signal a process or to start one.

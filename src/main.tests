@@ -641,6 +641,49 @@ test "a target gets both its signals, whichever read an upgrade comes before"
   expect sent(:term) == [20] and sent(:kill) == [20]
 }
 
+// What may become of worker 20 while `apply` is suspended. Its place in the tree and its activity
+// only count for the first signal.
+table Shift   | spares_second: Bool {
+  execs       | true
+  moves       | true
+  is_orphaned | false
+  wakes       | false
+}
+
+fn Shift.happen(self) {
+  spawn(match self {
+    :execs => Task { pid: 20, stack: 8000 }
+    :moves => Task { pid: 20, folder: "/tmp" }
+    :is_orphaned => Task { pid: 20, parent: 1 }
+    :wakes => Task { pid: 20, state: "R" }
+  })
+}
+
+test "whichever read Ctrl-Z comes before, a process that changes during the pause isn't signaled" {
+  set_time_limit(120s)    // It runs apply 600 times.
+  sim.set_max_delay(0ms)  // So there's the same number of reads each time.
+  boot()
+  for task in [Task { pid: 10, parent: 1 }, Task { pid: 20 }] { spawn(task) }
+  query = "parent pid is 10 and folder is /srv/app and not active"
+  expect sigplan("plan -r 10 -o p --wait 100ms --then KILL '{query}'").exit_code == 0
+
+  shift = each(Shift.all)
+  operation = each(1..=150)
+  (_, expected) = sim.pause_at_file_operation(
+    operation,
+    1m,
+    () => sim.process(() => sigplan("apply p").exit_code),
+    _ => {
+      if Signals.levels.lists(:tstp) { return 2 }  // It isn't suspended, so there's no pause.
+      shift.happen()
+      if signaled().is_empty() or shift.spares_second { signaled().size } else { 2 }
+    },
+  )
+
+  if operation == 150 { expect expected is none }  // So no read was left out.
+  expect signaled().size == (expected else 2)
+}
+
 // What may happen to a job while the plan is being reviewed.
 type Event =
   | struck_out
