@@ -19,6 +19,7 @@
 10. A process that's still running is never reported as exited.
 11. A process that matches `program is` still matches after its file is deleted, or a new one is
     moved over it, within the limits that README.md gives.
+12. Ctrl-Z never lets a signal reach a process that changed during the pause.
 
 ## Other rules
 - An entry that passes every check can still be refused by the kernel. It's reported as `failed`,

@@ -132,6 +132,10 @@ Once it has read the plan, `apply` answers INT (Ctrl-C), TERM or HUP by starting
 printing the whole report. It then ends by that signal. During the watch, that leaves every entry
 untried. A second Ctrl-C may still lose the report, and so may a stuck reader, which is given 5 s.
 
+Ctrl-Z suspends the watch and the waits. It's **ignored** from the end of the watch until the last
+first signal, and while second signals are being sent, so it never comes between an entry's check
+and its signal. STOP can still come between them, and so can TTIN and TTOU, which sigplan can't catch.
+
 From Linux 5.3, a signal can't reach a process that reuses the pid after the check. But Linux can't
 check and signal in one step, so a process that execs in the instant between them still gets it.
 
@@ -202,6 +206,8 @@ Applying:
   name and any `stack`, be in the tree, match the query, and not be one that sigplan is running
   under. If it passes, the signal is tried. Its place in the tree, its ancestors and its activity
   are read earlier in the same run.
+- sigplan asks for Ctrl-Z to be ignored from before that reading until after the signal, first or
+  second.
 - sigplan checks for an interrupt before each entry, and starts none after it has seen one. Only the
   entries that it didn't start are `untried`. Each other is handled once for the first signal.
 - The report has a line for every entry, with its pid and its own outcome: `signaled` if the kernel
@@ -251,11 +257,13 @@ The proofs take what the kernel returns as given, and stop at these jobs:
 - Finding every process. The search of a listing is proved to miss no descendant, but making that
   listing and then reading each descendant are only tested.
 - Ending a wait promptly, and reporting a target that has exited as such.
+- That Ctrl-Z is really ignored, that it's also ignored while the tree is read, and that it suspends
+  the watch and the waits.
 - Catching an interrupt, cutting the watch short, and ending by the signal.
 - Finding near misses, and the wording of a plan's comments and of the report's reasons and totals,
   and of what a line says about the second signal.
 
 The tests use a fake /proc. One compares both commands with a plain model, on generated trees,
-queries and changes, and others make each read fail, or make an exit, an upgrade or an
-interrupt come before each read. The scripts in test/ use real processes. Denied access, `hidepid`,
+queries and changes, and others make each read fail, or make an exit, an upgrade, an interrupt or
+Ctrl-Z come before each read. The scripts in test/ use real processes. Denied access, `hidepid`,
 containers and threads are only tested on the fake.

@@ -1,4 +1,5 @@
 // Applies a plan. This is the only module that may send a signal.
+import sockets
 import system { FsError }
 import tasks
 import unix { ProcessControl, SignalKind }
@@ -126,8 +127,12 @@ pub fn apply(plan: Plan, interrupts: Interrupts) -> Results {
 
   // The tree is read afresh, and with the plan's own watch if the query asks about activity.
   claim before apply_entry(_, _, _, seen) {
-    last survey.look(root, watched) returned fresh
-      and identical(fresh, seen)
+    last survey.look(root, _) returned fresh and identical(fresh, seen) and root == plan.terms.root
+  }
+
+  claim before survey.look(_, earlier) {
+    last survey.watch(root, watched) returned samples
+      and identical(samples, earlier)
       and root == plan.terms.root
       and (watched == plan.terms.window or not plan.terms.query.needs_activity())
   }
@@ -135,10 +140,19 @@ pub fn apply(plan: Plan, interrupts: Interrupts) -> Results {
   terms = plan.terms
   if procfs.identify_boot() != terms.boot { fail OtherBoot {} }
 
-  // Parentage and activity are settled before the first signal. Otherwise a signal that ends a
-  // parent would orphan the children that are listed after it, and so spare them.
   window: Window? = if terms.query.needs_activity() { terms.window } else { none }
-  seen = tasks.cancel_when(() => survey.look(terms.root, window), () => interrupts.wait()) catch e {
+  (seen, first) = {
+    earlier = tasks.cancel_when(() => survey.watch(terms.root, window), () => interrupts.wait())
+
+    // Parentage and activity are settled before the first signal. Otherwise a signal that ends a
+    // parent would orphan the children that are listed after it, and so spare them. They're part of
+    // each entry's check, so Ctrl-Z is ignored from here.
+    ignoring_ctrl_z(() => {
+      fresh = tasks.cancel_when(() => survey.look(terms.root, earlier), () => interrupts.wait())
+      round = send_round(plan.targets, terms.signal, terms, fresh, interrupts)
+      (fresh, round)
+    })
+  } catch e {
     if interrupts.has_come() {
       return Results { outcomes: List.filled(plan.targets.size, Outcome.untried) }
     }
@@ -146,7 +160,6 @@ pub fn apply(plan: Plan, interrupts: Interrupts) -> Results {
     fail e
   }
 
-  first = send_round(plan.targets, terms.signal, terms, seen, interrupts)
   wait = terms.wait else return Results { outcomes: first.outcomes }
   Results { outcomes: first.outcomes, aftermath: follow_up(first, wait, terms, seen, interrupts) }
 }
@@ -208,7 +221,7 @@ fn follow_up(
     return Aftermath { running: pids_of(survivors), follow_ups }
   }
 
-  second = send_round(survivors, signal, terms, seen, interrupts)
+  second = ignoring_ctrl_z(() => send_round(survivors, signal, terms, seen, interrupts))
   var follow_ups = Map<Int, Outcome>(), unsent = List<Target>()
   for at, target in survivors {
     invariant follow_ups.size == at and follow_ups.values() == second.outcomes[..at]
@@ -236,6 +249,11 @@ fn follow_up(
   prove every target in survivors { running.has(target) or was_seen_to_exit(target) }
   prove every target in first.signaled { running.has(target) or was_seen_to_exit(target) }
   Aftermath { running: pids_of(running), follow_ups }
+}
+
+// A pause between an entry's check and its signal would let the process change unnoticed.
+fn ignoring_ctrl_z<R: Owned, E>(work: fn() -> R fails E) -> R fails E {
+  sockets.receive_signals([:tstp], _ => work())
 }
 
 fn shows_exit(outcome: Outcome) -> Bool { outcome is :gone | :changed(:start_time) }

@@ -44,14 +44,19 @@ pub fn make(
   }
 
   // Activity is judged over the watch that the plan shows.
-  claim before survey.look(_, watched) { watched == window or not query.needs_activity() }
+  claim before survey.look(_, earlier) {
+    last survey.watch(top, watched) returned samples
+      and identical(samples, earlier)
+      and top == root
+      and (watched == window or not query.needs_activity())
+  }
 
   // This one holds because it's checked below.
   claim if succeeds { plan.parse(result.text) == result.contents }
 
   boot = procfs.identify_boot()
   resolved = resolve_paths(query)
-  seen = survey.look(root, if query.needs_activity() { window } else { none })
+  seen = survey.look(root, survey.watch(root, if query.needs_activity() { window } else { none }))
   top = seen.members.get(root) else fail NoRoot { pid: root }
   terms = Terms { boot, root, root_started: top.started, signal, window, wait, query: resolved }
   draft = write(terms, seen)

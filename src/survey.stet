@@ -35,13 +35,25 @@ pub type Survey {
 
 pub data Interrupted {}
 
-// With a window, it first watches the tree for that long, to measure each process's activity. The
-// survey has no members if the root isn't running.
-pub fn look(root: Int, window: Window? = none) -> Survey {
-  claim if succeeds { result.root == root }
+// How each process of a tree stood at the start of a watch, by pid.
+pub type Samples = Map<Int, Reading<Sample>>
 
-  // The processes are listed again after the wait.
-  claim after sample_and_wait(_, _) returned _ { list_processes called }
+// Samples the tree, and then waits out the window. Without one, it does neither.
+pub fn watch(root: Int, window: Window?) -> Samples {
+  var samples = Samples()
+  time = window else return samples
+  for listed in tree.members(list_processes().0, root) {
+    samples[listed.pid] = procfs.sample(listed.pid)
+  }
+
+  if tasks.sleep(time) != :woke { fail Interrupted {} }
+  samples
+}
+
+// Each process's activity is measured since the `earlier` samples. The survey has no members if the
+// root isn't running.
+pub fn look(root: Int, earlier: Samples = Map()) -> Survey {
+  claim if succeeds { result.root == root }
 
   // Each member's start time and parent are those of the latest listing.
   claim if succeeds {
@@ -67,8 +79,6 @@ pub fn look(root: Int, window: Window? = none) -> Survey {
     last list_processes returned listed
       and result.hidden == listed.1 + procfs.inspect.calls.count(call => call.result is :hidden(_))
   }
-
-  earlier = if window is some(time) { sample_and_wait(root, time) } else { Map() }
 
   (listing, hidden) = list_processes()
   own_pid = unix.Process.pid()
@@ -112,16 +122,6 @@ spec fn agrees_with(survey: Survey, listing: Map<Int, Stat>) -> Bool {
       and member.started == stat.started
       and (pid == survey.root or survey.parents.get(pid) == stat.parent)
   }
-}
-
-fn sample_and_wait(root: Int, window: Window) -> Map<Int, Reading<Sample>> {
-  var samples = Map<Int, Reading<Sample>>()
-  for listed in tree.members(list_processes().0, root) {
-    samples[listed.pid] = procfs.sample(listed.pid)
-  }
-
-  if tasks.sleep(window) != :woke { fail Interrupted {} }
-  samples
 }
 
 fn list_processes() -> (Map<Int, Stat>, Int) {

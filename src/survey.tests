@@ -61,7 +61,7 @@ fn activity_during(pid: Int, change: fn()) -> Reading<Activity> {
   spawn(Task { pid: 20, threads: 2, cpu_ticks: 500 })
 
   (survey, _) = tasks.all(
-    () => look(10, 1s),
+    () => look(10, watch(10, 1s)),
     () => {
       _ = tasks.sleep(500ms)
       change()
@@ -74,7 +74,7 @@ fn activity_during(pid: Int, change: fn()) -> Reading<Activity> {
 test "a process that's orphaned during the wait is out of the tree" {
   spawn_family()
   (survey, _) = tasks.all(
-    () => look(10, 1s),
+    () => look(10, watch(10, 1s)),
     () => {
       _ = tasks.sleep(500ms)
       spawn(Task { pid: 20, parent: 1 })
@@ -105,7 +105,7 @@ test "a thread that wakes, starts or exits is activity, though it uses no CPU ti
 
 test "a process that's waiting for a processor throughout is active" {
   spawn(Task { pid: 10, parent: 1, state: "R" })
-  expect look(10, 1s).member(10).activity is :known(Activity { has_run: true, .. })
+  expect look(10, watch(10, 1s)).member(10).activity is :known(Activity { has_run: true, .. })
 }
 
 test "the activity of a process that started meanwhile is unknown, even under a watched pid" {
