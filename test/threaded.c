@@ -1,0 +1,53 @@
+// Processes for threads.sh. The argument says which. Each ends by itself within 100 seconds.
+#include <pthread.h>
+#include <signal.h>
+#include <stdio.h>
+#include <string.h>
+#include <unistd.h>
+
+static void start(void *(*run)(void *)) {
+  pthread_t thread;
+  while (pthread_create(&thread, NULL, run, NULL) != 0) {}
+}
+
+// A pipe that only the first process keeps open for writing.
+static int lifeline[2];
+
+static void *exit_with_parent(void *unused) {
+  char byte;
+  close(lifeline[1]);
+  _exit(read(lifeline[0], &byte, 1));
+}
+
+static void say_ready(void) {
+  puts("ready");
+  fflush(stdout);
+}
+
+static void *hand_over(void *unused) {
+  pthread_detach(pthread_self());
+  start(hand_over);
+  return NULL;
+}
+
+// Has one child. Each thread starts the next and returns, and TERM ends just the main thread.
+static void relay(void) {
+  if (fork() == 0) exit_with_parent(NULL);
+
+  sigset_t term;
+  int received;
+  sigemptyset(&term);
+  sigaddset(&term, SIGTERM);
+  sigprocmask(SIG_BLOCK, &term, NULL);
+  start(hand_over);
+  say_ready();
+  sigwait(&term, &received);
+  pthread_exit(NULL);
+}
+
+int main(int count, char **arguments) {
+  alarm(100);
+  if (pipe(lifeline) != 0) return 1;
+  if (strcmp(arguments[1], "relay") == 0) relay();
+  return 2;
+}

@@ -1,0 +1,31 @@
+#!/bin/bash
+# Tells real processes that have several threads from those that are exiting.
+set -eu
+. "$(dirname "$0")/helpers.sh"
+
+command -v cc > /dev/null || { echo "there's no C compiler" > "$SKIP_FILE" && exit 0; }
+cc -pthread -o threaded "$(dirname "$0")/threaded.c"
+mkfifo ready
+
+# Runs threaded.c with these arguments until it's ready, and leaves its pid in $!.
+start() {
+  ./threaded "$@" > ready &
+  read -r < ready
+}
+
+# A process runs on without its main thread, however briefly its other threads live.
+start relay
+relay=$!
+"$PROGRAM" plan --root $relay --wait 300ms --then KILL "pid is $relay" > plan
+expect_exit 1 "$PROGRAM" apply plan
+expect_line "signaled $relay threaded: still running, not sent SIGKILL: its program can't be read"
+for _ in $(seq 20); do
+  expect_exit 1 "$PROGRAM" apply plan
+  expect_line "changed  $relay threaded: its program can't be read"
+  "$PROGRAM" plan --root $$ --signal KILL "parent pid is $relay" > child
+  expect_text child '# 1 to get SIGKILL'
+  expect_text child "# near miss $relay threaded"
+done
+expect_exit 0 "$PROGRAM" apply child
+kill -KILL $relay
+wait $relay 2> /dev/null || true
