@@ -1,6 +1,6 @@
 import io
 import sim
-import system { FakeDisk }
+import system { At, FakeDisk }
 import unix { FakeProcess }
 import ./fake_linux { ProcLinks, Task, set_stage, spawn, write }
 
@@ -94,6 +94,46 @@ test "a process isn't gone if its last thread hands over to another, during any 
 
   if operation == 30 { expect handed_over is none }  // So no read was left out.
   expect exit_code == 0
+}
+
+type Pace = Int where 0 <= it <= 4
+
+// Goes over the fake disk. Each thread of process 30 starts the next, exits and disappears, and
+// `paces` says how many of those steps come before each read in turn.
+data Relay { paces: [Pace; 3], reads: Int = 0, steps: Int = 0 }
+
+fn Relay.advance(edit self) {
+  for _ in 0..@paces[@reads % 3] {
+    thread = 31 + @steps / 3
+    match @steps % 3 {
+      0 => set_stage(30, thread + 1, :alive)
+      1 => set_stage(30, thread, :exiting)
+      else => fake_linux.remove("/proc/30/task/{thread}")
+    }
+
+    @steps += 1
+  }
+
+  threads = if @steps % 3 == 0 { 2 } else { 3 }
+  write("/proc/30/stat", fake_linux.stat_line(Task { pid: 30, state: "Z", threads }))
+  @reads += 1
+}
+
+Relay is Fs {
+  fn read(edit self, at: At, max_bytes: Int) -> Fs.read {
+    @advance() catch _ { panic("the fake disk works") }
+    Fs.read(at, max_bytes)
+  }
+
+  forward begin, write, list, list_with_stat, stat_path, prefetch
+  forward mkdir, mkdir_above, rename, remove
+}
+
+test "a process that always has a live thread is running, at whatever pace its threads come and go" (
+  paces: [Pace; 3],
+) {
+  leave_threads([:alive])
+  with Fs = Relay { paces } { expect stat(30) is :running(_) }
 }
 
 test "a process that can't be read isn't taken to be gone" {
