@@ -252,8 +252,7 @@ The proofs take what the kernel returns as given, and stop at these jobs:
   the program's line among the mappings. So that a match outlasts an upgrade rests on tests too.
 - Telling an exec by the stack's address, which rests on what Linux does.
 - Telling whether a process that has several threads is exiting. They can't all be read at one
-  instant, so they're searched four times, and it would take a new thread or an exec during each of
-  those to hide one that's running.
+  instant, so those that are seen to be ending have to make up the kernel's own count of them.
 - Finding every process. The search of a listing is proved to miss no descendant, but making that
   listing and then reading each descendant are only tested.
 - Ending a wait promptly, and reporting a target that has exited as such.
@@ -265,5 +264,5 @@ The proofs take what the kernel returns as given, and stop at these jobs:
 
 The tests use a fake /proc. One compares both commands with a plain model, on generated trees,
 queries and changes, and others make each read fail, or make an exit, an upgrade, an interrupt or
-Ctrl-Z come before each read. The scripts in test/ use real processes. Denied access, `hidepid`,
-containers and threads are only tested on the fake.
+Ctrl-Z come before each read. The scripts in test/ use real processes. Denied access, `hidepid`
+and containers are only tested on the fake.

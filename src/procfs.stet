@@ -2,6 +2,7 @@
 import file_details
 import io
 import system
+import tasks
 import unix
 import ./activity { Sample, Thread }
 import ./mappings
@@ -17,9 +18,9 @@ const exiting_flag = 4
 const pending_kill = 0x100
 const killed_flag = 0x400
 
-// A search can miss a thread that starts, or takes the main thread's id, during it. For a process
-// whose threads exec nonstop, two in a row miss about once in a million readings.
-const thread_searches = 4
+// How often a process's threads are searched, while it's unclear whether it's exiting.
+const max_searches = 50
+const search_interval = 1ms
 
 pub type Sighting<T> = running(T) | gone | hidden(Reason)
 
@@ -51,13 +52,27 @@ pub fn list_pids() -> List<Int> {
   io.list_names("/proc").filter_map(name => name.parse_digits(10))
 }
 
-// A zombie counts as gone.
+// A process that's exiting counts as gone, and so does a zombie.
 pub fn stat(pid: Int) -> Sighting<Stat> {
-  claim if result is :running(found) { found.pid == pid and has_exited(found) returned false }
+  claim if result is :running(found) { found.pid == pid and is_exiting(found) returned false }
 
   // A process that can't be read isn't taken to be gone.
-  claim (result is :gone) == (is_reaped(pid) returned true or has_exited returned true)
-  claim before has_exited(found) { found.pid == pid and parse_stat returned some(found) }
+  claim (result is :gone)
+    == if is_exiting called { is_exiting returned true } else { read_stat(pid) returned :gone }
+  claim before is_exiting(found) {
+    last read_stat(pid) returned read and read == :running(found)
+  }
+
+  claim if result is :hidden(_) { last read_stat(pid) returned read and read == result }
+
+  sighting = read_stat(pid)
+  if sighting is :running(found) and is_exiting(found) { :gone } else { sighting }
+}
+
+// Here a process is only gone once it has been reaped.
+fn read_stat(pid: Int) -> Sighting<Stat> {
+  claim if result is :running(found) { found.pid == pid and parse_stat returned some(found) }
+  claim (result is :gone) == (is_reaped(pid) returned true)
   claim if result is :hidden(_) {
     every parse_stat(_) returned parsed { parsed?.pid != pid }
   }
@@ -67,8 +82,7 @@ pub fn stat(pid: Int) -> Sighting<Stat> {
   }
 
   found = parse_stat(bytes) else return :hidden(:failed)
-  if found.pid != pid { return :hidden(:failed) }
-  if has_exited(found) { :gone } else { :running(found) }
+  if found.pid == pid { :running(found) } else { :hidden(:failed) }
 }
 
 // A /proc that's mounted with `hidepid=2` has no folder for another user's process.
@@ -79,35 +93,66 @@ fn is_reaped(pid: Int) -> Bool {
 }
 
 // A main thread that exits before the others is a zombie, though its process still runs.
-fn has_exited(process: Stat) -> Bool {
-  claim if result { process.stage == :exiting }
-  claim if process.stage == :exiting and process.threads == 1 { result }
+fn is_exiting(first: Stat) -> Bool {
+  claim if result { first.stage == :exiting }
+  claim if first.stage == :exiting and first.threads == 1 { result }
 
-  if process.stage != :exiting { return false }
+  var process = first
+  for _ in 0..max_searches {
+    if process.stage != :exiting { return false }
+    if process.threads == 1 { return true }
+
+    match search_threads(first.pid, thread => thread.stage != :alive) {
+      :all_pass => return true
+      :one_fails => return false
+      :unclear => _ = tasks.sleep(search_interval)
+    }
+
+    process = match read_stat(first.pid) {
+      :running(again) if again.started == first.started => again
+      :running(_) | :gone => return true
+      :hidden(_) => return false
+    }
+  }
+
+  false
+}
+
+type Search = all_pass | one_fails | unclear
+
+// Finds whether there was an instant at which every thread passed. A thread that has passed has to
+// go on passing until it disappears. One that can't be read fails.
+fn search_threads(pid: Int, passes: fn(Stat) -> Bool) -> Search {
+  ids = io.list_names("/proc/{pid}/task") catch _ {
+    return if is_gone("/proc/{pid}") { :unclear } else { :one_fails }
+  }
+
+  var passed = List<Path>()
+  for id in ids {
+    folder: Path = "/proc/{pid}/task/{id}"
+
+    // For the instant in which a thread takes its SIGKILL, it shows neither sign of being killed.
+    if thread_passes(folder, passes) or thread_passes(folder, passes) {
+      passed.push(folder)
+    } else if not is_gone(folder) {
+      return :one_fails
+    }
+  }
+
+  // The listing lacks any thread that started after it. Those that passed before this count, and
+  // are still there after it, are among those that it counts, so there's no other if they make it
+  // up.
+  :running(process) = read_stat(pid) else return :unclear
+  remaining = passed.count(folder => io.exists(folder) catch _ { false })
 
   // A count of 0 says nothing. Linux shows it if the main thread is released while its file is
   // being made, which also happens when another thread takes its place in an exec.
-  if process.threads == 1 { return true }
-
-  for _ in 0..thread_searches {
-    if has_live_thread(process.pid) { return false }
-  }
-
-  true
+  if passes(process) and 0 < process.threads <= remaining { :all_pass } else { :unclear }
 }
 
-fn has_live_thread(pid: Int) -> Bool {
-  ids = io.list_names("/proc/{pid}/task") catch _ { return not is_gone("/proc/{pid}") }
-
-  // For the instant in which a thread takes its SIGKILL, it shows neither sign of being killed.
-  ids.any(id => seems_alive(pid, id) and seems_alive(pid, id))
-}
-
-// A thread that can't be read counts as alive.
-fn seems_alive(pid: Int, thread: Str) -> Bool {
-  folder: Path = "/proc/{pid}/task/{thread}"
-  bytes = io.read("{folder}/stat") catch _ { return not is_gone(folder) }
-  parse_stat(bytes)?.stage is none | some(:alive)
+fn thread_passes(folder: Path, passes: fn(Stat) -> Bool) -> Bool {
+  bytes = io.read("{folder}/stat") catch _ { return false }
+  parse_stat(bytes) is some(thread) and passes(thread)
 }
 
 // The kernel has several errors for a task that exits during a read, so look for the task itself.

@@ -245,14 +245,14 @@ test "a process that execs while it's read has an unknown program and arguments"
 test "a process whose stat file counts no threads is gone just if none is left" {
   has_execed = each(true, false)  // Another thread has then taken the main thread's place.
   spawn(Task { pid: 30 })
-  if not has_execed { set_stage(30, 30, :exiting) }
+  if not has_execed { fake_linux.exit(Task { pid: 30 }) }
   first_seen_as(Task { pid: 30, state: "Z", threads: 0 })
   expect (stat(30) is :gone) == not has_execed
 }
 
-test "a process isn't gone though its live thread is missed in three searches running" {
+test "a process isn't gone though its live thread is missed in three searches running, or in all" {
   leave_threads([:alive])
-  for _ in 0..1 + 3 * 2 { first_seen_as(Task { pid: 30, state: "Z", threads: 2 }) }
+  for _ in 0..each(3, max_searches) { Fs.list.answer_next(:ok(["30"])) }
   expect stat(30) is :running(_)
 }
 
