@@ -24,6 +24,7 @@ pub table Stage | flags: Int | pending: Int {
   sent_kill     | 0x400000   | 0x100
   took_kill     | 0x400400   | 0
   exiting       | 0x400004   | 0
+  dying         | 0x400404   | 0  // It's exiting because it was killed.
 }
 
 pub fn stat_line(task: Task) -> Text {
@@ -112,9 +113,9 @@ pub fn set_thread(pid: Int, thread: Int, state: Str, switches: Int) {
 }
 
 // Ends the main thread, and so leaves no program, folder or command line.
-pub fn exit(task: Task) {
-  write("/proc/{task.pid}/stat", stat_line(Task { ..task, state: "Z" }))
-  set_stage(task.pid, task.pid, :exiting)
+pub fn exit(task: Task, stage: Stage = :exiting) {
+  write("/proc/{task.pid}/stat", stat_line_at(stage, Task { ..task, state: "Z" }))
+  set_stage(task.pid, task.pid, stage)
   write("/proc/{task.pid}/cmdline", "")
   for name in ["exe", "cwd"] { remove("/proc/{task.pid}/{name}") }
 }

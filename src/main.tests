@@ -225,6 +225,15 @@ test "a target whose threads are all on their way out is gone" {
   }
 }
 
+test "a target is gone once another thread has killed its main one, though that one shows no sign" {
+  save_plan()
+  fake_linux.exit(Task { pid: 20, threads: 2 }, :dying)
+  fake_linux.set_stage(20, 120, :alive)
+  expect sigplan("apply p") == Run {
+    output: "gone     20 sleep\nsignaled 21 sleep\nSIGTERM: 1 signaled, 1 gone, 0 changed\n",
+  }
+}
+
 test "a target whose parent can't be read isn't said to have left the tree" {
   save_plan()
   Fs.denied = ["/proc/10/stat"]

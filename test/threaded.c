@@ -45,9 +45,34 @@ static void relay(void) {
   pthread_exit(NULL);
 }
 
+static void *idle(void *unused) {
+  for (;;) pause();
+}
+
+// Has 40 workers of ten threads each. Once it has died, each is ended by its last thread.
+static void master(void) {
+  int started[2];
+  char byte = 0;
+  if (pipe(started) != 0) _exit(1);
+  for (int worker = 0; worker < 40; worker++) {
+    if (fork() == 0) {
+      for (int thread = 0; thread < 8; thread++) start(idle);
+      start(exit_with_parent);
+      if (write(started[1], &byte, 1) != 1) _exit(1);
+      idle(NULL);
+    }
+
+    if (read(started[0], &byte, 1) != 1) _exit(1);
+  }
+
+  say_ready();
+  idle(NULL);
+}
+
 int main(int count, char **arguments) {
   alarm(100);
   if (pipe(lifeline) != 0) return 1;
   if (strcmp(arguments[1], "relay") == 0) relay();
+  if (strcmp(arguments[1], "master") == 0) master();
   return 2;
 }

@@ -5,12 +5,13 @@ set -eu
 
 command -v cc > /dev/null || { echo "there's no C compiler" > "$SKIP_FILE" && exit 0; }
 cc -pthread -o threaded "$(dirname "$0")/threaded.c"
-mkfifo ready
 
 # Runs threaded.c with these arguments until it's ready, and leaves its pid in $!.
 start() {
+  mkfifo ready
   ./threaded "$@" > ready &
   read -r < ready
+  rm ready
 }
 
 # A process runs on without its main thread, however briefly its other threads live.
@@ -29,3 +30,11 @@ done
 expect_exit 0 "$PROGRAM" apply child
 kill -KILL $relay
 wait $relay 2> /dev/null || true
+
+# The master's death sets its workers exiting just as they're being checked.
+for _ in $(seq "${RUNS:-50}"); do
+  start master
+  "$PROGRAM" plan --root $! 'age < 1h' > family
+  expect_exit 0 "$PROGRAM" apply family
+  wait $! 2> /dev/null || true
+done
