@@ -351,6 +351,22 @@ test "a target that exits is never reported as changed, whichever read it comes 
   expect applied.output.starts_with(if signaled().has(20) { "signaled 20" } else { "gone     20" })
 }
 
+test "a target that any of its threads has ended is never changed, whatever the other then shows" {
+  set_time_limit(120s)  // It runs apply 1,000 times.
+  save_plan()
+  other = each(fake_linux.Stage.all)
+
+  // The thread that ends a process kills the rest, so at most one of the two shows no sign.
+  main_thread: fake_linux.Stage = if other is :alive { :dying } else { each(:dying, :exiting) }
+  applied = apply_during(() => {
+    fake_linux.exit(Task { pid: 20, threads: 2 }, main_thread)
+    fake_linux.set_stage(20, 120, other)
+  })
+
+  expect applied.exit_code == 0
+  expect applied.output.starts_with(if signaled().has(20) { "signaled 20" } else { "gone     20" })
+}
+
 test "whichever read an interrupt comes before, no entry is begun after it, and all are reported" {
   set_time_limit(120s)  // It runs apply 450 times.
   start_workers()

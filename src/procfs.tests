@@ -96,6 +96,22 @@ test "a process isn't gone if its last thread hands over to another, during any 
   expect exit_code == 0
 }
 
+test "a process isn't gone if the thread that killed its main one goes on to finish an exec" {
+  spawn(Task { pid: 30, threads: 2 })
+  fake_linux.exit(Task { pid: 30, threads: 2 }, :dying)
+  delay = each(1ms, 10ms, 40ms)
+  sim.set_max_delay(0ms)  // So the exec comes when it's meant to.
+  (sighting, _) = tasks.all(
+    () => stat(30),
+    () => {
+      _ = tasks.sleep(delay)
+      spawn(Task { pid: 30, stack: 8000 })
+    },
+  )
+
+  expect sighting is :running(_)
+}
+
 type Pace = Int where 0 <= it <= 4
 
 // Goes over the fake disk. Each thread of process 30 starts the next, exits and disappears, and
