@@ -52,7 +52,8 @@
   `stack` that the plan gives are. So deleting or upgrading the file isn't a change, but a process
   that renames itself has changed. So has one that no longer shows a stack, as it's in an exec.
 - A process is gone once its main thread is exiting and every other is exiting or being killed,
-  though it may still be freeing its memory. So a zombie is gone.
+  though it may still be freeing its memory. So a zombie is gone. README.md has the rule for when
+  Linux doesn't show that.
 - A pid that another process has taken is reported as changed, or as gone if that happens between
   the start of its check and its signal.
 - A deleted folder has an unknown path.

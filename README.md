@@ -120,6 +120,12 @@ and `where`. You can edit, add or strike out either, but `then` needs `wait`.
 The exit code is 1 if any entry was `changed` or `failed`, or is still running after a wait, 2 for a
 mistake or an error before any signal, 3 if output was lost, and otherwise 0.
 
+A process whose main thread has ended still runs while any other thread does. Where Linux doesn't
+show whether it's exiting, sigplan looks again for about 50 ms, and then takes it to be exiting just
+if its main thread was killed. An exec by another thread kills the main one too, so one that stalls
+for that long is `gone`. And a process that its main thread ends can be `changed`, if another thread
+stalls in the instant of taking its kill.
+
 A target that has done an exec is running another program, even if the file and the name are the
 same, as when one script execs another. One that has only rewritten its command line is not. sigplan
 tells by `stack`, the address at which the process's stack begins, which Linux picks at random in

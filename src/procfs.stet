@@ -24,7 +24,7 @@ const search_interval = 1ms
 
 pub type Sighting<T> = running(T) | gone | hidden(Reason)
 
-// The parts of a stat file that are used. In a process's own, `stage` is its main thread's.
+// The parts of a stat file that are used. In a process's own, the last two are its main thread's.
 pub data Stat {
   pid: Int,
   name: Text,
@@ -34,9 +34,10 @@ pub data Stat {
   threads: Int,
   stack: Int?,
   stage: Stage,
+  is_killed: Bool,
 }
 
-pub type Stage = alive | killed | exiting
+pub type Stage = alive | exiting
 
 pub data ForeignProc {}
 
@@ -92,7 +93,9 @@ fn is_reaped(pid: Int) -> Bool {
   is_gone("/proc/{pid}") and not unix.Process.is_alive(pid)
 }
 
-// A main thread that exits before the others is a zombie, though its process still runs.
+// A main thread that exits before the others is a zombie, though its process still runs. If it was
+// killed, another thread has begun an exit or an exec. Those look alike for a moment, and if it
+// lasts, it's taken for an exit.
 fn is_exiting(first: Stat) -> Bool {
   claim if result { first.stage == :exiting }
   claim if first.stage == :exiting and first.threads == 1 { result }
@@ -102,10 +105,10 @@ fn is_exiting(first: Stat) -> Bool {
     if process.stage != :exiting { return false }
     if process.threads == 1 { return true }
 
-    match search_threads(first.pid, thread => thread.stage != :alive) {
+    match search_threads(first.pid, thread => thread.is_killed or thread.stage != :alive) {
       :all_pass => return true
-      :one_fails => return false
-      :unclear => _ = tasks.sleep(search_interval)
+      :one_fails if not process.is_killed => return false
+      :one_fails | :unclear => _ = tasks.sleep(search_interval)
     }
 
     process = match read_stat(first.pid) {
@@ -115,7 +118,7 @@ fn is_exiting(first: Stat) -> Bool {
     }
   }
 
-  false
+  process.is_killed
 }
 
 type Search = all_pass | one_fails | unclear
@@ -165,7 +168,9 @@ fn parse_stat(bytes: [u8]) -> Stat? {
   (head, some(rest)) = bytes.cut('(') else return none
   (name, some(tail)) = rest.cut_last(')') else return none
   fields = tail.words().list()
+  flags = try stat_field(fields, 9)
   stack = stat_field(fields, 28)
+  pending_signals = try stat_field(fields, 31)
   Stat {
     pid: try head.trim().parse_digits(10),
     name: system.decode_file_name(name),
@@ -174,13 +179,9 @@ fn parse_stat(bytes: [u8]) -> Stat? {
     cpu: tick * (try stat_field(fields, 14)) + tick * (try stat_field(fields, 15)),
     threads: try stat_field(fields, 20),
     stack: if stack == 0 { none } else { stack },
-    stage: stage_of(try stat_field(fields, 9), try stat_field(fields, 31)),
+    stage: if flags & exiting_flag != 0 { :exiting } else { :alive },
+    is_killed: flags & killed_flag != 0 or pending_signals & pending_kill != 0,
   }
-}
-
-fn stage_of(flags: Int, pending_signals: Int) -> Stage {
-  if flags & exiting_flag != 0 { return :exiting }
-  if flags & killed_flag != 0 or pending_signals & pending_kill != 0 { :killed } else { :alive }
 }
 
 // `number` is the field's in proc_pid_stat(5), where the first one after the name is 3.

@@ -23,6 +23,7 @@ test "a real stat line is read" {
     threads: 1,
     stack: 140727812444576,
     stage: :alive,
+    is_killed: false,
   }
 
   expect parse_stat(line[..40]) is none

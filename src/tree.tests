@@ -1,7 +1,20 @@
 // Each row is a pid, its parent's, and its start time.
 fn listing_of(rows: [(Int, Int, Int)]) -> Map<Int, Stat> {
   Map.of(rows, ((pid, parent, started)) => {
-    (pid, Stat { pid, name: "", parent, started, cpu: 0s, threads: 1, stack: none, stage: :alive })
+    (
+      pid,
+      Stat {
+        pid,
+        name: "",
+        parent,
+        started,
+        cpu: 0s,
+        threads: 1,
+        stack: none,
+        stage: :alive,
+        is_killed: false,
+      },
+    )
   })
 }
 
