@@ -1,8 +1,11 @@
 // Processes for threads.sh. The argument says which. Each ends by itself within 100 seconds.
+#include <netinet/in.h>
 #include <pthread.h>
 #include <signal.h>
 #include <stdio.h>
+#include <stdlib.h>
 #include <string.h>
+#include <sys/mman.h>
 #include <unistd.h>
 
 static void start(void *(*run)(void *)) {
@@ -69,10 +72,27 @@ static void master(void) {
   idle(NULL);
 }
 
+static int take_port(void) {
+  struct sockaddr_in address = {AF_INET, htons(atoi(getenv("PORT"))), {htonl(INADDR_LOOPBACK)}};
+  int listener = socket(AF_INET, SOCK_STREAM, 0);
+  return bind(listener, (struct sockaddr *)&address, sizeof address) || listen(listener, 1);
+}
+
+// Has two threads and holds a port, which Linux only closes once it has freed 1 GB of memory.
+static void server(void) {
+  int flags = MAP_PRIVATE | MAP_ANONYMOUS | MAP_POPULATE;
+  if (mmap(NULL, 1 << 30, PROT_WRITE, flags, -1, 0) == MAP_FAILED || take_port() != 0) _exit(1);
+  start(idle);
+  say_ready();
+  idle(NULL);
+}
+
 int main(int count, char **arguments) {
   alarm(100);
   if (pipe(lifeline) != 0) return 1;
   if (strcmp(arguments[1], "relay") == 0) relay();
   if (strcmp(arguments[1], "master") == 0) master();
+  if (strcmp(arguments[1], "server") == 0) server();
+  if (strcmp(arguments[1], "take-port") == 0) return take_port();
   return 2;
 }

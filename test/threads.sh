@@ -38,3 +38,13 @@ for _ in $(seq "${RUNS:-50}"); do
   expect_exit 0 "$PROGRAM" apply family
   wait $! 2> /dev/null || true
 done
+
+# A server's port is free once the wait is over, whether it was signaled or was already exiting.
+for is_exiting in false true; do
+  start server
+  "$PROGRAM" plan --root $! --wait 60s 'arg is server' > stop
+  if $is_exiting; then kill $!; fi
+  expect_exit 0 "$PROGRAM" apply stop
+  ./threaded take-port || fail "the port is still held: $(cat out)"
+  wait $! 2> /dev/null || true
+done
