@@ -18,17 +18,20 @@ pub data Task {
   stack: Int = 7000,  // where its stack begins, which each exec changes, or 0 if that isn't shown
 }
 
-// The steps of a thread's end, with the flags and pending signals that its stat file then shows.
-pub table Stage | flags: Int | pending: Int {
-  alive         | 0x400000   | 0
-  sent_kill     | 0x400000   | 0x100
-  took_kill     | 0x400400   | 0
-  exiting       | 0x400004   | 0
-  dying         | 0x400404   | 0  // It's exiting because it was killed.
+// The steps of a thread's end, with the state, flags and pending signals that its stat file then
+// shows. `dying` and `dead` are `exiting` and `ended` for one that was killed.
+pub table Stage | state: Str | flags: Int | pending: Int {
+  alive         | "S"        | 0x400000   | 0
+  sent_kill     | "R"        | 0x400000   | 0x100
+  took_kill     | "R"        | 0x400400   | 0
+  exiting       | "R"        | 0x400004   | 0
+  dying         | "R"        | 0x400404   | 0
+  ended         | "Z"        | 0x400004   | 0
+  dead          | "Z"        | 0x400404   | 0
 }
 
 pub fn stat_line(task: Task) -> Text {
-  stat_line_at(if task.state == "Z" { :exiting } else { :alive }, task)
+  stat_line_at(if task.state == "Z" { :ended } else { :alive }, task)
 }
 
 fn stat_line_at(stage: Stage, task: Task) -> Text {
@@ -57,7 +60,7 @@ pub fn spawn(task: Task) {
     set_stage(
       task.pid,
       thread,
-      if thread == task.pid and task.state == "Z" { :exiting } else { :alive },
+      if thread == task.pid and task.state == "Z" { :ended } else { :alive },
     )
   }
 
@@ -101,7 +104,10 @@ pub ProcLinks is Disk {
 }
 
 pub fn set_stage(pid: Int, thread: Int, stage: Stage) {
-  write("/proc/{pid}/task/{thread}/stat", stat_line_at(stage, Task { pid: thread }))
+  write("/proc/{pid}/task/{thread}/stat", stat_line_at(stage, Task {
+    pid: thread,
+    state: stage.state,
+  }))
 }
 
 pub fn set_thread(pid: Int, thread: Int, state: Str, switches: Int) {
@@ -113,8 +119,8 @@ pub fn set_thread(pid: Int, thread: Int, state: Str, switches: Int) {
 }
 
 // Ends the main thread, and so leaves no program, folder or command line.
-pub fn exit(task: Task, stage: Stage = :exiting) {
-  write("/proc/{task.pid}/stat", stat_line_at(stage, Task { ..task, state: "Z" }))
+pub fn exit(task: Task, stage: Stage = :ended) {
+  write("/proc/{task.pid}/stat", stat_line_at(stage, Task { ..task, state: stage.state }))
   set_stage(task.pid, task.pid, stage)
   write("/proc/{task.pid}/cmdline", "")
   for name in ["exe", "cwd"] { remove("/proc/{task.pid}/{name}") }

@@ -227,7 +227,7 @@ test "a target whose threads are all on their way out is gone" {
 
 test "a target is gone once another thread has killed its main one, though that one shows no sign" {
   save_plan()
-  fake_linux.exit(Task { pid: 20, threads: 2 }, :dying)
+  fake_linux.exit(Task { pid: 20, threads: 2 }, :dead)
   fake_linux.set_stage(20, 120, :alive)
   expect sigplan("apply p") == Run {
     output: "gone     20 sleep\nsignaled 21 sleep\nSIGTERM: 1 signaled, 1 gone, 0 changed\n",
@@ -352,12 +352,12 @@ test "a target that exits is never reported as changed, whichever read it comes 
 }
 
 test "a target that any of its threads has ended is never changed, whatever the other then shows" {
-  set_time_limit(120s)  // It runs apply 1,000 times.
+  set_time_limit(120s)  // It runs apply 1,300 times.
   save_plan()
   other = each(fake_linux.Stage.all)
 
   // The thread that ends a process kills the rest, so at most one of the two shows no sign.
-  main_thread: fake_linux.Stage = if other is :alive { :dying } else { each(:dying, :exiting) }
+  main_thread: fake_linux.Stage = if other is :alive { :dead } else { each(:dead, :ended) }
   applied = apply_during(() => {
     fake_linux.exit(Task { pid: 20, threads: 2 }, main_thread)
     fake_linux.set_stage(20, 120, other)
@@ -517,6 +517,74 @@ test "a target gets the second signal though the first orphaned or woke it, but 
 
   expect 3.5s <= took < 3.6s and sent(:kill) == [20, 21, 22] and applied.exit_code == 0
   expect applied.output.ends_with("\n3 exited, 0 still running, 3 sent SIGKILL\n")
+}
+
+// Has worker 20 begin to exit, with its main thread and any other at each stage that they can be.
+// Returns whether they've all finished.
+fn begin_exit() -> Bool {
+  main_thread = each(fake_linux.Stage.exiting, :dying, :ended, :dead)
+  if each(true, false) {
+    fake_linux.exit(Task { pid: 20 }, main_thread)
+    return main_thread.state == "Z"
+  }
+
+  other = each(fake_linux.Stage.all.filter(stage => stage != :alive))
+  fake_linux.exit(Task { pid: 20, threads: 2 }, main_thread)
+  fake_linux.set_stage(20, 120, other)
+  main_thread.state == "Z" and other.state == "Z"
+}
+
+test "a target has exited just if all its threads have finished, and gets no signal meanwhile" {
+  save_plan_with("wait 2s\nthen KILL", "pid is 20")
+  (begins, if_finished, if_not, deadline) = each(
+    (1s, "exited", "still running, not sent SIGKILL: it's exiting", 2s),
+    (3s, "exited after SIGKILL", "still running after SIGKILL", 4s),
+  )
+
+  ((applied, took), has_finished) = tasks.all(
+    () => apply_beside(() => {}),
+    () => {
+      pause(begins)
+      begin_exit()
+    },
+  )
+
+  (ending, exit_code, due) = if has_finished {
+    (if_finished, 0, begins)
+  } else {
+    (if_not, 1, deadline)
+  }
+
+  expect applied.output.starts_with("signaled 20 sleep: {ending}\n")
+  expect applied.exit_code == exit_code and due <= took < due + 100ms
+  expect sent(:kill).has(20) == (begins > 2s)
+}
+
+test "the first wait lasts while an entry that's gone is exiting, and the report is the same" {
+  save_plan_with("wait 2s\nthen KILL", "pid is 20 or pid is 21")
+  has_finished = begin_exit()
+  finishes = each(1s, 3s)
+  is_alone = each(true, false)
+  if is_alone { reap(21) }
+  (applied, took) = apply_beside(() => {
+    pause(100ms)
+    reap(21)
+    pause(finishes - 100ms)
+    reap(20)
+  })
+
+  due = if not has_finished { min(finishes, 2s) } else if is_alone { 0s } else { 100ms }
+  expect due <= took < due + 100ms and sent(:kill).is_empty()
+  expect applied == Run {
+    output: "gone     20 sleep\n"
+      + if is_alone {
+        "gone     21 sleep\nSIGTERM: 0 signaled, 2 gone, 0 changed\n"
+          + "0 exited, 0 still running, 0 sent SIGKILL\n"
+      } else {
+        "signaled 21 sleep: exited\nSIGTERM: 1 signaled, 1 gone, 0 changed\n"
+          + "1 exited, 0 still running, 0 sent SIGKILL\n"
+      },
+  }
 }
 
 // What may keep worker 20 from getting the second signal.

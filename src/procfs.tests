@@ -99,7 +99,7 @@ test "a process isn't gone if its last thread hands over to another, during any 
 
 test "a process isn't gone if the thread that killed its main one goes on to finish an exec" {
   spawn(Task { pid: 30, threads: 2 })
-  fake_linux.exit(Task { pid: 30, threads: 2 }, :dying)
+  fake_linux.exit(Task { pid: 30, threads: 2 }, :dead)
   delay = each(1ms, 10ms, 40ms)
   sim.set_max_delay(0ms)  // So the exec comes when it's meant to.
   (sighting, _) = tasks.all(
