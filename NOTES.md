@@ -3,6 +3,8 @@
 ## Open questions
 - Should `\012` in a stale program's path be taken for a line break? Linux's list of mappings shows
   both alike. For now the path is unknown, so there rule 4 outranks rule 11.
+- If a plan has a `wait` but nothing was signaled, should `apply` wait for `gone` entries that are
+  still exiting? For now it does, since a restart could otherwise find their port held.
 
 ## Rules that must always hold
 1. Nothing is signaled unless it's in the plan that I reviewed, even if it matches now.
@@ -16,7 +18,7 @@
 8. A name that a process gives itself never makes `program is` match.
 9. A second signal goes only to a target that was sent the first, at most once, after the whole
    wait, and only if the plan that I reviewed names that signal.
-10. A process that's still running is never reported as exited.
+10. A process that's reported as exited has finished exiting. Doubt never gives `exited`.
 11. A process that matches `program is` still matches after its file is deleted, or a new one is
     moved over it, within the limits that README.md gives.
 12. Ctrl-Z never lets a signal reach a process that changed during the pause.
@@ -36,10 +38,11 @@
   order, which has parents first, and the report is printed after the last, and after any wait.
 - An entry that's being checked when an interrupt comes is finished, and so may be sent the signal
   that it was being checked for, whether that's the first or the second.
-- Each wait is counted from the last signal that the kernel accepted. If it accepted none, there's
-  no wait.
-- A target that isn't sent the second signal isn't waited for again, but it's reported as `exited`
-  if it has exited by the end.
+- Each wait is counted from the last signal that the kernel accepted. If it accepted no first
+  signal, the first wait is counted from the start of the checks. If it accepted no second signal,
+  there's no second wait.
+- A target that isn't sent the second signal isn't waited for again, even if it's exiting, but it's
+  reported as `exited` if it has exited by the end.
 - With `wait`, the report has its last line even if nothing was signaled.
 - `then` may name the same signal as `signal`.
 - An earlier version's plan has its targets recognized as they were, but its query takes today's

@@ -148,14 +148,18 @@ check and signal in one step, so a process that execs in the instant between the
 ### Waiting and following up
 
 With `wait`, `apply` then waits until every signaled target has exited, or that long has passed since
-the last signal. A target has exited if it's gone, as a zombie is, or another process has its pid.
-Otherwise it's still running, even if it has done an exec or can't be read.
+the last signal. A target has exited once all its threads have finished exiting, as a zombie's have,
+or another process has its pid. Otherwise it's still running, even if it has done an exec, can't be
+read, or is exiting and so may still hold its memory and its ports.
+
+Within the same time, that wait also lasts until each `gone` entry has finished exiting. One that
+outlasts it is still just `gone`, and doesn't change the exit code.
 
 With `then`, each target that's still running is checked again, in the plan's order, and is sent the
 second signal if it passes. There's then one more wait, for those that were sent it. A target's place
 in the tree, its ancestors and its activity stay as they were read before the first signal. So a
 worker that was orphaned gets the second signal, but one that has done an exec or no longer matches
-doesn't. Nor does a child that was started meanwhile.
+doesn't. Nor does one that's exiting, or a child that was started meanwhile.
 
 The report comes at the end, and says how each signaled process then stands:
 
@@ -163,9 +167,10 @@ The report comes at the end, and says how each signaled process then stands:
     signaled 812 worker: exited after SIGKILL
     signaled 813 worker: still running after SIGKILL
     signaled 814 worker: still running, not sent SIGKILL: it no longer matches
-    gone     815 worker
-    SIGTERM: 4 signaled, 1 gone, 0 changed
-    2 exited, 2 still running, 2 sent SIGKILL
+    signaled 815 worker: still running, not sent SIGKILL: it's exiting
+    gone     816 worker
+    SIGTERM: 5 signaled, 1 gone, 0 changed
+    2 exited, 3 still running, 2 sent SIGKILL
 
 An interrupt ends either wait at once, and no further entry is started for either signal. A running
 target that it keeps from the second signal has the reason `interrupted`.
@@ -233,13 +238,17 @@ Waiting and following up:
   sent the first, at most once, and only when the whole wait has passed since the last first signal.
 - Every target that outlasts the wait is checked for it, and is tried if it passes, unless sigplan
   is interrupted. Once it has seen an interrupt, it starts no entry for either signal.
-- A signaled target's line says `exited` only if it was seen to be gone, or another process was seen
-  to have its pid. Otherwise it says `still running`, as it does if the process can't be read.
+- A signaled target's line says `exited` only if it had disappeared, its main thread was seen to have
+  finished exiting, or another process was seen to have its pid. Otherwise it says `still running`,
+  as it does if the process can't be read. If it had other threads, a search had to find that they'd
+  finished too, and that search is only tested.
+- If the signaled targets all exit in the first wait, the `gone` entries are then waited for, to the
+  same deadline.
 - A plan without `wait` has no wait and no second signal.
 
-**`gone` and `exited` don't mean that a process has finished exiting.** What's proved is that it had
-disappeared, or that its main thread had begun to exit. That its other threads are ending too is only
-tested. It may still hold its memory and its ports for a moment after `apply` returns.
+**`gone` doesn't mean that a process has finished exiting.** What's proved is that it had disappeared,
+or that its main thread had begun to exit. That its other threads are ending too is only tested.
+Without a `wait`, it may still hold its memory and its ports for a moment after `apply` returns.
 
 ### Checked on every run
 
@@ -257,8 +266,8 @@ The proofs take what the kernel returns as given, and stop at these jobs:
 - Noticing that a program has been deleted, telling Linux's ending from part of a name, and finding
   the program's line among the mappings. So that a match outlasts an upgrade rests on tests too.
 - Telling an exec by the stack's address, which rests on what Linux does.
-- Telling whether a process that has several threads is exiting. They can't all be read at one
-  instant, so those that are seen to be ending have to make up the kernel's own count of them.
+- Telling whether a process that has several threads is exiting, or has finished. They can't all be
+  read at one instant, so those that are seen have to make up the kernel's own count of them.
 - Finding every process. The search of a listing is proved to miss no descendant, but making that
   listing and then reading each descendant are only tested.
 - Ending a wait promptly, and reporting a target that has exited as such.

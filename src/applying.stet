@@ -42,7 +42,12 @@ pub data Aftermath {
 
 // What came of trying one signal on each of several targets. `outcomes` is in their order, and
 // `last_signal` is when the round began if it sent none.
-data Round { outcomes: List<Outcome>, signaled: List<Target>, last_signal: MonotonicTime }
+data Round {
+  outcomes: List<Outcome>,
+  signaled: List<Target>,
+  gone: List<Target>,
+  last_signal: MonotonicTime,
+}
 
 pub fn apply(plan: Plan, interrupts: Interrupts) -> Results {
   proved require are_distinct(plan.targets)
@@ -164,8 +169,9 @@ pub fn apply(plan: Plan, interrupts: Interrupts) -> Results {
   Results { outcomes: first.outcomes, aftermath: follow_up(first, wait, terms, seen, interrupts) }
 }
 
-// Waits for those that the first round signaled, and sends any second signal to those that remain.
-// `seen` is still the survey from before the first round, which may have orphaned or woken them.
+// Waits for those that the first round signaled or found gone, and sends any second signal to the
+// signaled that remain. `seen` is still the survey from before the first round, which may have
+// orphaned or woken them.
 fn follow_up(
   first: Round,
   wait: Wait,
@@ -179,16 +185,20 @@ fn follow_up(
   }
 
   // Each wait is for just those that the latest round signaled, and is counted from its last
-  // signal.
+  // signal. What's left of the first is for those that were gone, since they may still be exiting.
   claim before waiting.wait_for(targets, deadline, _) {
     if send_round called {
       last send_round returned second
         and targets == second.signaled
         and deadline == second.last_signal + wait.time
     } else {
-      targets == first.signaled and deadline == first.last_signal + wait.time
+      targets == (if waiting.wait_for called { first.gone } else { first.signaled })
+        and deadline == first.last_signal + wait.time
     }
   }
+
+  claim waiting.wait_for.calls[0].result is some(waited)
+    and (waited.end != :all_exited or waiting.wait_for(first.gone) called)
 
   // Only an interrupt keeps the second round from those that outlast the wait.
   claim if wait.then is not none and result.running.size > 0 {
@@ -213,7 +223,13 @@ fn follow_up(
   claim result.follow_ups.values().count(outcome => outcome is :signaled)
     == ProcessControl.signal_exact.calls.count(call => call.result is :done)
 
-  waited = waiting.wait_for(first.signaled, first.last_signal + wait.time, interrupts)
+  first_deadline = first.last_signal + wait.time
+  waited = waiting.wait_for(first.signaled, first_deadline, interrupts)
+  if waited.end == :all_exited {
+    _ = waiting.wait_for(first.gone, first_deadline, interrupts)
+    return Aftermath {}
+  }
+
   survivors = waited.running
   signal = wait.then else return Aftermath { running: pids_of(survivors) }
   if waited.end != :time_is_up or first.outcomes.has(:untried) {
@@ -256,12 +272,11 @@ fn ignoring_ctrl_z<R: Owned, E>(work: fn() -> R fails E) -> R fails E {
   sockets.receive_signals([:tstp], _ => work())
 }
 
-fn shows_exit(outcome: Outcome) -> Bool { outcome is :gone | :changed(:start_time) }
+// One that's gone may still be exiting.
+fn shows_exit(outcome: Outcome) -> Bool { outcome is :changed(:start_time) }
 
 spec fn was_seen_to_exit(target: Target) -> Bool {
-  waiting.has_exited(target) returned true
-    or apply_entry(target) returned :gone
-    or apply_entry(target) returned :changed(:start_time)
+  waiting.has_exited(target) returned true or apply_entry(target) returned :changed(:start_time)
 }
 
 fn pids_of(targets: [Target]) -> Set<Int> {
@@ -315,6 +330,10 @@ fn send_round(
   }
 
   claim every at, target in targets {
+    if result.outcomes[at] == :gone { result.gone.has(target) }
+  }
+
+  claim every at, target in targets {
     if shows_exit(result.outcomes[at]) { was_seen_to_exit(target) }
   }
 
@@ -325,7 +344,8 @@ fn send_round(
   claim last Clock.monotonic returned now and result.last_signal == now
   claim after apply_entry(_, _, _, _) returned :signaled { Clock.monotonic called }
 
-  var outcomes = List<Outcome>(), signaled = List<Target>(), last_signal = Clock.monotonic()
+  var outcomes = List<Outcome>(), signaled = List<Target>(), gone = List<Target>()
+  var last_signal = Clock.monotonic()
   for done, target in targets {
     invariant outcomes.size == done and apply_entry.calls.size == done
     invariant Interrupts.has_come.calls.size == done and not Interrupts.has_come returned true
@@ -336,6 +356,7 @@ fn send_round(
     if interrupts.has_come() { break }
     outcome = apply_entry(target, signal, terms, seen)
     outcomes.push(outcome)
+    if outcome is :gone { gone.push(target) }
     if outcome is :signaled {
       signaled.push(target)
       last_signal = Clock.monotonic()
@@ -343,7 +364,7 @@ fn send_round(
   }
 
   outcomes.grow_to(targets.size, :untried)
-  Round { outcomes, signaled, last_signal }
+  Round { outcomes, signaled, gone, last_signal }
 }
 
 spec fn was_signaled(target: Target) -> Bool {

@@ -37,7 +37,8 @@ pub data Stat {
   is_killed: Bool,
 }
 
-pub type Stage = alive | exiting
+// A thread has only let go of its memory and its files once it has finished.
+pub type Stage = alive | exiting | finished
 
 pub data ForeignProc {}
 
@@ -70,6 +71,38 @@ pub fn stat(pid: Int) -> Sighting<Stat> {
   if sighting is :running(found) and is_exiting(found) { :gone } else { sighting }
 }
 
+// Whether the process with this pid and start time has finished exiting. If in doubt, it hasn't.
+pub fn has_exited(pid: Int, started: Int) -> Bool {
+  claim if has_finished called {
+    result == (has_finished returned true)
+  } else {
+    last read_stat(pid) returned sighting
+      and result == (sighting is :gone or sighting is :running(other) and other.started != started)
+  }
+
+  claim before has_finished(found) {
+    last read_stat(pid) returned sighting
+      and sighting == :running(found)
+      and found.started == started
+  }
+
+  match read_stat(pid) {
+    :gone => true
+    :running(found) => found.started != started or has_finished(found)
+    :hidden(_) => false
+  }
+}
+
+// The kernel stops counting any other thread once it has finished, unless a debugger holds it.
+fn has_finished(process: Stat) -> Bool {
+  claim result
+    == (process.stage == :finished and (process.threads == 1 or search_threads returned :all_pass))
+
+  process.stage == :finished
+    and (process.threads == 1
+      or search_threads(process.pid, thread => thread.stage == :finished) == :all_pass)
+}
+
 // Here a process is only gone once it has been reaped.
 fn read_stat(pid: Int) -> Sighting<Stat> {
   claim if result is :running(found) { found.pid == pid and parse_stat returned some(found) }
@@ -97,12 +130,12 @@ fn is_reaped(pid: Int) -> Bool {
 // killed, another thread has begun an exit or an exec. Those look alike for a moment, and if it
 // lasts, it's taken for an exit.
 fn is_exiting(first: Stat) -> Bool {
-  claim if result { first.stage == :exiting }
-  claim if first.stage == :exiting and first.threads == 1 { result }
+  claim if result { first.stage != :alive }
+  claim if first.stage != :alive and first.threads == 1 { result }
 
   var process = first
   for _ in 0..max_searches {
-    if process.stage != :exiting { return false }
+    if process.stage == :alive { return false }
     if process.threads == 1 { return true }
 
     match search_threads(first.pid, thread => thread.is_killed or thread.stage != :alive) {
@@ -179,9 +212,17 @@ fn parse_stat(bytes: [u8]) -> Stat? {
     cpu: tick * (try stat_field(fields, 14)) + tick * (try stat_field(fields, 15)),
     threads: try stat_field(fields, 20),
     stack: if stack == 0 { none } else { stack },
-    stage: if flags & exiting_flag != 0 { :exiting } else { :alive },
+    stage: stage_of(try fields.first(), flags),
     is_killed: flags & killed_flag != 0 or pending_signals & pending_kill != 0,
   }
+}
+
+fn stage_of(state: [u8], flags: Int) -> Stage {
+  // Only a zombie, or one that's being reaped, has finished.
+  claim (result == :finished) == (state == "Z" or state == "X")
+
+  if state is ['Z' | 'X'] { return :finished }
+  if flags & exiting_flag != 0 { :exiting } else { :alive }
 }
 
 // `number` is the field's in proc_pid_stat(5), where the first one after the name is 3.

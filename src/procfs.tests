@@ -62,21 +62,22 @@ fn leave_threads(stages: [fake_linux.Stage]) {
   for at, stage in stages { set_stage(30, 31 + at, stage) }
 }
 
-test "a process is gone just if none of its threads will run again" {
+test "a process is gone just if none of its threads will run again, and has exited once all have" {
   stages = [each(fake_linux.Stage.all), each(fake_linux.Stage.all)]
   leave_threads(stages)
   expect (inspect(30) is :gone) == not stages.has(:alive)
+  expect has_exited(30, 30) == stages.all(stage => stage is :ended | :dead)
 }
 
 test "a thread that can't be read isn't taken to have ended" {
-  leave_threads([:exiting])
+  leave_threads([each(:exiting, :ended)])
   match each(0..3) {
     0 => Fs.denied = ["/proc/30/task"]
     1 => Fs.denied = ["/proc/30/task/31/stat"]
     else => write("/proc/30/task/31/stat", "31 (sleep")
   }
 
-  expect stat(30) is :running(_)
+  expect stat(30) is :running(_) and not has_exited(30, 30)
 }
 
 test "a process isn't gone if its last thread hands over to another, during any read" {
@@ -124,7 +125,7 @@ fn Relay.advance(edit self) {
     thread = 31 + @steps / 3
     match @steps % 3 {
       0 => set_stage(30, thread + 1, :alive)
-      1 => set_stage(30, thread, :exiting)
+      1 => set_stage(30, thread, :ended)
       else => fake_linux.remove("/proc/30/task/{thread}")
     }
 
@@ -150,7 +151,7 @@ test "a process that always has a live thread is running, at whatever pace its t
   paces: [Pace; 3],
 ) {
   leave_threads([:alive])
-  with Fs = Relay { paces } { expect stat(30) is :running(_) }
+  with Fs = Relay { paces } { expect stat(30) is :running(_) and not has_exited(30, 30) }
 }
 
 test "a process that can't be read isn't taken to be gone" {

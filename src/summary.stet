@@ -79,6 +79,7 @@ fn format_ending(target: Target, wait: Wait, aftermath: Aftermath) -> Text {
     some(:signaled) => "{standing} after {name}"
     some(:changed(change)) if is_running => "{standing}, not sent {name}: {change.explanation}"
     some(:failed(reason)) if is_running => "{standing}, not sent {name}: {reason}"
+    some(:gone) if is_running => "{standing}, not sent {name}: it's exiting"
     some(:untried) if is_running => "{standing}, not sent {name}: interrupted"
     else => standing
   }

@@ -62,16 +62,9 @@ spec fn are_those_left(running: [Target], targets: [Target]) -> Bool {
     and (not are_distinct(targets) or are_distinct(running))
 }
 
-// A target that has done an exec, or can't be read, is still running.
+// A target that has done an exec, is still exiting or can't be read is still running.
 fn has_exited(target: Target) -> Bool {
-  claim last procfs.stat(pid) returned sighting
-    and pid == target.pid
-    and result
-      == (sighting is :gone or (sighting is :running(other) and other.started != target.started))
+  claim result == (procfs.has_exited(target.pid, target.started) returned true)
 
-  match procfs.stat(target.pid) {
-    :gone => true
-    :running(found) => found.started != target.started
-    :hidden(_) => false
-  }
+  procfs.has_exited(target.pid, target.started)
 }

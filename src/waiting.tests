@@ -44,7 +44,7 @@ fn Event.happen(self) {
   }
 }
 
-test "a target has exited just if it's gone, or another process has its pid" {
+test "a target has exited just if it has finished exiting, or another process has its pid" {
   target = start(20)
   event = each(Event.all)
   event.happen()
