@@ -177,6 +177,46 @@ test "after an upgrade, `program is` finds every worker, and `stale` the old one
   expect Clock.monotonic() - began < 1h
 }
 
+test "a plan's mention of a stopped target is only a comment" {
+  boot()
+  state = "state    stopped, so it can't act on a signal until it's continued\n"
+  (preface, then, details, message) = each(
+    (
+      "# 1 to get SIGTERM, then SIGKILL after 10s, 0 near misses, 0 others in the tree.\n"
+        + "# 1 of the targets is stopped.\n\n",
+      "KILL",
+      "#   age      1h\n#   {state}#   parent   outside the tree\n",
+      "is from another machine, or from before a reboot",
+    ),
+    ("", "KILL", state, "is invalid: line 11: expected `target PID NAME"),
+    ("", "CONT", "", "is from another machine, or from before a reboot"),
+  )
+
+  io.save(
+    "stop.plan",
+    "{preface}sigplan 1\nboot 00000000-0000-0000-0000-000000000000\nroot 4194304 started 1\n"
+      + "signal TERM\nwatch 1s\nwait 10s\nthen {then}\nwhere not active\n\n"
+      + "target 4194304 job started 1 device 1 inode 1 stack 1\n{details}",
+  )
+
+  applied = sigplan("apply stop.plan")
+  expect applied.exit_code == 2 and applied.output.is_empty()
+  expect applied.errors.starts_with("sigplan: the plan {message}")
+}
+
+test "`stopped` is no test, and the signals that stop and continue a job can be planned" {
+  boot()
+  accepted = "process 4194304 isn't running, or can't be read"
+  tests = "age, folder, arg, program, stale, pid, cpu, active, parent, ancestor"
+  (arguments, message) = each(
+    ("--wait 10s --then CONT 'not active'", accepted),
+    ("'not stopped'", "the query is invalid: expected {tests}, not or `(`, but found stopped"),
+    ("--signal TSTP 'arg is stopped'", accepted),
+  )
+
+  expect sigplan("plan --root 4194304 {arguments}") == refusal(message)
+}
+
 fn signaled() -> List<Int> { unix.ProcessControl.sent_signals.map(signal => signal.pid) }
 
 fn reap(pid: Int) {
