@@ -110,6 +110,10 @@ pub fn set_stage(pid: Int, thread: Int, stage: Stage) {
   }))
 }
 
+pub fn set_state(pid: Int, thread: Int, state: Str) {
+  write("/proc/{pid}/task/{thread}/stat", stat_line(Task { pid: thread, state }))
+}
+
 pub fn set_thread(pid: Int, thread: Int, state: Str, switches: Int) {
   write(
     "/proc/{pid}/task/{thread}/status",

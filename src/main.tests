@@ -876,6 +876,24 @@ fn pids_after(prefix: Str, text: Str) -> List<Int> {
     .sorted()
 }
 
+// Checks that the plan says just which of its entries are stopped, and how many of its targets.
+fn expect_warnings(text: Str, machine: Machine, targets: [Int]) {
+  warning = "#   state    stopped, so it can't act on a signal until it's continued"
+  for entry in text.split_text("\n\n") {
+    [pid] = (pids_after("target ", entry) + pids_after("# near miss ", entry)) else continue
+    lines = entry.lines()
+    is_stopped = machine[pid].traits.is_stopped()
+    expect lines[4].starts_with("#   age ") and (lines[5] == warning) == is_stopped
+    expect entry.contains("stopped") == is_stopped
+  }
+
+  expect text.lines()[1].starts_with(match targets.count(pid => machine[pid].traits.is_stopped()) {
+    0 => "# Only the `target` lines"
+    1 => "# 1 of the targets is stopped."
+    count => "# {count} of the targets are stopped."
+  })
+}
+
 test "planning and applying agree with a plain model" (
   jobs: [(Slot, Traits); 5],
   events: [(Slot, Event); 2],
@@ -892,6 +910,8 @@ test "planning and applying agree with a plain model" (
   expect pids_after("target ", drafted.output) == targets
   expect pids_after("# near miss ", drafted.output)
     == planned.keys().filter(pid => model.is_near_miss(planned, pid, question))
+
+  expect_warnings(drafted.output, planned, targets)
 
   var text = drafted.output
   for (slot, event) in events {

@@ -16,6 +16,13 @@ pub type Slot = Int where 0 <= it <= 4
 // Where a job shows a name of its own choosing.
 pub type Alias = nowhere | as_name(Name) | as_word(Name) | as_path(Name)
 
+// Why a job that isn't busy doesn't run.
+pub table Rest | state: Str | is_stopped: Bool {
+  asleep       | "S"        | false
+  suspended    | "T"        | true
+  debugged     | "t"        | true
+}
+
 pub data Traits {
   program: Name,
   is_stale: Bool,
@@ -23,8 +30,11 @@ pub data Traits {
   argument: Name,
   folder: Folder,
   is_busy: Bool,
+  rest: Rest,
   secret: Secret,
 }
+
+pub fn Traits.is_stopped(self) -> Bool { not @is_busy and @rest.is_stopped }
 
 fn Traits.shown_name(self) -> Name {
   if @alias is :as_name(name) { name } else { @program }
@@ -55,7 +65,7 @@ pub fn Job.task(self, pid: Int) -> Task {
     name: @traits.shown_name().name,
     arguments: [@traits.first_word(), @traits.argument.name],
     folder: @traits.folder.path,
-    state: if @traits.is_busy { "R" } else { "S" },
+    state: if @traits.is_busy { "R" } else { @traits.rest.state },
     stack: 7000 + @execs,
   }
 }

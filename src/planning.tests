@@ -71,6 +71,15 @@ test "a plan explains each match and each near miss" {
     """
 }
 
+test "a process is shown as stopped just if it has a stopped thread, and none that can run" {
+  start_build()
+  states = [0, 1, 2].map(_ => each("S", "T", "t", "Z"))
+  spawn(Task { pid: 20, arguments: ["worker"], state: states[0], threads: 3 })
+  for at, state in states { fake_linux.set_state(20, 20 + at, state) }
+  expect draft("arg is worker").text.contains("#   state    stopped")
+    == ((states.has("T") or states.has("t")) and not states.has("S"))
+}
+
 test "init, this program and the shell that runs it are never targets" {
   start_build()
   expect targets("not arg is x", root: 1) == [10, 50, 20, 21, 22]
