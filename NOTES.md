@@ -59,6 +59,9 @@
   Linux doesn't show that.
 - A pid that another process has taken is reported as changed, or as gone if that happens between
   the start of its check and its signal.
+- A process is stopped if all its threads that haven't ended are. So it isn't if a debugger holds
+  only some, or if one can't be read. The count of stopped targets is in the plan alone, and not in
+  the line that `--out` prints.
 - A deleted folder has an unknown path.
 - Where a program's path is unknown, so is `stale`.
 - A process whose main thread has exited before its others has an unknown program, folder and

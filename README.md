@@ -102,6 +102,15 @@ To spare a process, delete its `target` line or put `#` before it. A near miss i
 It's a process that's one test away, or whose answer is unknown, or that matches but is spared:
 process 1, those that sigplan is running under, and any whose program can't be read.
 
+An entry that's stopped, by a signal or a debugger, has one more comment after its `age`:
+
+    #   state    stopped, so it can't act on a signal until it's continued
+
+If any targets are, a line such as `# 2 of the targets are stopped.` follows the plan's summary. Being
+stopped is no test and no change, and `apply` sends just the plan's signals. So `--then KILL` would
+end such a job before it could save its work. `--wait 1s --then CONT` lets it act on TERM, unless a
+debugger is holding it.
+
 `--wait` and `--then` become lines such as `wait 10s` and `then KILL`, in that order, between `watch`
 and `where`. You can edit, add or strike out either, but `then` needs `wait`.
 
@@ -274,7 +283,7 @@ The proofs take what the kernel returns as given, and stop at these jobs:
 - That Ctrl-Z is really ignored, that it's also ignored while the tree is read, and that it suspends
   the watch and the waits.
 - Catching an interrupt, cutting the watch short, and ending by the signal.
-- Finding near misses, and the wording of a plan's comments and of the report's reasons and totals,
+- Finding near misses and stopped processes, and the wording of a plan's comments and of the report's reasons and totals,
   and of what a line says about the second signal.
 
 The tests use a fake /proc. One compares both commands with a plain model, on generated trees,

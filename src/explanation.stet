@@ -10,13 +10,18 @@ pub fn describe(lineage: Lineage) -> List<Text> {
   require not lineage.is_empty()
 
   process = lineage[0].value
-  [
+  var lines: List<Text> = [
     "command  {show(process.arguments, arguments => quote_all(arguments))}",
     "program  {show(process.location, location => describe_location(location))}",
     "folder   {show(process.folder, path => quote(path))}",
     "age      {age_of(process)}",
-    "parent   {parent_of(lineage)}",
   ]
+  if process.is_stopped {
+    lines.push("state    stopped, so it can't act on a signal until it's continued")
+  }
+
+  lines.push("parent   {parent_of(lineage)}")
+  lines
 }
 
 pub fn explain(query: Query, lineage: Lineage) -> List<Text> {

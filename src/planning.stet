@@ -152,10 +152,12 @@ fn is_script(file: Path) -> Bool {
   start is some(['#', '!'])
 }
 
-// `others` counts the members that are neither matches nor near misses.
+// `stopped` counts the matches that are stopped, and `others` the members that are neither matches
+// nor near misses.
 data Findings {
   matches: List<(Target, List<Text>)> = [],
   near_misses: List<List<Text>> = [],
+  stopped: Int = 0,
   others: Int = 0,
 }
 
@@ -181,7 +183,10 @@ fn examine(query: Query, seen: Survey) -> Findings {
 
     lineage = seen.lineage(process)
     match selection.assess(query, lineage, seen.callers) {
-      :target(target) => found.matches.push((target, details(query, lineage)))
+      :target(target) => {
+        found.matches.push((target, details(query, lineage)))
+        if process.is_stopped { found.stopped += 1 }
+      }
       :near_miss(miss) => {
         heading = "near miss {explanation.label(process.value)}: {miss.explanation}"
         found.near_misses.push([heading] + details(query, lineage))
@@ -197,12 +202,12 @@ fn write(terms: Terms, seen: Survey) -> Draft {
   claim result.contents.terms == terms
     and are_the_matches(result.contents.targets, terms.query, seen)
 
-  Findings { matches, near_misses, others } = examine(terms.query, seen)
+  Findings { matches, near_misses, stopped, others } = examine(terms.query, seen)
   summary = "{matches.size} to get {describe_signals(terms)}, "
     + "{near_misses.size.with_noun("near miss", "near misses")}, {others.with_noun("other", "others")} in the tree"
 
   var writer = Writer()
-  writer.add_comments(preface(summary, seen.hidden))
+  writer.add_comments(preface(summary, stopped, seen.hidden))
   writer.add_blank_line()
   writer.add_terms(terms)
   for at, (target, comments) in matches {
@@ -227,11 +232,15 @@ fn describe_signals(terms: Terms) -> Text {
   "{first}, then SIG{plan.signal_name(second)} after {syntax.format_duration(time)}"
 }
 
-fn preface(summary: Str, hidden: Int) -> List<Text> {
-  var comments: List<Text> = [
-    "{summary}.",
-    "Only the `target` lines can lead to a signal. To spare one, delete it or put # before it.",
-  ]
+fn preface(summary: Str, stopped: Int, hidden: Int) -> List<Text> {
+  var comments: List<Text> = ["{summary}."]
+  if stopped > 0 {
+    comments.push("{stopped} of the targets {if stopped == 1 { "is" } else { "are" }} stopped.")
+  }
+
+  comments.push(
+    "Only the `target` lines can lead to a signal. To spare one, delete it or put # before it."
+  )
   if hidden > 0 {
     comments.push(
       "{hidden.with_noun("process", "processes")} couldn't be read at all. "

@@ -43,6 +43,7 @@ pub data Process {
   started: Int,
   name: Text,
   age: Duration,
+  is_stopped: Bool = false,  // by a signal or a debugger
   program: Reading<Program>,
   location: Reading<Location>,
   folder: Reading<Text>,

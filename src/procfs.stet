@@ -24,7 +24,7 @@ const search_interval = 1ms
 
 pub type Sighting<T> = running(T) | gone | hidden(Reason)
 
-// The parts of a stat file that are used. In a process's own, the last two are its main thread's.
+// The parts of a stat file that are used. In a process's own, the last three are its main thread's.
 pub data Stat {
   pid: Int,
   name: Text,
@@ -35,6 +35,7 @@ pub data Stat {
   stack: Int?,
   stage: Stage,
   is_killed: Bool,
+  is_stopped: Bool,
 }
 
 // A thread has only let go of its memory and its files once it has finished.
@@ -154,6 +155,14 @@ fn is_exiting(first: Stat) -> Bool {
   process.is_killed
 }
 
+// A debugger can stop some threads and not others, and the main one may have ended.
+fn is_stopped(process: Stat) -> Bool {
+  if process.threads == 1 { return process.is_stopped }
+  is_halted(process) and search_threads(process.pid, is_halted) == :all_pass
+}
+
+fn is_halted(thread: Stat) -> Bool { thread.is_stopped or thread.stage != :alive }
+
 type Search = all_pass | one_fails | unclear
 
 // Finds whether there was an instant at which every thread passed. A thread that has passed has to
@@ -201,6 +210,7 @@ fn parse_stat(bytes: [u8]) -> Stat? {
   (head, some(rest)) = bytes.cut('(') else return none
   (name, some(tail)) = rest.cut_last(')') else return none
   fields = tail.words().list()
+  state = try fields.first()
   flags = try stat_field(fields, 9)
   stack = stat_field(fields, 28)
   pending_signals = try stat_field(fields, 31)
@@ -212,8 +222,9 @@ fn parse_stat(bytes: [u8]) -> Stat? {
     cpu: tick * (try stat_field(fields, 14)) + tick * (try stat_field(fields, 15)),
     threads: try stat_field(fields, 20),
     stack: if stack == 0 { none } else { stack },
-    stage: stage_of(try fields.first(), flags),
+    stage: stage_of(state, flags),
     is_killed: flags & killed_flag != 0 or pending_signals & pending_kill != 0,
+    is_stopped: state is ['T' | 't'],
   }
 }
 
@@ -283,6 +294,7 @@ pub fn inspect(pid: Int) -> Sighting<Process> {
     started: first.started,
     name: first.name,
     age: since_boot() - tick * first.started,
+    is_stopped: is_stopped(first),
     program: first_program,
     location: read_location(pid, first_program),
     folder: read_link("/proc/{pid}/cwd"),

@@ -24,6 +24,7 @@ test "a real stat line is read" {
     stack: 140727812444576,
     stage: :alive,
     is_killed: false,
+    is_stopped: false,
   }
 
   expect parse_stat(line[..40]) is none

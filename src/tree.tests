@@ -13,6 +13,7 @@ fn listing_of(rows: [(Int, Int, Int)]) -> Map<Int, Stat> {
         stack: none,
         stage: :alive,
         is_killed: false,
+        is_stopped: false,
       },
     )
   })
