@@ -1,8 +1,6 @@
 # Notes
 
 ## Open questions
-- Should `\012` in a stale program's path be taken for a line break? Linux's list of mappings shows
-  both alike. For now the path is unknown, so there rule 4 outranks rule 11.
 - If a plan has a `wait` but nothing was signaled, should `apply` wait for `gone` entries that are
   still exiting? For now it does, since a restart could otherwise find their port held.
 
