@@ -22,13 +22,13 @@ start_apply() {
   set +m
 }
 
-# Presses Ctrl-Z once the test $1 is true of the first target, and again until that suspends it. By
-# then the test has to be true of the last target too.
+# Presses Ctrl-Z once the test $1 is true of the first target, and again until that suspends it. The
+# last target's signal has to have been sent by then, though it may take a moment to show.
 suspend_during_round() {
   deadline=$((SECONDS + 60))
   until "$1" "$first"; do ((SECONDS < deadline)) || fail "nothing was signaled"; done
   await is_suspended
-  "$1" "$last" || fail "it was suspended while it was sending signals"
+  (await "$1" "$last") || fail "it was suspended while it was sending signals"
   kill -CONT $applier
 }
 
