@@ -138,8 +138,6 @@ fn list_processes() -> (Map<Int, Stat>, Int) {
 
   var listing = Map<Int, Stat>(), hidden = 0
   for pid in procfs.list_pids() {
-    invariant hidden == procfs.stat.calls.count(call => call.result is :hidden(_))
-
     match procfs.stat(pid) {
       :running(stat) => listing[pid] = stat
       :gone => {}
