@@ -147,9 +147,9 @@ Once it has read the plan, `apply` answers INT (Ctrl-C), TERM or HUP by starting
 printing the whole report. It then ends by that signal. During the watch, that leaves every entry
 untried. A second Ctrl-C may still lose the report, and so may a stuck reader, which is given 5 s.
 
-Ctrl-Z suspends the watch and the waits. It's **ignored** from the end of the watch until the last
-first signal, and while second signals are being sent, so it never comes between an entry's check
-and its signal. STOP can still come between them, and so can TTIN and TTOU, which sigplan can't catch.
+Ctrl-Z suspends the watch and the waits. It's **ignored** while either signal is being sent, and
+while the tree is being read for the first, so it never comes between an entry's check and its
+signal. STOP can still come between them, and so can TTIN and TTOU, which sigplan doesn't catch.
 
 From Linux 5.3, a signal can't reach a process that reuses the pid after the check. But Linux can't
 check and signal in one step, so a process that execs in the instant between them still gets it.
@@ -288,5 +288,5 @@ The proofs take what the kernel returns as given, and stop at these jobs:
 
 The tests use a fake /proc. One compares both commands with a plain model, on generated trees,
 queries and changes, and others make each read fail, or make an exit, an upgrade, an interrupt or
-Ctrl-Z come before each read. The scripts in test/ use real processes. Denied access, `hidepid`
-and containers are only tested on the fake.
+Ctrl-Z come before each read. The scripts in test/ use real processes, and threads.sh needs a C
+compiler. Denied access, `hidepid` and containers are only tested on the fake.

@@ -18,7 +18,8 @@ const exiting_flag = 4
 const pending_kill = 0x100
 const killed_flag = 0x400
 
-// How often a process's threads are searched, while it's unclear whether it's exiting.
+// How many times a process's threads are searched, and how far apart, while it's unclear whether
+// it's exiting.
 const max_searches = 50
 const search_interval = 1ms
 
@@ -184,9 +185,8 @@ fn search_threads(pid: Int, passes: fn(Stat) -> Bool) -> Search {
     }
   }
 
-  // The listing lacks any thread that started after it. Those that passed before this count, and
-  // are still there after it, are among those that it counts, so there's no other if they make it
-  // up.
+  // The listing lacks any thread that started after it, so check it against the kernel's count. The
+  // threads that passed before the count and still exist after it must add up to it.
   :running(process) = read_stat(pid) else return :unclear
   remaining = passed.count(folder => io.exists(folder) catch _ { false })
 
