@@ -142,17 +142,63 @@ test "`stale` is one word that goes wherever a test can, and is an ordinary valu
   expect sigplan("plan --root 4194304 '{query}'") == refusal(message)
 }
 
+const other_boot = "the plan is from another machine, or from before a reboot"
+const job_line = "target 4194304 job started 1 device 1 inode 1 stack 1\n"
+
+// Returns a plan from another boot, which has `rest` after its `watch` line. Since a plan is read
+// before its boot is checked, the refusal shows whether it was valid.
+fn foreign_plan(rest: Str) -> Text {
+  "sigplan 1\nboot 00000000-0000-0000-0000-000000000000\nroot 4194304 started 1\n"
+    + "signal TERM\nwatch 1s\n{rest}"
+}
+
+fn apply_text(text: Str) -> Run {
+  io.save("p", text)
+  sigplan("apply p")
+}
+
 test "a plan's `where` line can have `stale`" {
   boot()
-  io.save(
-    "old.plan",
-    "sigplan 1\nboot 00000000-0000-0000-0000-000000000000\nroot 4194304 started 1\n"
-      + "signal TERM\nwatch 1s\nwait 10s\nthen KILL\nwhere program is web and stale\n\n"
-      + "target 4194304 web started 1 device 1 inode 1 stack 1\n",
+  text = foreign_plan("wait 10s\nthen KILL\nwhere program is web and stale\n\n{job_line}")
+
+  expect apply_text(text) == refusal(other_boot)
+}
+
+test "a plan that lists a pid twice, lists process 1 or lacks a part is invalid" {
+  boot()
+  (rest, message) = each(
+    ("where age > 1h\n\n{job_line}{job_line}", "line 9: process 4194304 is listed twice"),
+    (
+      "where age > 1h\n\ntarget 1 init started 1 device 1 inode 1 stack 1\n",
+      "line 8: expected `target PID NAME started TICKS device NUMBER inode NUMBER [stack NUMBER]`",
+    ),
+    ("wait\nwhere age > 1h\n\n{job_line}", "line 6: expected `wait TIME`"),
+    ("wait 10s\nthen KILL\n", "it ends before its `where` line"),
   )
 
-  expect sigplan("apply old.plan")
-    == refusal("the plan is from another machine, or from before a reboot")
+  expect apply_text(foreign_plan(rest)) == refusal("the plan is invalid: {message}")
+}
+
+test "a plan may have CR LF, an indented comment, a quoted name and no stack" {
+  boot()
+  target = "target 4194304 \"Web Content\" started 1 device 1 inode 1\n"
+  text = foreign_plan("where age > 1h\n\n  # {job_line}{target}")
+  expect apply_text(text.replace("\n", "\r\n")) == refusal(other_boot)
+}
+
+test "a stray wildcard or too short a watch is refused, before the root is looked for" {
+  boot()
+  (arguments, message) = each(
+    ("'not arg is keep*'", "wildcards"),
+    ("--watch 50ms 'not active'", "--watch: has to be at least 100ms"),
+    (
+      `--signal sighup --watch 100ms 'not arg is "keep*" and (arg like keep* or cpu > 150%)'`,
+      "process 4194304 isn't running",
+    ),
+  )
+
+  refused = sigplan("plan --root 4194304 {arguments}")
+  expect refused.exit_code == 2 and refused.output.is_empty() and refused.errors.contains(message)
 }
 
 test "after an upgrade, `program is` finds every worker, and `stale` the old ones, with no watch"
@@ -186,22 +232,16 @@ test "a plan's mention of a stopped target is only a comment" {
         + "# 1 of the targets is stopped.\n\n",
       "KILL",
       "#   age      1h\n#   {state}#   parent   outside the tree\n",
-      "is from another machine, or from before a reboot",
+      other_boot,
     ),
-    ("", "KILL", state, "is invalid: line 11: expected `target PID NAME"),
-    ("", "CONT", "", "is from another machine, or from before a reboot"),
+    ("", "KILL", state, "the plan is invalid: line 11: expected `target PID NAME"),
+    ("", "CONT", "", other_boot),
   )
 
-  io.save(
-    "stop.plan",
-    "{preface}sigplan 1\nboot 00000000-0000-0000-0000-000000000000\nroot 4194304 started 1\n"
-      + "signal TERM\nwatch 1s\nwait 10s\nthen {then}\nwhere not active\n\n"
-      + "target 4194304 job started 1 device 1 inode 1 stack 1\n{details}",
-  )
-
-  applied = sigplan("apply stop.plan")
+  text = foreign_plan("wait 10s\nthen {then}\nwhere not active\n\n{job_line}{details}")
+  applied = apply_text("{preface}{text}")
   expect applied.exit_code == 2 and applied.output.is_empty()
-  expect applied.errors.starts_with("sigplan: the plan {message}")
+  expect applied.errors.starts_with("sigplan: {message}")
 }
 
 test "`stopped` is no test, and the signals that stop and continue a job can be planned" {
@@ -334,8 +374,7 @@ test "a plan is applied though its query has a test that can never be true" {
   never_true = each(`program is ""`, "program is /srv", "folder is /usr/bin/make")
   io.save("p", io.read_text("p").replace("where ", "where not {never_true} and "))
   io.save("old", io.read_text("p").replace("first-boot", "earlier-boot"))
-  expect sigplan("apply old")
-    == refusal("the plan is from another machine, or from before a reboot")
+  expect sigplan("apply old") == refusal(other_boot)
   expect sigplan("apply p").exit_code == 0 and signaled() == [20, 21]
 }
 
@@ -346,8 +385,7 @@ test "a plan that's missing, damaged or from another boot signals nothing" {
   io.save("stale", text.replace("first-boot", "earlier-boot"))
   expect sigplan("apply missing") == refusal(`"missing": no such file or folder`)
   expect sigplan("apply damaged") == refusal("the plan is invalid: line 8: expected `watch TIME`")
-  expect sigplan("apply stale")
-    == refusal("the plan is from another machine, or from before a reboot")
+  expect sigplan("apply stale") == refusal(other_boot)
   expect signaled().is_empty()
 }
 
@@ -506,20 +544,14 @@ fn sent(signal: SignalKind) -> List<Int> {
 test "a plan's `wait` and `then` lines are checked before its boot is" {
   boot()
   (lines, message) = each(
-    ("wait 10s\nthen KILL", "is from another machine, or from before a reboot"),
-    ("wait 10s\n# then KILL", "is from another machine, or from before a reboot"),
-    ("# wait 10s\nthen KILL", "is invalid: line 7: `then` needs a `wait` line before it"),
-    ("wait 10s\nthen KILL\nthen KILL", "is invalid: line 8: expected `where QUERY`"),
+    ("wait 10s\nthen KILL", other_boot),
+    ("wait 10s\n# then KILL", other_boot),
+    ("# wait 10s\nthen KILL", "the plan is invalid: line 7: `then` needs a `wait` line before it"),
+    ("wait 10s\nthen KILL\nthen KILL", "the plan is invalid: line 8: expected `where QUERY`"),
   )
 
-  io.save(
-    "stop.plan",
-    "sigplan 1\nboot 00000000-0000-0000-0000-000000000000\nroot 4194304 started 1\n"
-      + "signal TERM\nwatch 1s\n{lines}\nwhere age > 1h\n\n"
-      + "target 4194304 sleep started 1 device 1 inode 1 stack 1\n",
-  )
-
-  expect sigplan("apply stop.plan") == refusal("the plan {message}")
+  text = foreign_plan("{lines}\nwhere age > 1h\n\n{job_line}")
+  expect apply_text(text) == refusal(message)
 }
 
 test "those that outlast the wait get the second signal, and are waited for once more" {
