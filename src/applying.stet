@@ -276,7 +276,8 @@ fn ignoring_ctrl_z<R: Owned, E>(work: fn() -> R fails E) -> R fails E {
 fn shows_exit(outcome: Outcome) -> Bool { outcome is :changed(:start_time) }
 
 spec fn was_seen_to_exit(target: Target) -> Bool {
-  waiting.has_exited(target) returned true or apply_entry(target) returned :changed(:start_time)
+  procfs.has_exited(target.pid, target.started) returned true
+    or apply_entry(target) returned :changed(:start_time)
 }
 
 fn pids_of(targets: [Target]) -> Set<Int> {

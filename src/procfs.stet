@@ -1,4 +1,9 @@
 // Reads processes from /proc. Any of them may exit, exec or be replaced between two reads.
+//
+// A process's end has three words here, and each is true no sooner than the one before it:
+//   gone     None of its threads will run the program again, though it may still hold its memory.
+//   exited   All its threads have finished, as a zombie's have.
+//   reaped   The kernel no longer lists it.
 import file_details
 import io
 import system
@@ -19,25 +24,28 @@ const pending_kill = 0x100
 const killed_flag = 0x400
 
 // How many times a process's threads are searched, and how far apart, while it's unclear whether
-// it's exiting.
+// they're all ending.
 const max_searches = 50
 const search_interval = 1ms
 
 pub type Sighting<T> = running(T) | gone | hidden(Reason)
 
-// The parts of a stat file that are used. In a process's own, the last three are its main thread's.
+// What the kernel has under a pid. A process that's found may be gone, or may even have exited.
+type Lookup = found(Stat) | reaped | hidden(Reason)
+
+// The parts of a stat file that are used. In a process's own, `thread` is its main thread.
 pub data Stat {
   pid: Int,
   name: Text,
   parent: Int,
   started: Int,
   cpu: Duration,
-  threads: Int,
+  thread_count: Int,
   stack: Int?,
-  stage: Stage,
-  is_killed: Bool,
-  is_stopped: Bool,
+  thread: ThreadStat,
 }
+
+pub data ThreadStat { stage: Stage, is_killed: Bool, is_stopped: Bool }
 
 // A thread has only let go of its memory and its files once it has finished.
 pub type Stage = alive | exiting | finished
@@ -56,121 +64,132 @@ pub fn list_pids() -> List<Int> {
   io.list_names("/proc").filter_map(name => name.parse_digits(10))
 }
 
-// A process that's exiting counts as gone, and so does a zombie.
 pub fn stat(pid: Int) -> Sighting<Stat> {
-  claim if result is :running(found) { found.pid == pid and is_exiting(found) returned false }
+  claim if result is :running(process) {
+    process.pid == pid and all_threads_ending(process) returned false
+  }
 
   // A process that can't be read isn't taken to be gone.
   claim (result is :gone)
-    == if is_exiting called { is_exiting returned true } else { read_stat(pid) returned :gone }
-  claim before is_exiting(found) {
-    last read_stat(pid) returned read and read == :running(found)
+    == if all_threads_ending called {
+      all_threads_ending returned true
+    } else {
+      read_stat(pid) returned :reaped
+    }
+
+  claim before all_threads_ending(process) {
+    last read_stat(pid) returned lookup and lookup == :found(process)
   }
 
-  claim if result is :hidden(_) { last read_stat(pid) returned read and read == result }
-
-  sighting = read_stat(pid)
-  if sighting is :running(found) and is_exiting(found) { :gone } else { sighting }
-}
-
-// Whether the process with this pid and start time has finished exiting. If in doubt, it hasn't.
-pub fn has_exited(pid: Int, started: Int) -> Bool {
-  claim if has_finished called {
-    result == (has_finished returned true)
-  } else {
-    last read_stat(pid) returned sighting
-      and result == (sighting is :gone or sighting is :running(other) and other.started != started)
-  }
-
-  claim before has_finished(found) {
-    last read_stat(pid) returned sighting
-      and sighting == :running(found)
-      and found.started == started
+  claim if result is :hidden(reason) {
+    last read_stat(pid) returned lookup and lookup == :hidden(reason)
   }
 
   match read_stat(pid) {
-    :gone => true
-    :running(found) => found.started != started or has_finished(found)
+    :found(process) => if all_threads_ending(process) { :gone } else { :running(process) }
+    :reaped => :gone
+    :hidden(reason) => :hidden(reason)
+  }
+}
+
+// Whether the process with this pid and start time has exited. If in doubt, it hasn't.
+pub fn has_exited(pid: Int, started: Int) -> Bool {
+  claim if all_threads_finished called {
+    result == (all_threads_finished returned true)
+  } else {
+    last read_stat(pid) returned lookup
+      and result == (lookup is :reaped or lookup is :found(other) and other.started != started)
+  }
+
+  claim before all_threads_finished(process) {
+    last read_stat(pid) returned lookup and lookup == :found(process) and process.started == started
+  }
+
+  match read_stat(pid) {
+    :found(process) => process.started != started or all_threads_finished(process)
+    :reaped => true
     :hidden(_) => false
   }
 }
 
 // The kernel stops counting any other thread once it has finished, unless a debugger holds it.
-fn has_finished(process: Stat) -> Bool {
+fn all_threads_finished(process: Stat) -> Bool {
   claim result
-    == (process.stage == :finished and (process.threads == 1 or search_threads returned :all_pass))
+    == (process.thread.stage == :finished
+      and (process.thread_count == 1 or search_threads returned :all_pass))
 
-  process.stage == :finished
-    and (process.threads == 1
+  process.thread.stage == :finished
+    and (process.thread_count == 1
       or search_threads(process.pid, thread => thread.stage == :finished) == :all_pass)
 }
 
-// Here a process is only gone once it has been reaped.
-fn read_stat(pid: Int) -> Sighting<Stat> {
-  claim if result is :running(found) { found.pid == pid and parse_stat returned some(found) }
-  claim (result is :gone) == (is_reaped(pid) returned true)
+fn read_stat(pid: Int) -> Lookup {
+  claim if result is :found(process) { process.pid == pid and parse_stat returned some(process) }
+  claim (result is :reaped) == (is_reaped(pid) returned true)
   claim if result is :hidden(_) {
     every parse_stat(_) returned parsed { parsed?.pid != pid }
   }
 
   bytes = io.read("/proc/{pid}/stat") catch e {
-    return if is_reaped(pid) { :gone } else { :hidden(reason_for(e)) }
+    return if is_reaped(pid) { :reaped } else { :hidden(reason_for(e)) }
   }
 
-  found = parse_stat(bytes) else return :hidden(:failed)
-  if found.pid == pid { :running(found) } else { :hidden(:failed) }
+  process = parse_stat(bytes) else return :hidden(:failed)
+  if process.pid == pid { :found(process) } else { :hidden(:failed) }
 }
 
 // A /proc that's mounted with `hidepid=2` has no folder for another user's process.
 fn is_reaped(pid: Int) -> Bool {
   claim result == (io.exists returned false and unix.Process.is_alive(pid) returned false)
 
-  is_gone("/proc/{pid}") and not unix.Process.is_alive(pid)
+  is_missing("/proc/{pid}") and not unix.Process.is_alive(pid)
 }
 
 // A main thread that exits before the others is a zombie, though its process still runs. If it was
 // killed, another thread has begun an exit or an exec. Those look alike for a moment, and if it
 // lasts, it's taken for an exit.
-fn is_exiting(first: Stat) -> Bool {
-  claim if result { first.stage != :alive }
-  claim if first.stage != :alive and first.threads == 1 { result }
+fn all_threads_ending(first: Stat) -> Bool {
+  claim if result { first.thread.stage != :alive }
+  claim if first.thread.stage != :alive and first.thread_count == 1 { result }
 
   var process = first
   for _ in 0..max_searches {
-    if process.stage == :alive { return false }
-    if process.threads == 1 { return true }
+    if process.thread.stage == :alive { return false }
+    if process.thread_count == 1 { return true }
 
     match search_threads(first.pid, thread => thread.is_killed or thread.stage != :alive) {
       :all_pass => return true
-      :one_fails if not process.is_killed => return false
+      :one_fails if not process.thread.is_killed => return false
       :one_fails | :unclear => _ = tasks.sleep(search_interval)
     }
 
     process = match read_stat(first.pid) {
-      :running(again) if again.started == first.started => again
-      :running(_) | :gone => return true
+      :found(again) if again.started == first.started => again
+      :found(_) | :reaped => return true
       :hidden(_) => return false
     }
   }
 
-  process.is_killed
+  process.thread.is_killed
 }
 
-// A debugger can stop some threads and not others, and the main one may have ended.
-fn is_stopped(process: Stat) -> Bool {
-  if process.threads == 1 { return process.is_stopped }
-  is_halted(process) and search_threads(process.pid, is_halted) == :all_pass
+// Only the threads that are alive count, since the main one may have ended. A debugger can stop
+// some and not others.
+fn all_threads_stopped(process: Stat) -> Bool {
+  if process.thread_count == 1 { return process.thread.is_stopped }
+  is_halted(process.thread) and search_threads(process.pid, is_halted) == :all_pass
 }
 
-fn is_halted(thread: Stat) -> Bool { thread.is_stopped or thread.stage != :alive }
+fn is_halted(thread: ThreadStat) -> Bool { thread.is_stopped or thread.stage != :alive }
 
 type Search = all_pass | one_fails | unclear
 
-// Finds whether there was an instant at which every thread passed. A thread that has passed has to
-// go on passing until it disappears. One that can't be read fails.
-fn search_threads(pid: Int, passes: fn(Stat) -> Bool) -> Search {
+// Finds whether every thread passed when it was read. One that can't be read fails. If a thread
+// can't stop passing, as it can't stop ending, there was also an instant at which all of them
+// passed. That doesn't follow for `is_halted`, since a stopped thread can be continued.
+fn search_threads(pid: Int, passes: fn(ThreadStat) -> Bool) -> Search {
   ids = io.list_names("/proc/{pid}/task") catch _ {
-    return if is_gone("/proc/{pid}") { :unclear } else { :one_fails }
+    return if is_missing("/proc/{pid}") { :unclear } else { :one_fails }
   }
 
   var passed = List<Path>()
@@ -180,28 +199,32 @@ fn search_threads(pid: Int, passes: fn(Stat) -> Bool) -> Search {
     // For the instant in which a thread takes its SIGKILL, it shows neither sign of being killed.
     if thread_passes(folder, passes) or thread_passes(folder, passes) {
       passed.push(folder)
-    } else if not is_gone(folder) {
+    } else if not is_missing(folder) {
       return :one_fails
     }
   }
 
   // The listing lacks any thread that started after it, so check it against the kernel's count. The
   // threads that passed before the count and still exist after it must add up to it.
-  :running(process) = read_stat(pid) else return :unclear
+  :found(process) = read_stat(pid) else return :unclear
   remaining = passed.count(folder => io.exists(folder) catch _ { false })
 
   // A count of 0 says nothing. Linux shows it if the main thread is released while its file is
   // being made, which also happens when another thread takes its place in an exec.
-  if passes(process) and 0 < process.threads <= remaining { :all_pass } else { :unclear }
+  if passes(process.thread) and 0 < process.thread_count <= remaining {
+    :all_pass
+  } else {
+    :unclear
+  }
 }
 
-fn thread_passes(folder: Path, passes: fn(Stat) -> Bool) -> Bool {
+fn thread_passes(folder: Path, passes: fn(ThreadStat) -> Bool) -> Bool {
   bytes = io.read("{folder}/stat") catch _ { return false }
-  parse_stat(bytes) is some(thread) and passes(thread)
+  parse_stat(bytes) is some(found) and passes(found.thread)
 }
 
-// The kernel has several errors for a task that exits during a read, so look for the task itself.
-fn is_gone(folder: Path) -> Bool {
+// The kernel has several errors for a task that exits during a read, so look for its folder.
+fn is_missing(folder: Path) -> Bool {
   not (io.exists(folder) catch _ { true })
 }
 
@@ -220,11 +243,13 @@ fn parse_stat(bytes: [u8]) -> Stat? {
     parent: try stat_field(fields, 4),
     started: try stat_field(fields, 22),
     cpu: tick * (try stat_field(fields, 14)) + tick * (try stat_field(fields, 15)),
-    threads: try stat_field(fields, 20),
+    thread_count: try stat_field(fields, 20),
     stack: if stack == 0 { none } else { stack },
-    stage: stage_of(state, flags),
-    is_killed: flags & killed_flag != 0 or pending_signals & pending_kill != 0,
-    is_stopped: state is ['T' | 't'],
+    thread: ThreadStat {
+      stage: stage_of(state, flags),
+      is_killed: flags & killed_flag != 0 or pending_signals & pending_kill != 0,
+      is_stopped: state is ['T' | 't'],
+    },
   }
 }
 
@@ -256,7 +281,7 @@ pub fn inspect(pid: Int) -> Sighting<Process> {
     }
   }
 
-  // It's gone if it has exited, or if another process took its pid between the two readings.
+  // It's gone if either reading says so, or if another process took its pid between the two.
   claim (result is :gone)
     == (stat returned :gone or any stat(_) returned earlier {
       earlier is :running(a)
@@ -294,7 +319,7 @@ pub fn inspect(pid: Int) -> Sighting<Process> {
     started: first.started,
     name: first.name,
     age: since_boot() - tick * first.started,
-    is_stopped: is_stopped(first),
+    is_stopped: all_threads_stopped(first),
     program: first_program,
     location: read_location(pid, first_program),
     folder: read_link("/proc/{pid}/cwd"),
@@ -334,7 +359,7 @@ fn read_threads(pid: Int) -> Map<Text, Thread> {
   ids = io.list_names("/proc/{pid}/task") catch e { fail reason_for(e) }
   for id in ids {
     status = io.read("/proc/{pid}/task/{id}/status") catch e {
-      if is_gone("/proc/{pid}/task/{id}") { continue }
+      if is_missing("/proc/{pid}/task/{id}") { continue }
       fail reason_for(e)
     }
 

@@ -20,11 +20,9 @@ test "a real stat line is read" {
     parent: 2380,
     started: 12796,
     cpu: 120ms,
-    threads: 1,
+    thread_count: 1,
     stack: 140727812444576,
-    stage: :alive,
-    is_killed: false,
-    is_stopped: false,
+    thread: ThreadStat { stage: :alive, is_killed: false, is_stopped: false },
   }
 
   expect parse_stat(line[..40]) is none

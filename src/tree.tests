@@ -1,3 +1,5 @@
+import ./procfs { ThreadStat }
+
 // Each row is a pid, its parent's, and its start time.
 fn listing_of(rows: [(Int, Int, Int)]) -> Map<Int, Stat> {
   Map.of(rows, ((pid, parent, started)) => {
@@ -9,11 +11,9 @@ fn listing_of(rows: [(Int, Int, Int)]) -> Map<Int, Stat> {
         parent,
         started,
         cpu: 0s,
-        threads: 1,
+        thread_count: 1,
         stack: none,
-        stage: :alive,
-        is_killed: false,
-        is_stopped: false,
+        thread: ThreadStat { stage: :alive, is_killed: false, is_stopped: false },
       },
     )
   })

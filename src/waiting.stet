@@ -1,7 +1,8 @@
-// Waits for targets to exit.
+// Waits for targets to exit. One that has done an exec, is still exiting or can't be read is still
+// running.
 import tasks
 import ./interrupts { Interrupts }
-import ./procfs
+import ./procfs { has_exited }
 import ./selection { Target, are_distinct }
 
 const poll_interval = 10ms
@@ -21,7 +22,7 @@ pub fn wait_for(targets: [Target], deadline: MonotonicTime, interrupts: Interrup
   }
 
   for at, target in targets {
-    while not has_exited(target) {
+    while not has_exited(target.pid, target.started) {
       if reason_to_stop(deadline, interrupts) is some(end) {
         return Waited { end, running: still_running(targets[at..]) }
       }
@@ -49,7 +50,7 @@ pub fn still_running(targets: [Target]) -> List<Target> {
   for at, target in targets {
     invariant are_those_left(running, targets[..at])
 
-    if not has_exited(target) { running.push(target) }
+    if not has_exited(target.pid, target.started) { running.push(target) }
   }
 
   running
@@ -57,14 +58,11 @@ pub fn still_running(targets: [Target]) -> List<Target> {
 
 // Whether each target is in `running` or was seen to have exited, and nothing else is there.
 spec fn are_those_left(running: [Target], targets: [Target]) -> Bool {
-  (every target in targets { running.has(target) or has_exited(target) returned true })
-    and (every target in running { targets.has(target) and has_exited(target) returned false })
+  (every target in targets {
+    running.has(target) or has_exited(target.pid, target.started) returned true
+  })
+    and (every target in running {
+      targets.has(target) and has_exited(target.pid, target.started) returned false
+    })
     and (not are_distinct(targets) or are_distinct(running))
-}
-
-// A target that has done an exec, is still exiting or can't be read is still running.
-fn has_exited(target: Target) -> Bool {
-  claim result == (procfs.has_exited(target.pid, target.started) returned true)
-
-  procfs.has_exited(target.pid, target.started)
 }
