@@ -8,7 +8,9 @@ import ./interrupts { Interrupts }
 import ./matching { Verdict, judge }
 import ./plan { Plan, Terms, Wait }
 import ./process { Process }
-import ./procfs
+import ./procfs/inspection
+import ./procfs/liveness
+import ./procfs/machine
 import ./selection { Target, are_distinct }
 import ./survey { Survey }
 import ./waiting
@@ -127,7 +129,7 @@ pub fn apply(plan: Plan, interrupts: Interrupts) -> Results {
   claim if fails { ProcessControl.signal_exact never called }
 
   claim before ProcessControl.signal_exact(_, _, _) {
-    any procfs.identify_boot() returned boot { boot == plan.terms.boot }
+    any machine.identify_boot() returned boot { boot == plan.terms.boot }
   }
 
   // The tree is read afresh, and with the plan's own watch if the query asks about activity.
@@ -143,7 +145,7 @@ pub fn apply(plan: Plan, interrupts: Interrupts) -> Results {
   }
 
   terms = plan.terms
-  if procfs.identify_boot() != terms.boot { fail OtherBoot {} }
+  if machine.identify_boot() != terms.boot { fail OtherBoot {} }
 
   window: Window? = if terms.query.needs_activity() { terms.window } else { none }
   (seen, first) = {
@@ -276,7 +278,7 @@ fn ignoring_ctrl_z<R: Owned, E>(work: fn() -> R fails E) -> R fails E {
 fn shows_exit(outcome: Outcome) -> Bool { outcome is :changed(:start_time) }
 
 spec fn was_seen_to_exit(target: Target) -> Bool {
-  procfs.has_exited(target.pid, target.started) returned true
+  liveness.has_exited(target.pid, target.started) returned true
     or apply_entry(target) returned :changed(:start_time)
 }
 
@@ -382,7 +384,7 @@ fn apply_entry(target: Target, signal: SignalKind, terms: Terms, seen: Survey) -
     sent == signal
       and pid == target.pid
       and started == target.started
-      and last procfs.inspect(pid) returned sighting
+      and last inspection.inspect(pid) returned sighting
       and sighting is :running(process)
       and process.started == target.started
       and runs_planned_program(target, process)
@@ -398,7 +400,7 @@ fn apply_entry(target: Target, signal: SignalKind, terms: Terms, seen: Survey) -
 
   // It's gone if /proc or the kernel says so. It has changed if it's there, and can't be shown to
   // be the same and to match. Only in the remaining case is it sent anything.
-  claim last procfs.inspect(pid) returned sighting and pid == target.pid and match sighting {
+  claim last inspection.inspect(pid) returned sighting and pid == target.pid and match sighting {
     :gone => result == :gone and ProcessControl.signal_exact never called
     :hidden(_) => result == :changed(:hidden) and ProcessControl.signal_exact never called
     :running(process) => if is_unchanged(target, process, terms, seen) {
@@ -414,7 +416,7 @@ fn apply_entry(target: Target, signal: SignalKind, terms: Terms, seen: Survey) -
     }
   }
 
-  process = match procfs.inspect(target.pid) {
+  process = match inspection.inspect(target.pid) {
     :running(found) => found
     :gone => return :gone
     :hidden(_) => return :changed(:hidden)

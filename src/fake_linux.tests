@@ -41,6 +41,9 @@ fn stat_line_at(stage: Stage, task: Task) -> Text {
     + "18446744073709551615 0 0 {task.stack} 0 0 {stage.pending} 0 6\n"
 }
 
+// Has the next reading of a stat file show this, before the disk's own is seen.
+pub fn first_seen_as(task: Task) { Fs.read.answer_next(:ok(stat_line(task).into_bytes())) }
+
 // Sets up a machine on which init runs a shell, 40, which runs this program, 4242.
 pub fn boot() {
   write("/proc/sys/kernel/random/boot_id", "first-boot\n")

@@ -9,7 +9,8 @@ import ./applying
 import ./interrupts
 import ./plan { Wait }
 import ./planning
-import ./procfs
+import ./procfs/inspection
+import ./procfs/machine
 import ./query { Pid }
 import ./summary
 import ./survey
@@ -33,7 +34,7 @@ claim before applying.apply_entry(target, _, terms, _) {
 claim before sockets.receive_signals(caught, _) { caught.has(:tstp) }
 
 claim before unix.ProcessControl.signal_exact(pid, _, _) inside sockets.receive_signals {
-  procfs.inspect(pid) returned _
+  inspection.inspect(pid) returned _
 }
 
 // There's no other way to signal a process or to start one.
@@ -189,7 +190,7 @@ fn main() -> u8 {
       plan.InvalidPlan(e) => report(2, "the plan is invalid: {e.message}")
       applying.OtherBoot(_) =>
         report(2, "the plan is from another machine, or from before a reboot")
-      procfs.ForeignProc(_) => report(2, "/proc belongs to another pid namespace")
+      machine.ForeignProc(_) => report(2, "/proc belongs to another pid namespace")
       survey.Interrupted(_) => report(2, "the wait for activity was interrupted")
       io.Error(e) => report(2, "{e}")
       LostOutput(e) => report(3, "output was lost: {e.cause}")

@@ -7,7 +7,7 @@ import ./explanation
 import ./matching { judge }
 import ./plan { Plan, Terms, Wait, Writer }
 import ./process { Lineage, Process }
-import ./procfs
+import ./procfs/machine
 import ./query { Pid, Query, Test }
 import ./selection { Target, identifies }
 import ./survey { Survey }
@@ -54,7 +54,7 @@ pub fn make(
   // This one holds because it's checked below.
   claim if succeeds { plan.parse(result.text) == result.contents }
 
-  boot = procfs.identify_boot()
+  boot = machine.identify_boot()
   resolved = resolve_paths(query)
   seen = survey.look(root, survey.watch(root, if query.needs_activity() { window } else { none }))
   top = seen.members.get(root) else fail NoRoot { pid: root }

@@ -4,6 +4,7 @@ import system { FakeDisk }
 import tasks
 import unix { FakeProcess }
 import ./fake_linux { Task, boot, link, spawn }
+import ./procfs/machine
 import ./syntax
 import ./words
 
@@ -221,5 +222,5 @@ test "there's no plan without the root, or with another namespace's /proc" {
   start_build()
   expect draft("active", root: 99) fails NoRoot { pid: 99 }
   unix.Process.own_pid = 2
-  expect draft("active") fails procfs.ForeignProc {}
+  expect draft("active") fails machine.ForeignProc {}
 }

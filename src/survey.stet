@@ -3,7 +3,10 @@ import tasks
 import unix
 import ./activity { Sample, Window }
 import ./process { Activity, Process, Reading }
-import ./procfs { Stat }
+import ./procfs/inspection
+import ./procfs/liveness
+import ./procfs/machine
+import ./procfs/stat_file { Stat }
 import ./tree
 
 pub type Survey {
@@ -43,7 +46,7 @@ pub fn watch(root: Int, window: Window?) -> Samples {
   var samples = Samples()
   time = window else return samples
   for listed in tree.members(list_processes().0, root) {
-    samples[listed.pid] = procfs.sample(listed.pid)
+    samples[listed.pid] = inspection.sample(listed.pid)
   }
 
   if tasks.sleep(time) != :woke { fail Interrupted {} }
@@ -67,7 +70,7 @@ pub fn look(root: Int, earlier: Samples = Map()) -> Survey {
   // Each member has the properties that were read of it.
   claim if succeeds {
     every _, member in result.members {
-      any procfs.inspect(_) returned sighting {
+      any inspection.inspect(_) returned sighting {
         sighting is :running(process)
           and member.value == Process { ..process, activity: member.activity }
       }
@@ -77,7 +80,8 @@ pub fn look(root: Int, earlier: Samples = Map()) -> Survey {
   // No process is left out for being unreadable without being counted.
   claim if succeeds {
     last list_processes returned listed
-      and result.hidden == listed.1 + procfs.inspect.calls.count(call => call.result is :hidden(_))
+      and result.hidden
+        == listed.1 + inspection.inspect.calls.count(call => call.result is :hidden(_))
   }
 
   (listing, hidden) = list_processes()
@@ -87,9 +91,9 @@ pub fn look(root: Int, earlier: Samples = Map()) -> Survey {
   for listed in tree.members(listing, root) {
     invariant agrees_with(survey, listing) and survey.own_pid == own_pid
     invariant survey.hidden
-      == hidden + procfs.inspect.calls.count(call => call.result is :hidden(_))
+      == hidden + inspection.inspect.calls.count(call => call.result is :hidden(_))
     invariant every _, member in survey.members {
-      any procfs.inspect(_) returned sighting {
+      any inspection.inspect(_) returned sighting {
         sighting is :running(process)
           and member.value == Process { ..process, activity: member.activity }
       }
@@ -99,12 +103,12 @@ pub fn look(root: Int, earlier: Samples = Map()) -> Survey {
     if listed.pid != root and not survey.members.has(listed.parent) { continue }
 
     measured: Reading<Activity> = if earlier.get(listed.pid) is some(before) {
-      activity.between(before, procfs.sample(listed.pid))
+      activity.between(before, inspection.sample(listed.pid))
     } else {
       :unreadable(:not_watched)
     }
 
-    inspected = procfs.inspect(listed.pid)
+    inspected = inspection.inspect(listed.pid)
     if inspected is :hidden(_) { survey.hidden += 1 }
     :running(process) = inspected else continue
     if process.started != listed.started { continue }
@@ -127,18 +131,18 @@ spec fn agrees_with(survey: Survey, listing: Map<Int, Stat>) -> Bool {
 fn list_processes() -> (Map<Int, Stat>, Int) {
   claim if succeeds { tree.is_listing(result.0) }
   claim if succeeds {
-    result.1 == procfs.stat.calls.count(call => call.result is :hidden(_))
+    result.1 == liveness.stat.calls.count(call => call.result is :hidden(_))
   }
 
   claim if succeeds {
     every _, listed in result.0 {
-      any procfs.stat(_) returned sighting { sighting == :running(listed) }
+      any liveness.stat(_) returned sighting { sighting == :running(listed) }
     }
   }
 
   var listing = Map<Int, Stat>(), hidden = 0
-  for pid in procfs.list_pids() {
-    match procfs.stat(pid) {
+  for pid in machine.list_pids() {
+    match liveness.stat(pid) {
       :running(stat) => listing[pid] = stat
       :gone => {}
       :hidden(_) => hidden += 1

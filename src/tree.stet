@@ -1,6 +1,6 @@
 // Works out a process tree from a listing. The listing isn't made in an instant, so it may name a
 // parent that has exited, or whose pid has gone to another process.
-import ./procfs { Stat }
+import ./procfs/stat_file { Stat }
 
 // Whether each process is listed under its own pid.
 pub spec fn is_listing(listing: Map<Int, Stat>) -> Bool {

@@ -1,4 +1,4 @@
-import ./procfs { ThreadStat }
+import ./procfs/stat_file { ThreadStat }
 
 // Each row is a pid, its parent's, and its start time.
 fn listing_of(rows: [(Int, Int, Int)]) -> Map<Int, Stat> {

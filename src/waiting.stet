@@ -2,7 +2,7 @@
 // running.
 import tasks
 import ./interrupts { Interrupts }
-import ./procfs { has_exited }
+import ./procfs/liveness { has_exited }
 import ./selection { Target, are_distinct }
 
 const poll_interval = 10ms
