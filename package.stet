@@ -7,4 +7,4 @@ limits src/main.stet
   may edit $--out
   only src/applying may use ProcessControl
   only src/planning may use system.any_path
-  only src/procfs/inspection may use system.Path.any_links
+  only src/procfs/links may use system.Path.any_links

@@ -6,6 +6,7 @@ import ./process { Activity, Process, Reading }
 import ./procfs/inspection
 import ./procfs/liveness
 import ./procfs/machine
+import ./procfs/sampling
 import ./procfs/stat_file { Stat }
 import ./tree
 
@@ -46,7 +47,7 @@ pub fn watch(root: Int, window: Window?) -> Samples {
   var samples = Samples()
   time = window else return samples
   for listed in tree.members(list_processes().0, root) {
-    samples[listed.pid] = inspection.sample(listed.pid)
+    samples[listed.pid] = sampling.sample(listed.pid)
   }
 
   if tasks.sleep(time) != :woke { fail Interrupted {} }
@@ -103,7 +104,7 @@ pub fn look(root: Int, earlier: Samples = Map()) -> Survey {
     if listed.pid != root and not survey.members.has(listed.parent) { continue }
 
     measured: Reading<Activity> = if earlier.get(listed.pid) is some(before) {
-      activity.between(before, inspection.sample(listed.pid))
+      activity.between(before, sampling.sample(listed.pid))
     } else {
       :unreadable(:not_watched)
     }

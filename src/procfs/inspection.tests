@@ -2,12 +2,14 @@ import io
 import sim
 import system { FakeDisk }
 import unix { FakeProcess }
-import ../fake_linux { ProcLinks, Task, first_seen_as, spawn, write }
+import ../fake_linux { Task, first_seen_as, spawn, write }
+import ../process { Location, Program }
 import ./machine { list_pids }
+import ./sampling { sample }
 
 with Fs, Disk, FileInfo, FileControl = FakeDisk.new(), unix.Process = FakeProcess.new()
 
-fn inspected(pid: Int) -> Process {
+pub fn inspected(pid: Int) -> Process {
   :running(process) = inspect(pid) else panic("the process should be running")
   process
 }
@@ -96,24 +98,6 @@ test "a process isn't taken to be gone if even its folder can't be looked at" {
   expect inspect(30) is :hidden(:denied)
 }
 
-test "there's no sample of a process that exits or hides after its threads are read" {
-  spawn(Task { pid: 30, state: "Z" })
-  spawn(Task { pid: 31 })
-  Fs.denied = ["/proc/31/stat"]
-  expect sample(30) == :unreadable(:not_watched) and sample(31) == :unreadable(:denied)
-}
-
-test "CPU time and both kinds of switch are sampled" {
-  spawn(Task { pid: 30, threads: 2, cpu_ticks: 7 })
-  fake_linux.set_thread(30, 31, "R", 5)
-  :known(found) = sample(30) else panic("the process can be read")
-  expect found.cpu == 70ms
-    and found.threads == Map.of_pairs([
-      ("30", Thread { is_runnable: false, sleeps: 0, preemptions: 3 }),
-      ("31", Thread { is_runnable: true, sleeps: 5, preemptions: 3 }),
-    ])
-}
-
 test "a process that execs while it's read has an unknown program and arguments" {
   spawn(Task { pid: 30 })
   first_seen_as(each(Task { pid: 30, name: "sh" }, Task { pid: 30, stack: 8000 }))
@@ -121,53 +105,4 @@ test "a process that execs while it's read has an unknown program and arguments"
   process = inspected(30)
   expect process.program == :unreadable(:unsteady) and process.arguments == :unreadable(:unsteady)
   expect process.location == :unreadable(:unsteady)
-}
-
-test "a stale program has the path that it had, whether or not a new file is there"
-    with Disk = ProcLinks {} {
-  path = each("/usr/sbin/web", system.decode_file_name([u8('/'), 0xff, ' ']))
-  spawn(Task { pid: 30, program: path, is_stale: true })
-  fake_linux.remove(path)
-  if each(true, false) { write(path, "the new version") }
-  expect inspected(30).location == :known(Location { path, is_stale: true })
-}
-
-test "a deleted program that has another hard link is stale, whatever has the name that's shown"
-    with Disk = ProcLinks {} {
-  spawn(Task { pid: 30, program: "/web", is_stale: true })
-  match each(0..3) {
-    0 => {}
-    1 => write("/web (deleted)", "another file")
-    else => fake_linux.link("/proc/30/exe", "/web (deleted)")
-  }
-
-  Disk.real_path.answer_next(:ok("/web (deleted)"))
-  expect inspected(30).location == :known(Location { path: "/web", is_stale: true })
-}
-
-test "a file whose own name has the ending keeps it, and is stale only once it's deleted"
-    with Disk = ProcLinks {} {
-  path = "/usr/sbin/web (deleted)"
-  is_stale = each(true, false)
-  spawn(Task { pid: 30, program: path, is_stale })
-  process = inspected(30)
-  expect process.location == :known(Location { path, is_stale })
-
-  despite_faults = simulate(() => read_location(30, process.program))
-  expect despite_faults is :unreadable(_) or despite_faults == process.location
-}
-
-test "a file whose own name has the ending isn't stale in a container either" {
-  spawn(Task { pid: 30, program: "/container/web (deleted)" })
-  fake_linux.link("/container", "/proc/30/root")
-  Disk.real_path.answer_next(:ok("/web (deleted)"))
-  expect inspected(30).location == :known(Location { path: "/web (deleted)" })
-}
-
-test "a path is unknown if it can't be told whose the ending is, or the mappings can't be read"
-    with Disk = ProcLinks {} {
-  spawn(Task { pid: 30, program: "/web", is_stale: true })
-  Fs.denied = [each("/web (deleted)", "/proc/30/maps")]
-  Disk.real_path.answer_next(:ok("/web (deleted)"))
-  expect inspected(30).location == :unreadable(:denied)
 }

@@ -1,10 +1,10 @@
 // Finds a program in /proc/PID/maps, which lists the files in a process's memory.
 import system
-import ./process { Location, Program, Reading, stale_ending }
+import ../process { Location, Program, Reading, stale_ending }
 
 data Mapping { device: [u8], inode: Int, shown: [u8] }
 
-pub fn locate(program: Program, maps: [u8]) -> Reading<Location> {
+internal fn locate(program: Program, maps: [u8]) -> Reading<Location> {
   // The path is never that of another inode, such as a library's.
   claim if result is :known(_) {
     any line in maps.parts('\n') {
