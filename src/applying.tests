@@ -2,7 +2,7 @@ import io
 import sockets { FakeSignals }
 import system { FakeDisk }
 import unix { FakeProcess }
-import ./fake_linux { Task, boot, spawn, write }
+import ./fake_linux { Task, boot, reap, signaled, spawn, write }
 import ./interrupts { put_off }
 import ./planning
 import ./syntax
@@ -26,13 +26,6 @@ fn plan_for(query: Str = "arg is worker and not folder under /tmp") -> Plan {
 }
 
 fn outcomes_of(planned: Plan) -> List<Outcome> { apply(planned, put_off()).outcomes }
-
-fn signaled() -> List<Int> { ProcessControl.sent_signals.map(signal => signal.pid) }
-
-fn reap(pid: Int) {
-  fake_linux.remove_folder(pid)
-  ProcessControl.live_pids.retain(live => live != pid)
-}
 
 test "each target gets the plan's signal, and a newer match gets none" {
   planned = plan_for()

@@ -2,6 +2,10 @@
 import file_details
 import io
 import system { Disk }
+import unix { FakeProcess, ProcessControl, SignalKind }
+
+// This tells the helpers here which fake they're reaching. Each test provides its own.
+with unix.Process, ProcessControl = FakeProcess.new()
 
 pub data Task {
   pid: Int,
@@ -133,7 +137,12 @@ pub fn exit(task: Task, stage: Stage = :ended) {
   for name in ["exe", "cwd"] { remove("/proc/{task.pid}/{name}") }
 }
 
-// The process still answers the kernel, unless the test also takes it out of `live_pids`.
+pub fn reap(pid: Int) {
+  remove_folder(pid)
+  ProcessControl.live_pids.retain(live => live != pid)
+}
+
+// Unlike one that's reaped, the process still answers the kernel.
 pub fn remove_folder(pid: Int) { remove("/proc/{pid}") }
 pub fn remove(path: Str) { io.remove_tree(system.any_path(path)) }
 
@@ -144,4 +153,11 @@ pub fn write(path: Str, contents: Str) {
 
 pub fn link(target: Str, at: Str) {
   file_details.make_symlink(system.any_path(target), system.any_path(at))
+}
+
+// The pid that each signal so far went to, in order.
+pub fn signaled() -> List<Int> { ProcessControl.sent_signals.map(signal => signal.pid) }
+
+pub fn sent(signal: SignalKind) -> List<Int> {
+  ProcessControl.sent_signals.filter(one => one.what == signal).map(one => one.pid)
 }

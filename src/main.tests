@@ -6,7 +6,7 @@ import sockets { FakeSignals }
 import system { FakeDisk, FakeEnv, FakeLog, FakeStdout }
 import tasks
 import unix { FakeProcess, SignalKind }
-import ./fake_linux { ProcLinks, Task, boot, spawn }
+import ./fake_linux { ProcLinks, Task, boot, reap, sent, signaled, spawn }
 import ./model { Job, Machine, Question, Slot, Traits }
 
 with Fs, Disk, FileInfo, FileControl = FakeDisk.new()
@@ -26,10 +26,11 @@ fn sigplan(arguments: Str) -> Run {
 
 fn refusal(message: Str) -> Run { Run { exit_code: 2, errors: "sigplan: {message}" } }
 
-fn start_workers() {
+// Starts workers from 20 up, under process 10.
+fn start_workers(count: Int = 2) {
   boot()
   spawn(Task { pid: 10, parent: 1, program: "/usr/bin/make", arguments: ["make"] })
-  for pid in [20, 21] { spawn(Task { pid, arguments: ["worker"] }) }
+  for pid in 20..20 + count { spawn(Task { pid, arguments: ["worker"] }) }
 }
 
 test "a plan is printed, or saved privately" {
@@ -257,20 +258,17 @@ test "`stopped` is no test, and the signals that stop and continue a job can be 
   expect sigplan("plan --root 4194304 {arguments}") == refusal(message)
 }
 
-fn signaled() -> List<Int> { unix.ProcessControl.sent_signals.map(signal => signal.pid) }
-
-fn reap(pid: Int) {
-  fake_linux.remove_folder(pid)
-  unix.ProcessControl.live_pids.retain(live => live != pid)
-}
-
-fn save_plan() {
-  start_workers()
-  expect sigplan("plan -r 10 -o p 'arg is worker'").exit_code == 0
+// Saves a plan for process 10's tree as p, and adds any `lines` to its header as a reviewer might.
+fn save_plan(lines: Str? = none, query: Str = "arg is worker") {
+  expect sigplan("plan -r 10 -o p '{query}'").exit_code == 0
   expect signaled().is_empty()
+  if lines is some(added) {
+    io.save("p", io.read_text("p").replace("\nwhere ", "\n{added}\nwhere "))
+  }
 }
 
 test "applying a plan reports each entry" {
+  start_workers()
   save_plan()
   reap(20)
   expect sigplan("apply p") == Run {
@@ -279,6 +277,7 @@ test "applying a plan reports each entry" {
 }
 
 test "an entry that changed or failed gives exit code 1" {
+  start_workers()
   save_plan()
   spawn(Task { pid: 20 })
   expect sigplan("apply p") == Run {
@@ -297,6 +296,7 @@ test "an entry that changed or failed gives exit code 1" {
 }
 
 test "a target whose threads are all on their way out is gone" {
+  start_workers()
   save_plan()
   fake_linux.exit(Task { pid: 20, threads: 2 })
   fake_linux.set_stage(20, 120, :exiting)
@@ -306,6 +306,7 @@ test "a target whose threads are all on their way out is gone" {
 }
 
 test "a target is gone once another thread has killed its main one, though that one shows no sign" {
+  start_workers()
   save_plan()
   fake_linux.exit(Task { pid: 20, threads: 2 }, :dead)
   fake_linux.set_stage(20, 120, :alive)
@@ -315,6 +316,7 @@ test "a target is gone once another thread has killed its main one, though that 
 }
 
 test "a target whose parent can't be read isn't said to have left the tree" {
+  start_workers()
   save_plan()
   Fs.denied = ["/proc/10/stat"]
   expect sigplan("apply p") == Run {
@@ -326,6 +328,7 @@ test "a target whose parent can't be read isn't said to have left the tree" {
 }
 
 test "a target that /proc hides altogether isn't reported as gone" {
+  start_workers()
   save_plan()
   fake_linux.remove_folder(20)  // As `hidepid=2` does once it has become another user's.
   expect sigplan("apply p") == Run {
@@ -336,6 +339,7 @@ test "a target that /proc hides altogether isn't reported as gone" {
 }
 
 test "a target that the reviewer struck out is spared" {
+  start_workers()
   save_plan()
   io.save("p", io.read_text("p").replace("target 20", "# target 20"))
   expect sigplan("apply p").exit_code == 0
@@ -343,6 +347,7 @@ test "a target that the reviewer struck out is spared" {
 }
 
 test "a plan with no stacks, as earlier versions wrote, goes by each program's file and name" {
+  start_workers()
   save_plan()
   io.save("p", io.read_text("p").replace(" stack 7000", ""))
   spawn(Task { pid: 20, arguments: ["worker"], stack: 8000 })
@@ -370,6 +375,7 @@ test "a plan for a deeply nested query can be applied" {
 }
 
 test "a plan is applied though its query has a test that can never be true" {
+  start_workers()
   save_plan()
   never_true = each(`program is ""`, "program is /srv", "folder is /usr/bin/make")
   io.save("p", io.read_text("p").replace("where ", "where not {never_true} and "))
@@ -379,6 +385,7 @@ test "a plan is applied though its query has a test that can never be true" {
 }
 
 test "a plan that's missing, damaged or from another boot signals nothing" {
+  start_workers()
   save_plan()
   text = io.read_text("p")
   io.save("damaged", text.replace("watch 1s", "watch"))
@@ -390,6 +397,7 @@ test "a plan that's missing, damaged or from another boot signals nothing" {
 }
 
 test "a /proc from another pid namespace signals nothing" {
+  start_workers()
   save_plan()
   unix.Process.own_pid = 2
   expect sigplan("apply p") == refusal("/proc belongs to another pid namespace")
@@ -403,8 +411,8 @@ test "lost output is an error" {
 }
 
 // Applies the saved plan, and makes a change just before one of its reads. A test that calls this
-// runs once for each read.
-fn apply_during(change: concurrent fn(), most_reads: Int = 100) -> Run {
+// runs once for each read. It also returns the change's result, or none if `apply` ended first.
+fn apply_during<T>(change: concurrent fn() -> T, most_reads: Int = 100) -> (Run, T?) {
   operation = each(1..=most_reads)
   (exit_code, changed) = sim.pause_at_file_operation(
     operation,
@@ -415,13 +423,21 @@ fn apply_during(change: concurrent fn(), most_reads: Int = 100) -> Run {
 
   if operation == 1 { expect changed is not none }
   if operation == most_reads { expect changed is none }  // So no read was left out.
-  Run { exit_code: exit_code else panic("it isn't killed"), output: Stdout.out.utf8_lossy() }
+  output = Stdout.out.utf8_lossy()
+  (Run { exit_code: exit_code else panic("it isn't killed"), output }, changed)
+}
+
+// Returns how many signals had been sent before the interrupt.
+fn interrupt(signal: SignalKind) -> Int {
+  Signals.after(0s, signal)
+  signaled().size
 }
 
 test "a target that exits is never reported as changed, whichever read it comes before" {
+  start_workers()
   save_plan()
   is_reaped = each(true, false)
-  applied = apply_during(() => {
+  (applied, _) = apply_during(() => {
     if is_reaped { reap(20) } else { fake_linux.exit(Task { pid: 20 }) }
   })
 
@@ -431,12 +447,13 @@ test "a target that exits is never reported as changed, whichever read it comes 
 
 test "a target that any of its threads has ended is never changed, whatever the other then shows" {
   set_time_limit(120s)  // It runs apply 1,300 times.
+  start_workers()
   save_plan()
   other = each(fake_linux.Stage.all)
 
   // The thread that ends a process kills the rest, so at most one of the two shows no sign.
   main_thread: fake_linux.Stage = if other is :alive { :dead } else { each(:dead, :ended) }
-  applied = apply_during(() => {
+  (applied, _) = apply_during(() => {
     fake_linux.exit(Task { pid: 20, threads: 2 }, main_thread)
     fake_linux.set_stage(20, 120, other)
   })
@@ -447,42 +464,21 @@ test "a target that any of its threads has ended is never changed, whatever the 
 
 test "whichever read an interrupt comes before, no entry is begun after it, and all are reported" {
   set_time_limit(120s)  // It runs apply 450 times.
-  start_workers()
-  spawn(Task { pid: 22, arguments: ["worker"] })
-  expect sigplan("plan -r 10 -o p 'arg is worker'").exit_code == 0
-
+  start_workers(3)
+  save_plan()
   signal = each(SignalKind.int, :term, :hup)
-  operation = each(1..=150)
-  (_, sent_before) = sim.pause_at_file_operation(
-    operation,
-    1m,
-    () => sim.process(() => sigplan("apply p").exit_code),
-    _ => {
-      Signals.after(0s, signal)
-      signaled().size
-    },
-  )
+  (applied, sent_before) = apply_during(() => interrupt(signal), most_reads: 150)
 
-  if operation == 150 { expect sent_before is none }  // So no read was left out.
-  sent = signaled().size
-  expect if sent_before is some(before) { sent <= before + 1 } else { sent == 3 }
+  total = signaled().size
+  expect if sent_before is some(before) { total <= before + 1 } else { total == 3 }
   expect Signals.exit_signal == sent_before.map(_ => signal)
 
   lines = [20, 21, 22].map(pid => {
     if signaled().has(pid) { "signaled {pid} sleep\n" } else { "untried  {pid} sleep\n" }
   })
 
-  untried = if sent < 3 { ", {3 - sent} untried" } else { "" }
-  expect Stdout.out.utf8_lossy()
-    == "{lines.join("")}SIGTERM: {sent} signaled, 0 gone, 0 changed{untried}\n"
-}
-
-// Saves a plan for the workers 20 to 22, with these lines added to it as a reviewer might.
-fn save_plan_with(lines: Str, query: Str = "arg is worker") {
-  start_workers()
-  spawn(Task { pid: 22, arguments: ["worker"] })
-  expect sigplan("plan -r 10 -o p '{query}'").exit_code == 0
-  io.save("p", io.read_text("p").replace("\nwhere ", "\n{lines}\nwhere "))
+  untried = if total < 3 { ", {3 - total} untried" } else { "" }
+  expect applied.output == "{lines.join("")}SIGTERM: {total} signaled, 0 gone, 0 changed{untried}\n"
 }
 
 // Applies the saved plan while the machine changes, and also returns how long that took.
@@ -495,7 +491,8 @@ fn apply_beside(changes: concurrent fn()) -> (Run, Duration) {
 fn pause(time: Duration) { _ = tasks.sleep(time) }
 
 test "a wait ends once the signaled targets have exited, whatever the others do" {
-  save_plan_with("wait {each("10s", "2562047h")}")
+  start_workers(3)
+  save_plan("wait {each("10s", "2562047h")}")
   spawn(Task { pid: 22 })
   (applied, took) = apply_beside(() => {
     pause(1s)
@@ -514,7 +511,8 @@ test "a wait ends once the signaled targets have exited, whatever the others do"
 }
 
 test "targets that outlast the wait are still running, and give exit code 1" {
-  save_plan_with("wait 2s")
+  start_workers(3)
+  save_plan("wait 2s")
   (applied, took) = apply_beside(() => {
     pause(1s)
     reap(21)
@@ -529,16 +527,13 @@ test "targets that outlast the wait are still running, and give exit code 1" {
   }
 }
 
-test "there's no wait if nothing was signaled" {
-  save_plan_with("wait 1h")
+test "a wait ends at once if every entry has already been reaped" {
+  start_workers(3)
+  save_plan("wait 1h")
   for pid in [20, 21, 22] { reap(pid) }
   (applied, took) = apply_beside(() => {})
   expect took < 100ms and applied.exit_code == 0
   expect applied.output.ends_with("0 signaled, 3 gone, 0 changed\n0 exited, 0 still running\n")
-}
-
-fn sent(signal: SignalKind) -> List<Int> {
-  unix.ProcessControl.sent_signals.filter(one => one.what == signal).map(one => one.pid)
 }
 
 test "a plan's `wait` and `then` lines are checked before its boot is" {
@@ -555,7 +550,8 @@ test "a plan's `wait` and `then` lines are checked before its boot is" {
 }
 
 test "those that outlast the wait get the second signal, and are waited for once more" {
-  save_plan_with("wait 2s\nthen KILL")
+  start_workers(3)
+  save_plan("wait 2s\nthen KILL")
   (applied, took) = apply_beside(() => {
     pause(1.99s)
     expect sent(:kill).is_empty()
@@ -574,7 +570,8 @@ test "those that outlast the wait get the second signal, and are waited for once
 }
 
 test "a target gets the second signal though the first orphaned or woke it, but its child doesn't" {
-  save_plan_with("wait 2s\nthen KILL", "arg is worker and parent program is make and not active")
+  start_workers(3)
+  save_plan("wait 2s\nthen KILL", "arg is worker and parent program is make and not active")
   (applied, took) = apply_beside(() => {
     pause(2s)  // The watch takes 1s.
     reap(10)
@@ -607,7 +604,8 @@ fn begin_exit() -> Bool {
 }
 
 test "a target has exited just if all its threads have finished, and gets no signal meanwhile" {
-  save_plan_with("wait 2s\nthen KILL", "pid is 20")
+  start_workers(3)
+  save_plan("wait 2s\nthen KILL", "pid is 20")
   (begins, if_finished, if_not, deadline) = each(
     (1s, "exited", "still running, not sent SIGKILL: it's exiting", 2s),
     (3s, "exited after SIGKILL", "still running after SIGKILL", 4s),
@@ -633,7 +631,8 @@ test "a target has exited just if all its threads have finished, and gets no sig
 }
 
 test "the first wait lasts while an entry that's gone is exiting, and the report is the same" {
-  save_plan_with("wait 2s\nthen KILL", "pid is 20 or pid is 21")
+  start_workers(3)
+  save_plan("wait 2s\nthen KILL", "pid is 20 or pid is 21")
   has_finished = begin_exit()
   finishes = each(1s, 3s)
   is_alone = each(true, false)
@@ -681,7 +680,8 @@ fn Obstacle.arise(self) {
 }
 
 test "a target that isn't sent the second signal isn't waited for, but may exit by the end" {
-  save_plan_with("wait 2s\nthen KILL", "arg is worker and folder is /srv/app")
+  start_workers(3)
+  save_plan("wait 2s\nthen KILL", "arg is worker and folder is /srv/app")
   obstacle = each(Obstacle.all)
   exits = each(true, false)
   (applied, took) = apply_beside(() => {
@@ -703,7 +703,8 @@ test "a target that isn't sent the second signal isn't waited for, but may exit 
 }
 
 test "an entry that wasn't sent the first signal isn't sent the second, though it would pass now" {
-  save_plan_with("wait 2s\nthen KILL")
+  start_workers(3)
+  save_plan("wait 2s\nthen KILL")
   unix.ProcessControl.signal_exact.answer_next(:failed(:denied))
   spawn(Task { pid: 21 })
   _ = apply_beside(() => {
@@ -715,7 +716,8 @@ test "an entry that wasn't sent the first signal isn't sent the second, though i
 }
 
 test "an interrupt ends the watch or either wait at once, and the report shows how things stand" {
-  save_plan_with("wait 2s\nthen KILL", "arg is worker and not active")
+  start_workers(3)
+  save_plan("wait 2s\nthen KILL", "arg is worker and not active")
   (time, report) = each(
     (
       500ms,
@@ -753,19 +755,10 @@ test "an interrupt ends the watch or either wait at once, and the report shows h
 test "whichever read an interrupt comes before, it lets no signal of either kind be begun" {
   set_time_limit(120s)    // It runs apply 250 times.
   sim.set_max_delay(0ms)  // So there's the same number of reads each time.
-  save_plan_with("wait 100ms\nthen KILL")
-  operation = each(1..=250)
-  (_, sent_before) = sim.pause_at_file_operation(
-    operation,
-    1m,
-    () => sim.process(() => sigplan("apply p").exit_code),
-    _ => {
-      Signals.after(0s, :int)
-      signaled().size
-    },
-  )
+  start_workers(3)
+  save_plan("wait 100ms\nthen KILL")
+  (applied, sent_before) = apply_during(() => interrupt(:int), most_reads: 250)
 
-  if operation == 250 { expect sent_before is none }  // So no read was left out.
   total = signaled().size
   expect if sent_before is some(before) { total <= before + 1 } else { total == 6 }
   expect Signals.exit_signal == sent_before.map(_ => SignalKind.int)
@@ -778,8 +771,8 @@ test "whichever read an interrupt comes before, it lets no signal of either kind
     "untried  {pid} sleep\n"
   })
 
-  expect Stdout.out.starts_with(lines.join(""))
-  expect Stdout.out.ends_with(
+  expect applied.output.starts_with(lines.join(""))
+  expect applied.output.ends_with(
     "\n0 exited, {sent(:term).size} still running, {sent(:kill).size} sent SIGKILL\n"
   )
 }
@@ -787,9 +780,10 @@ test "whichever read an interrupt comes before, it lets no signal of either kind
 test "a target that exits is never said to be spared the second signal, whichever read is next" {
   set_time_limit(120s)    // It runs apply 400 times.
   sim.set_max_delay(0ms)  // So there's the same number of reads each time.
-  save_plan_with("wait 100ms\nthen KILL", "pid is 20")
+  start_workers(3)
+  save_plan("wait 100ms\nthen KILL", "pid is 20")
   is_reaped = each(true, false)
-  applied = apply_during(() => {
+  (applied, _) = apply_during(() => {
     if is_reaped { reap(20) } else { spawn(Task { pid: 20, started: 99 }) }
   }, most_reads: 200)
 
@@ -801,7 +795,8 @@ test "a target gets both its signals, whichever read an upgrade comes before"
     with Disk = ProcLinks {} {
   set_time_limit(120s)    // It runs apply 200 times.
   sim.set_max_delay(0ms)  // So there's the same number of reads each time.
-  save_plan_with("wait 100ms\nthen KILL", "pid is 20 and program is /usr/bin/sleep")
+  start_workers(3)
+  save_plan("wait 100ms\nthen KILL", "pid is 20 and program is /usr/bin/sleep")
   _ = apply_during(() => fake_linux.make_stale(Task { pid: 20 }), most_reads: 200)
   expect sent(:term) == [20] and sent(:kill) == [20]
 }
@@ -833,19 +828,12 @@ test "whichever read Ctrl-Z comes before, a process that changes during the paus
   expect sigplan("plan -r 10 -o p --wait 100ms --then KILL '{query}'").exit_code == 0
 
   shift = each(Shift.all)
-  operation = each(1..=150)
-  (_, expected) = sim.pause_at_file_operation(
-    operation,
-    1m,
-    () => sim.process(() => sigplan("apply p").exit_code),
-    _ => {
-      if Signals.levels.lists(:tstp) { return 2 }  // It isn't suspended, so there's no pause.
-      shift.happen()
-      if signaled().is_empty() or shift.spares_second { signaled().size } else { 2 }
-    },
-  )
+  (_, expected) = apply_during(() => {
+    if Signals.levels.lists(:tstp) { return 2 }  // It isn't suspended, so there's no pause.
+    shift.happen()
+    if signaled().is_empty() or shift.spares_second { signaled().size } else { 2 }
+  }, most_reads: 150)
 
-  if operation == 150 { expect expected is none }  // So no read was left out.
   expect signaled().size == (expected else 2)
 }
 
@@ -1020,11 +1008,9 @@ test "`program is` agrees with the plain model, wherever a process shows a name"
 }
 
 test "whichever reads fail, only an unchanged match is signaled, and the report says so" {
-  start_workers()
-  spawn(Task { pid: 22, arguments: ["worker"] })
+  start_workers(3)
   io.make_folders("/tmp")
-  expect sigplan("plan -r 10 -o p 'not (arg is make or arg is leader or folder is /tmp)'").exit_code
-    == 0
+  save_plan(query: "not (arg is make or arg is leader or folder is /tmp)")
   spawn(Task { pid: 20, arguments: ["worker"], folder: "/tmp" })
   spawn(Task { pid: 21, arguments: ["leader"] })
 
@@ -1042,7 +1028,8 @@ test "whichever reads fail, only an unchanged match is signaled, and the report 
 }
 
 test "whichever reads fail, none that runs is said to have exited, and none gets a stray signal" {
-  save_plan_with("wait 100ms\nthen KILL")
+  start_workers(3)
+  save_plan("wait 100ms\nthen KILL")
   applied = simulate(() => sigplan("apply p"))
   expect sent(:kill) == sent(:term).filter(pid => sent(:kill).has(pid))
   expect not applied.output.contains(": exited")

@@ -7,7 +7,9 @@ import ./interrupts { put_off }
 import ./process { Program }
 
 with Fs, Disk, FileInfo, FileControl = FakeDisk.new()
-with unix.Process = FakeProcess { live_pids: [20, 21, 22] }, Signals = FakeSignals.new()
+
+with unix.Process, unix.ProcessControl = FakeProcess { live_pids: [20, 21, 22] },
+  Signals = FakeSignals.new()
 
 fn start(pid: selection.TargetPid) -> Target {
   spawn(Task { pid })
@@ -36,10 +38,7 @@ fn Event.happen(self) {
     :hides_stat => Fs.denied = ["/proc/20/stat"]
     :hides_folder => fake_linux.remove_folder(20)
     :is_a_zombie => fake_linux.exit(Task { pid: 20 })
-    :is_reaped => {
-      fake_linux.remove_folder(20)
-      unix.Process.live_pids = [21, 22]
-    }
+    :is_reaped => fake_linux.reap(20)
     :pid_is_reused => spawn(Task { pid: 20, started: 99 })
   }
 }
