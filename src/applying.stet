@@ -1,10 +1,8 @@
 // Applies a plan. This is the only module that may send a signal.
-import sockets
 import system { FsError }
-import tasks
 import unix { ProcessControl, SignalKind }
 import ./activity { Window }
-import ./interrupts { Interrupts }
+import ./interrupts { Interrupts, ignoring_ctrl_z }
 import ./matching { Verdict, judge }
 import ./plan { Plan, Terms, Wait }
 import ./process { Process }
@@ -147,28 +145,30 @@ pub fn apply(plan: Plan, interrupts: Interrupts) -> Results {
   terms = plan.terms
   if machine.identify_boot() != terms.boot { fail OtherBoot {} }
 
-  window: Window? = if terms.query.needs_activity() { terms.window } else { none }
-  (seen, first) = {
-    earlier = tasks.cancel_when(() => survey.watch(terms.root, window), () => interrupts.wait())
-
-    // Parentage and activity are settled before the first signal. Otherwise a signal that ends a
-    // parent would orphan the children that are listed after it, and so spare them. They're part of
-    // each entry's check, so Ctrl-Z is ignored from here.
-    ignoring_ctrl_z(() => {
-      fresh = tasks.cancel_when(() => survey.look(terms.root, earlier), () => interrupts.wait())
-      round = send_round(plan.targets, terms.signal, terms, fresh, interrupts)
-      (fresh, round)
-    })
-  } catch e {
-    if interrupts.has_come() {
-      return Results { outcomes: List.filled(plan.targets.size, Outcome.untried) }
-    }
-
-    fail e
+  (seen, first) = send_first_round(plan, interrupts) catch e {
+    // An interrupt cancels the watch or the reading of the tree, which then fails.
+    if not interrupts.has_come() { fail e }
+    return Results { outcomes: List.filled(plan.targets.size, Outcome.untried) }
   }
 
   wait = terms.wait else return Results { outcomes: first.outcomes }
   Results { outcomes: first.outcomes, aftermath: follow_up(first, wait, terms, seen, interrupts) }
+}
+
+// Surveys the tree, and sends the plan's signal to the targets that pass their checks.
+fn send_first_round(plan: Plan, interrupts: Interrupts) -> (Survey, Round) {
+  terms = plan.terms
+  window: Window? = if terms.query.needs_activity() { terms.window } else { none }
+  earlier = interrupts.may_cancel(() => survey.watch(terms.root, window))
+
+  // Parentage and activity are settled before the first signal. Otherwise a signal that ends a
+  // parent would orphan the children that are listed after it, and so spare them. They're part of
+  // each entry's check, so Ctrl-Z is ignored from here.
+  ignoring_ctrl_z(() => {
+    seen = interrupts.may_cancel(() => survey.look(terms.root, earlier))
+    round = send_round(plan.targets, terms.signal, terms, seen, interrupts)
+    (seen, round)
+  })
 }
 
 // Waits for those that the first round signaled or found gone, and sends any second signal to the
@@ -267,11 +267,6 @@ fn follow_up(
   prove every target in survivors { running.has(target) or was_seen_to_exit(target) }
   prove every target in first.signaled { running.has(target) or was_seen_to_exit(target) }
   Aftermath { running: pids_of(running), follow_ups }
-}
-
-// A pause between an entry's check and its signal would let the process change unnoticed.
-fn ignoring_ctrl_z<R: Owned, E>(work: fn() -> R fails E) -> R fails E {
-  sockets.receive_signals([:tstp], _ => work())
 }
 
 // One that's gone may still be exiting.

@@ -1,7 +1,6 @@
-// Puts off a request to stop, so that the program can first report what it has done.
-//
-// `sockets.until_signal` won't do for that. It cancels the work only some time after the signal,
-// and several more entries could be started meanwhile.
+// Handles the signals that this program is sent. It puts off a request to stop, so that the program
+// can first report what it has done, and ignores Ctrl-Z where a pause would be unsafe.
+import sockets
 import tasks
 
 // How long the program may go on after an interrupt, so that a stuck reader can't keep it alive.
@@ -12,6 +11,9 @@ const grace = 5s
 pub unique type Interrupts { level: Int? } cleanup release(level)
 
 // A signal that the program was started to ignore is still ignored.
+//
+// `sockets.until_signal` won't do for this. It cancels the work only some time after the signal,
+// and several more entries could be started meanwhile.
 pub fn put_off() -> Interrupts {
   match Signals.catch([:int, :term, :hup], false, grace.ms()) {
     :held(level, _) => Interrupts { level }
@@ -31,11 +33,21 @@ pub fn Interrupts.has_come(self) -> Bool {
   @level is some(level) and Signals.received(level, 0) is :ok(_)
 }
 
+// Does the work, and cancels it if an interrupt comes first.
+pub fn Interrupts.may_cancel<R: Any, E>(self, work: fn() -> R fails E) -> R fails E {
+  tasks.cancel_when(work, () => @wait())
+}
+
 // Returns when an interrupt has come, or the task is canceled.
-pub fn Interrupts.wait(self) {
+fn Interrupts.wait(self) {
   if @level is some(level) {
     _ = Signals.received(level, forever.ms())
   } else {
     _ = tasks.sleep(forever)
   }
+}
+
+// A pause between an entry's check and its signal would let the process change unnoticed.
+pub fn ignoring_ctrl_z<R: Owned, E>(work: fn() -> R fails E) -> R fails E {
+  sockets.receive_signals([:tstp], _ => work())
 }
