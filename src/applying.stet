@@ -11,7 +11,7 @@ import ./procfs/liveness
 import ./procfs/machine
 import ./selection { Target, are_distinct }
 import ./survey { Survey }
-import ./waiting
+import ./waiting { Waited }
 
 pub type Outcome = signaled | gone | changed(Change) | failed(FsError) | untried
 
@@ -48,6 +48,9 @@ data Round {
   gone: List<Target>,
   last_signal: MonotonicTime,
 }
+
+// Only an interrupt leaves an entry untried.
+fn Round.was_interrupted(self) -> Bool { @outcomes.has(:untried) }
 
 pub fn apply(plan: Plan, interrupts: Interrupts) -> Results {
   proved require are_distinct(plan.targets)
@@ -204,7 +207,7 @@ fn follow_up(
 
   // Only an interrupt keeps the second round from those that outlast the wait.
   claim if wait.then is not none and result.running.size > 0 {
-    send_round called or first.outcomes.has(:untried) or Interrupts.has_come returned true
+    send_round called or first.was_interrupted() or Interrupts.has_come returned true
   }
 
   claim before send_round(targets, _, _, _, _) {
@@ -225,51 +228,90 @@ fn follow_up(
   claim result.follow_ups.values().count(outcome => outcome is :signaled)
     == ProcessControl.signal_exact.calls.count(call => call.result is :done)
 
-  first_deadline = first.last_signal + wait.time
-  waited = waiting.wait_for(first.signaled, first_deadline, interrupts)
-  if waited.end == :all_exited {
-    _ = waiting.wait_for(first.gone, first_deadline, interrupts)
-    return Aftermath {}
-  }
-
+  waited = wait_after_first(first, wait.time, interrupts)
   survivors = waited.running
   signal = wait.then else return Aftermath { running: pids_of(survivors) }
-  if waited.end != :time_is_up or first.outcomes.has(:untried) {
-    follow_ups = Map.of(survivors, target => (Int(target.pid), Outcome.untried))
-    return Aftermath { running: pids_of(survivors), follow_ups }
+  if waited.end == :time_is_up and not first.was_interrupted() {
+    return send_second_round(survivors, signal, wait.time, terms, seen, interrupts)
   }
 
-  second = ignoring_ctrl_z(() => send_round(survivors, signal, terms, seen, interrupts))
-  var follow_ups = Map<Int, Outcome>(), unsent = List<Target>()
-  for at, target in survivors {
-    invariant follow_ups.size == at and follow_ups.values() == second.outcomes[..at]
-    invariant every pid, _ in follow_ups {
-      any done in 0..at { survivors[done].pid == pid }
-    }
-
-    invariant every done in 0..at {
-      follow_ups.get(survivors[done].pid) == second.outcomes[done]
-        and (second.outcomes[done] == :signaled
-          or shows_exit(second.outcomes[done])
-          or unsent.has(survivors[done]))
-    }
-
-    outcome = second.outcomes[at]
-    follow_ups[target.pid] = outcome
-    if not (outcome is :signaled or shows_exit(outcome)) { unsent.push(target) }
-  }
-
-  // Those that weren't sent it aren't waited for, but may have exited by the end.
-  stubborn = waiting.wait_for(second.signaled, second.last_signal + wait.time, interrupts).running
-  running = stubborn + waiting.still_running(unsent)
-  prove every target in second.signaled { running.has(target) or was_seen_to_exit(target) }
-
-  prove every target in survivors { running.has(target) or was_seen_to_exit(target) }
-  prove every target in first.signaled { running.has(target) or was_seen_to_exit(target) }
-  Aftermath { running: pids_of(running), follow_ups }
+  // Either there are no survivors, or an interrupt keeps the second signal from them.
+  follow_ups = Map.of(survivors, target => (Int(target.pid), Outcome.untried))
+  Aftermath { running: pids_of(survivors), follow_ups }
 }
 
-// One that's gone may still be exiting.
+// The answer is about the signaled targets alone. Those that were gone may still be exiting, so
+// they get what's left of the wait. Nothing is left if it ended at its deadline or by an interrupt.
+fn wait_after_first(first: Round, time: Window, interrupts: Interrupts) -> Waited {
+  deadline = first.last_signal + time
+  waited = waiting.wait_for(first.signaled, deadline, interrupts)
+  if waited.end == :all_exited { _ = waiting.wait_for(first.gone, deadline, interrupts) }
+  waited
+}
+
+// Checks the survivors again, sends the signal to those that pass, and waits for them.
+fn send_second_round(
+  survivors: [Target],
+  signal: SignalKind,
+  time: Window,
+  terms: Terms,
+  seen: Survey,
+  interrupts: Interrupts,
+) -> Aftermath {
+  proved require seen.root == terms.root and are_distinct(survivors)
+  claim every target in survivors { result.running.has(target.pid) or was_seen_to_exit(target) }
+
+  second = ignoring_ctrl_z(() => send_round(survivors, signal, terms, seen, interrupts))
+  stubborn = waiting.wait_for(second.signaled, second.last_signal + time, interrupts).running
+
+  // Those that weren't sent it aren't waited for, but may have exited by the end.
+  running = stubborn + waiting.still_running(passed_over(survivors, second.outcomes))
+  prove every target in second.signaled { running.has(target) or was_seen_to_exit(target) }
+  prove every target in survivors { running.has(target) or was_seen_to_exit(target) }
+  Aftermath { running: pids_of(running), follow_ups: by_pid(survivors, second.outcomes) }
+}
+
+// Returns the targets that weren't sent a round's signal, and may still be running.
+fn passed_over(targets: [Target], outcomes: [Outcome]) -> List<Target> {
+  require outcomes.size == targets.size
+  claim every at, target in targets {
+    outcomes[at] == :signaled or shows_exit(outcomes[at]) or result.has(target)
+  }
+
+  var found = List<Target>()
+  for at, target in targets {
+    if not (outcomes[at] is :signaled or shows_exit(outcomes[at])) { found.push(target) }
+  }
+
+  found
+}
+
+fn by_pid(targets: [Target], outcomes: [Outcome]) -> Map<Int, Outcome> {
+  require outcomes.size == targets.size
+  claim if are_distinct(targets) {
+    result.values() == outcomes
+      and every at, target in targets { result.get(target.pid) == outcomes[at] }
+  }
+
+  var found = Map<Int, Outcome>()
+  for at, target in targets {
+    invariant every pid, _ in found {
+      any done in 0..at { targets[done].pid == pid }
+    }
+
+    invariant if are_distinct(targets) {
+      found.values() == outcomes[..at]
+        and every done in 0..at { found.get(targets[done].pid) == outcomes[done] }
+    }
+
+    found[target.pid] = outcomes[at]
+  }
+
+  found
+}
+
+// A target has exited if another process has its pid. The outcome `gone` doesn't show as much,
+// since that target may still be exiting.
 fn shows_exit(outcome: Outcome) -> Bool { outcome is :changed(:start_time) }
 
 spec fn was_seen_to_exit(target: Target) -> Bool {
