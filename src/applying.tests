@@ -54,7 +54,7 @@ table Event      | outcome: Outcome {
 fn Event.happen(self) {
   match self {
     :exits => reap(20)
-    :is_a_zombie => spawn(Task { ..worker(20), state: "Z" })
+    :is_a_zombie => spawn(Task { ..worker(20), state: :ended })
     :pid_is_reused => spawn(Task { ..worker(20), started: 99 })
     :execs_namesake => spawn(Task { ..worker(20), program: "/opt/sleep" })
     :execs_script => spawn(Task { ..worker(20), name: "backup.sh" })
@@ -111,7 +111,7 @@ test "parentage is checked afresh" {
 
 test "activity is watched afresh" {
   planned = plan_for("arg is worker and not active")
-  spawn(Task { ..worker(20), state: "R" })
+  spawn(Task { ..worker(20), state: :runnable })
   expect outcomes_of(planned) == [:changed(:no_match), :signaled]
 }
 

@@ -15,34 +15,37 @@ pub data Task {
   name: Text? = none,  // the program's file name by default
   arguments: List<Text> = ["sleep", "600"],
   folder: Text = "/srv/app",
-  started: Int? = none,  // the pid by default, so that a child is younger than its parent
-  state: Text = "S",
+  started: Int? = none,          // the pid by default, so that a child is younger than its parent
+  state: ThreadState = :asleep,  // its main thread's, and any others are asleep
   threads: Int = 1,
   cpu_ticks: Int = 0,
   stack: Int = 7000,  // where its stack begins, which each exec changes, or 0 if that isn't shown
 }
 
-// The steps of a thread's end, with the state, flags and pending signals that its stat file then
-// shows. `dying` and `dead` are `exiting` and `ended` for one that was killed.
-pub table Stage | state: Str | flags: Int | pending: Int {
-  alive         | "S"        | 0x400000   | 0
-  sent_kill     | "R"        | 0x400000   | 0x100
-  took_kill     | "R"        | 0x400400   | 0
-  exiting       | "R"        | 0x400004   | 0
-  dying         | "R"        | 0x400404   | 0
-  ended         | "Z"        | 0x400004   | 0
-  dead          | "Z"        | 0x400404   | 0
+// What a thread may be doing, with the letter, flags and pending signals that /proc then shows. The
+// last six are the steps of its end, where `dying` and `dead` are `exiting` and `ended` for one
+// that was killed.
+pub table ThreadState | letter: Str | flags: Int | pending: Int | is_ending: Bool {
+  asleep              | "S"         | 0x400000   | 0            | false
+  runnable            | "R"         | 0x400000   | 0            | false
+  stopped             | "T"         | 0x400000   | 0            | false
+  traced              | "t"         | 0x400000   | 0            | false
+  sent_kill           | "R"         | 0x400000   | 0x100        | true
+  took_kill           | "R"         | 0x400400   | 0            | true
+  exiting             | "R"         | 0x400004   | 0            | true
+  dying               | "R"         | 0x400404   | 0            | true
+  ended               | "Z"         | 0x400004   | 0            | true
+  dead                | "Z"         | 0x400404   | 0            | true
 }
+
+pub fn ThreadState.has_finished(self) -> Bool { self is :ended | :dead }
 
 pub fn stat_line(task: Task) -> Text {
-  stat_line_at(if task.state == "Z" { :ended } else { :alive }, task)
-}
-
-fn stat_line_at(stage: Stage, task: Task) -> Text {
+  state = task.state
   name = task.name else copy (task.program.cut_last('/').1 else "")
-  "{task.pid} ({name}) {task.state} {task.parent} 10 10 0 -1 {stage.flags} 140 0 0 0 "
+  "{task.pid} ({name}) {state.letter} {task.parent} 10 10 0 -1 {state.flags} 140 0 0 0 "
     + "{task.cpu_ticks} 0 0 0 20 0 {task.threads} 0 {task.started else task.pid} 2990080 420 "
-    + "18446744073709551615 0 0 {task.stack} 0 0 {stage.pending} 0 6\n"
+    + "18446744073709551615 0 0 {task.stack} 0 0 {state.pending} 0 6\n"
 }
 
 // Has the next reading of a stat file show this, before the disk's own is seen.
@@ -63,12 +66,7 @@ pub fn spawn(task: Task) {
   write("/proc/{task.pid}/stat", stat_line(task))
   write("/proc/{task.pid}/cmdline", task.arguments.map(argument => "{argument}\0").join(""))
   for thread in task.pid..task.pid + task.threads {
-    set_thread(task.pid, thread, task.state, 0)
-    set_stage(
-      task.pid,
-      thread,
-      if thread == task.pid and task.state == "Z" { :ended } else { :alive },
-    )
+    set_thread(task.pid, thread, if thread == task.pid { task.state } else { :asleep })
   }
 
   if not io.exists(system.any_path(task.program)) { write(task.program, "") }
@@ -110,29 +108,21 @@ pub ProcLinks is Disk {
   forward is_locked, sync_parent, unlink, keep_open, free_space, close
 }
 
-pub fn set_stage(pid: Int, thread: Int, stage: Stage) {
-  write("/proc/{pid}/task/{thread}/stat", stat_line_at(stage, Task {
-    pid: thread,
-    state: stage.state,
-  }))
-}
-
-pub fn set_state(pid: Int, thread: Int, state: Str) {
-  write("/proc/{pid}/task/{thread}/stat", stat_line(Task { pid: thread, state }))
-}
-
-pub fn set_thread(pid: Int, thread: Int, state: Str, switches: Int) {
+// Adds the thread, in place of any that has its id. The process's own stat file stays as it is.
+pub fn set_thread(pid: Int, thread: Int, state: ThreadState, switches: Int = 0) {
+  folder = "/proc/{pid}/task/{thread}"
+  write("{folder}/stat", stat_line(Task { pid: thread, state }))
   write(
-    "/proc/{pid}/task/{thread}/status",
-    "Name:\tsleep\nState:\t{state} (x)\n"
+    "{folder}/status",
+    "Name:\tsleep\nState:\t{state.letter} (x)\n"
       + "voluntary_ctxt_switches:\t{switches}\nnonvoluntary_ctxt_switches:\t3\n",
   )
 }
 
 // Ends the main thread, and so leaves no program, folder or command line.
-pub fn exit(task: Task, stage: Stage = :ended) {
-  write("/proc/{task.pid}/stat", stat_line_at(stage, Task { ..task, state: stage.state }))
-  set_stage(task.pid, task.pid, stage)
+pub fn exit(task: Task, state: ThreadState = :ended) {
+  write("/proc/{task.pid}/stat", stat_line(Task { ..task, state }))
+  set_thread(task.pid, task.pid, state)
   write("/proc/{task.pid}/cmdline", "")
   for name in ["exe", "cwd"] { remove("/proc/{task.pid}/{name}") }
 }

@@ -1,5 +1,5 @@
 // A small machine, and what README.md says about it. This shares no code with the program.
-import ./fake_linux { Task }
+import ./fake_linux { Task, ThreadState }
 
 // Each name is part of another, and so is each folder.
 pub type Name = job | job2 | myjob
@@ -17,10 +17,10 @@ pub type Slot = Int where 0 <= it <= 4
 pub type Alias = nowhere | as_name(Name) | as_word(Name) | as_path(Name)
 
 // Why a job that isn't busy doesn't run.
-pub table Rest | state: Str | is_stopped: Bool {
-  asleep       | "S"        | false
-  suspended    | "T"        | true
-  debugged     | "t"        | true
+pub table Rest | state: ThreadState | is_stopped: Bool {
+  asleep       | :asleep            | false
+  suspended    | :stopped           | true
+  debugged     | :traced            | true
 }
 
 pub data Traits {
@@ -65,7 +65,7 @@ pub fn Job.task(self, pid: Int) -> Task {
     name: @traits.shown_name().name,
     arguments: [@traits.first_word(), @traits.argument.name],
     folder: @traits.folder.path,
-    state: if @traits.is_busy { "R" } else { @traits.rest.state },
+    state: if @traits.is_busy { :runnable } else { @traits.rest.state },
     stack: 7000 + @execs,
   }
 }

@@ -74,11 +74,11 @@ test "a plan explains each match and each near miss" {
 
 test "a process is shown as stopped just if it has a stopped thread, and none that can run" {
   start_build()
-  states = [0, 1, 2].map(_ => each("S", "T", "t", "Z"))
+  states = [0, 1, 2].map(_ => each(fake_linux.ThreadState.asleep, :stopped, :traced, :ended))
   spawn(Task { pid: 20, arguments: ["worker"], state: states[0], threads: 3 })
-  for at, state in states { fake_linux.set_state(20, 20 + at, state) }
+  for at, state in states { fake_linux.set_thread(20, 20 + at, state) }
   expect draft("arg is worker").text.contains("#   state    stopped")
-    == ((states.has("T") or states.has("t")) and not states.has("S"))
+    == ((states.has(:stopped) or states.has(:traced)) and not states.has(:asleep))
 }
 
 test "init, this program and the shell that runs it are never targets" {
@@ -187,7 +187,7 @@ test "a process that wakes just once in a long watch isn't planned as idle" {
     () => make(10, syntax.parse("arg is worker and not active"), :term, 1m),
     () => {
       _ = tasks.sleep(wakes_after)
-      fake_linux.set_thread(20, 20, "S", 1)
+      fake_linux.set_thread(20, 20, :asleep, switches: 1)
     },
   )
 

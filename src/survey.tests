@@ -97,14 +97,14 @@ test "CPU time is measured over the window" {
 
 test "a thread that wakes, starts or exits is activity, though it uses no CPU time" {
   expect activity_during(20, () => match each(0..3) {
-    0 => set_thread(20, 21, "S", 1)
-    1 => set_thread(20, 22, "S", 0)
+    0 => set_thread(20, 21, :asleep, switches: 1)
+    1 => set_thread(20, 22, :asleep)
     else => fake_linux.remove("/proc/20/task/21")
   }) == :known(Activity { watched: 1s, cpu: 0s, has_run: true })
 }
 
 test "a process that's waiting for a processor throughout is active" {
-  spawn(Task { pid: 10, parent: 1, state: "R" })
+  spawn(Task { pid: 10, parent: 1, state: :runnable })
   expect look(10, watch(10, 1s)).member(10).activity is :known(Activity { has_run: true, .. })
 }
 

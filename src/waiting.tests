@@ -32,9 +32,9 @@ table Event        | is_exit: Bool {
 fn Event.happen(self) {
   match self {
     :carries_on => {}
-    :is_stopped => spawn(Task { pid: 20, state: "T" })
+    :is_stopped => spawn(Task { pid: 20, state: :stopped })
     :execs => spawn(Task { pid: 20, program: "/usr/bin/psql", stack: 8000 })
-    :ends_main_thread => spawn(Task { pid: 20, state: "Z", threads: 2 })
+    :ends_main_thread => spawn(Task { pid: 20, state: :ended, threads: 2 })
     :hides_stat => Fs.denied = ["/proc/20/stat"]
     :hides_folder => fake_linux.remove_folder(20)
     :is_a_zombie => fake_linux.exit(Task { pid: 20 })

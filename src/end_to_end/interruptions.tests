@@ -108,7 +108,7 @@ fn Shift.happen(self) {
     :execs => Task { pid: 20, stack: 8000 }
     :moves => Task { pid: 20, folder: "/tmp" }
     :is_orphaned => Task { pid: 20, parent: 1 }
-    :wakes => Task { pid: 20, state: "R" }
+    :wakes => Task { pid: 20, state: :runnable }
   })
 }
 

@@ -1,6 +1,6 @@
 // Has a target exit or be upgraded just before each read that `apply` makes.
 import sim
-import ../fake_linux { ProcLinks, Task, reap, sent, signaled, spawn }
+import ../fake_linux { ProcLinks, Task, ThreadState, reap, sent, signaled, spawn }
 import ../main
 import ./harness { apply_during, save_plan, start_workers }
 
@@ -22,13 +22,13 @@ test "a target that any of its threads has ended is never changed, whatever the 
   set_time_limit(120s)  // It runs apply 1,300 times.
   start_workers()
   save_plan()
-  other = each(fake_linux.Stage.all)
+  other = each(ThreadState.all.filter(state => state is :asleep or state.is_ending))
 
   // The thread that ends a process kills the rest, so at most one of the two shows no sign.
-  main_thread: fake_linux.Stage = if other is :alive { :dead } else { each(:dead, :ended) }
+  main_thread: ThreadState = if other is :asleep { :dead } else { each(:dead, :ended) }
   (applied, _) = apply_during(() => {
     fake_linux.exit(Task { pid: 20, threads: 2 }, main_thread)
-    fake_linux.set_stage(20, 120, other)
+    fake_linux.set_thread(20, 120, other)
   })
 
   expect applied.exit_code == 0

@@ -38,7 +38,7 @@ test "a target whose threads are all on their way out is gone" {
   start_workers()
   save_plan()
   fake_linux.exit(Task { pid: 20, threads: 2 })
-  fake_linux.set_stage(20, 120, :exiting)
+  fake_linux.set_thread(20, 120, :exiting)
   expect sigplan("apply p") == Run {
     output: "gone     20 sleep\nsignaled 21 sleep\nSIGTERM: 1 signaled, 1 gone, 0 changed\n",
   }
@@ -48,7 +48,7 @@ test "a target is gone once another thread has killed its main one, though that 
   start_workers()
   save_plan()
   fake_linux.exit(Task { pid: 20, threads: 2 }, :dead)
-  fake_linux.set_stage(20, 120, :alive)
+  fake_linux.set_thread(20, 120, :asleep)
   expect sigplan("apply p") == Run {
     output: "gone     20 sleep\nsignaled 21 sleep\nSIGTERM: 1 signaled, 1 gone, 0 changed\n",
   }

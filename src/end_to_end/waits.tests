@@ -1,7 +1,7 @@
 // Waits for targets to exit, and sends the second signal.
 import tasks
 import unix
-import ../fake_linux { Task, reap, sent, signaled, spawn }
+import ../fake_linux { Task, ThreadState, reap, sent, signaled, spawn }
 import ../main
 import ./harness { Run, apply_beside, pause, save_plan, start_workers }
 
@@ -80,7 +80,7 @@ test "a target gets the second signal though the first orphaned or woke it, but 
     pause(2s)  // The watch takes 1s.
     reap(10)
     for pid in [20, 21, 22] {
-      spawn(Task { pid, parent: 1, arguments: ["worker"], state: "R" })
+      spawn(Task { pid, parent: 1, arguments: ["worker"], state: :runnable })
     }
 
     spawn(Task { pid: 23, parent: 20, arguments: ["worker"] })
@@ -92,19 +92,19 @@ test "a target gets the second signal though the first orphaned or woke it, but 
   expect applied.output.ends_with("\n3 exited, 0 still running, 3 sent SIGKILL\n")
 }
 
-// Has worker 20 begin to exit, with its main thread and any other at each stage that they can be.
+// Has worker 20 begin to exit, with its main thread and any other in each state that they can be.
 // Returns whether they've all finished.
 fn begin_exit() -> Bool {
-  main_thread = each(fake_linux.Stage.exiting, :dying, :ended, :dead)
+  main_thread = each(ThreadState.exiting, :dying, :ended, :dead)
   if each(true, false) {
     fake_linux.exit(Task { pid: 20 }, main_thread)
-    return main_thread.state == "Z"
+    return main_thread.has_finished()
   }
 
-  other = each(fake_linux.Stage.all.filter(stage => stage != :alive))
+  other = each(ThreadState.all.filter(state => state.is_ending))
   fake_linux.exit(Task { pid: 20, threads: 2 }, main_thread)
-  fake_linux.set_stage(20, 120, other)
-  main_thread.state == "Z" and other.state == "Z"
+  fake_linux.set_thread(20, 120, other)
+  main_thread.has_finished() and other.has_finished()
 }
 
 test "a target has exited just if all its threads have finished, and gets no signal meanwhile" {

@@ -29,8 +29,8 @@ test "each property is read" {
 }
 
 test "a zombie is gone, unless other threads are still running" {
-  spawn(Task { pid: 30, state: "Z" })
-  spawn(Task { pid: 31, state: "Z", threads: 2 })
+  spawn(Task { pid: 30, state: :ended })
+  spawn(Task { pid: 31, state: :ended, threads: 2 })
   expect inspect(29) is :gone and inspect(30) is :gone
   expect inspect(31) is :running(_)
 }

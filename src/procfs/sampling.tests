@@ -5,7 +5,7 @@ import ../fake_linux { Task, spawn }
 with Fs, Disk, FileInfo, FileControl = FakeDisk.new(), unix.Process = FakeProcess.new()
 
 test "there's no sample of a process that exits or hides after its threads are read" {
-  spawn(Task { pid: 30, state: "Z" })
+  spawn(Task { pid: 30, state: :ended })
   spawn(Task { pid: 31 })
   Fs.denied = ["/proc/31/stat"]
   expect sample(30) == :unreadable(:not_watched) and sample(31) == :unreadable(:denied)
@@ -13,7 +13,7 @@ test "there's no sample of a process that exits or hides after its threads are r
 
 test "CPU time and both kinds of switch are sampled" {
   spawn(Task { pid: 30, threads: 2, cpu_ticks: 7 })
-  fake_linux.set_thread(30, 31, "R", 5)
+  fake_linux.set_thread(30, 31, :runnable, switches: 5)
   :known(found) = sample(30) else panic("the process can be read")
   expect found.cpu == 70ms
     and found.threads == Map.of_pairs([
