@@ -20,11 +20,14 @@ expect_text() {
 
 expect_line() { grep -qxF -- "$1" out || fail "expected the line '$1', but got: $(cat out err)"; }
 
+# Prints the pid of each line in the plan or report $2 whose first word is $1.
+listed() { awk -v word="$1" '$1 == word { print $2 }' "$2"; }
+
 # Checks that the plan in the file $1 has just the other arguments as its targets.
 expect_targets() {
   file=$1
   shift
-  found=$(awk '$1 == "target" { print $2 }' "$file" | sort -n | xargs)
+  found=$(listed target "$file" | sort -n | xargs)
   wanted=$(printf '%s\n' "$@" | sort -n | xargs)
   [ "$found" = "$wanted" ] || fail "expected the targets '$wanted', but got: $(cat "$file")"
 }
@@ -48,6 +51,40 @@ await() {
 
 is_asleep_as() { grep -qF "($2) S " "/proc/$1/stat"; }
 is_stopped() { read -r _ _ state _ < "/proc/$1/stat" && [ "$state" = T ]; }
+
+# Starts $2 sleeps in the new folder $1, and leaves their pids in $sleeps once all are asleep.
+start_sleeps() {
+  mkdir "$1"
+  cd "$1"
+  sleeps=
+  for _ in $(seq "$2"); do
+    sleep 200 &
+    sleeps+=" $!"
+  done
+  cd ..
+  for pid in $sleeps; do await is_asleep_as "$pid" sleep; done
+}
+
+# Prints the plan $1, changed so that `apply` first watches for the time $2.
+with_watch() { sed "s/^watch .*/watch $2/; s/^where .*/& and not active/" "$1"; }
+
+# Applies the plan $1 in the background, and leaves its pid in $applier. Any $2 is an option of env,
+# which sets what signals do. Linux drops TSTP unless the job has a process group of its own, as it
+# would at a terminal.
+start_apply() {
+  set -m
+  env "${2:---default-signal}" "$PROGRAM" apply "$1" > out 2> err &
+  applier=$!
+  set +m
+}
+
+await_watch() {
+  await is_asleep_as $applier "$(basename "$PROGRAM" | head -c 15)"
+  sleep 0.5
+}
+
+# Leaves the exit code of `apply` in $code.
+await_end() { wait $applier 2> /dev/null && code=0 || code=$?; }
 
 # Ends the background jobs that are still this shell's own.
 stop_jobs() {

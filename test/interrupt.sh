@@ -4,29 +4,10 @@ set -eu
 . "$(dirname "$0")/helpers.sh"
 
 count=1000
-mkdir jobs
-cd jobs
-for _ in $(seq $count); do sleep 200 & done
-cd ..
-targets=$(jobs -p)
-for pid in $targets; do await is_asleep_as "$pid" sleep; done
+start_sleeps jobs $count
 
-stopped() { for pid in $targets; do if is_stopped "$pid"; then echo "$pid"; fi; done | sort -n; }
-listed() { awk -v word="$1" '$1 == word { print $2 }' "$2"; }
+stopped() { for pid in $sleeps; do if is_stopped "$pid"; then echo "$pid"; fi; done | sort -n; }
 is_report_true() { [ "$(stopped)" = "$(listed signaled out | sort -n)" ]; }
-
-# Applies the plan $2 in the background. $1 is an option of env, which sets what signals do.
-start_apply() {
-  env "$1" "$PROGRAM" apply "$2" > out 2> err &
-  applier=$!
-}
-
-await_watch() {
-  await is_asleep_as $applier "$(basename "$PROGRAM" | head -c 15)"
-  sleep 0.5
-}
-
-await_end() { wait $applier 2> /dev/null && code=0 || code=$?; }
 
 # Checks that it ended with the exit code $1, and reported each entry of the plan $2 once, and truly.
 expect_report() {
@@ -34,19 +15,19 @@ expect_report() {
   [ "$(listed signaled out; listed untried out)" = "$(listed target "$2")" ] ||
     fail "expected a line for each entry, but got: $(cat out err)"
   await is_report_true
-  kill -CONT $targets
+  kill -CONT $sleeps
 }
 
 expect_exit 0 "$PROGRAM" plan --root $$ --signal STOP --out plan 'folder is jobs'
 first=$(listed target plan | head -1)
-sed 's/^watch .*/watch 100s/; s/^where .*/& and not active/' plan > watched
+with_watch plan 100s > watched
 
 for signal in INT TERM HUP; do
   by_signal=$((128 + $(kill -l $signal)))
 
   # On a busy machine it may finish before it's interrupted, so there are several tries.
   for _ in $(seq 20); do
-    start_apply --default-signal plan
+    start_apply plan
     deadline=$((SECONDS + 30))
     until is_stopped "$first"; do ((SECONDS < deadline)) || fail "nothing was signaled"; done
     kill -$signal $applier 2> /dev/null || true
@@ -57,7 +38,7 @@ for signal in INT TERM HUP; do
   done
   expect_text out "SIGSTOP: $((count - untried)) signaled, 0 gone, 0 changed, $untried untried"
 
-  start_apply --default-signal watched
+  start_apply watched
   await_watch
   began=$SECONDS
   kill -$signal $applier
@@ -69,8 +50,8 @@ for signal in INT TERM HUP; do
 done
 
 # Signals that it was started to ignore, as by nohup, are still ignored.
-sed 's/^watch .*/watch 2s/' watched > brief
-start_apply --ignore-signal=INT,HUP brief
+with_watch plan 2s > brief
+start_apply brief --ignore-signal=INT,HUP
 await_watch
 kill -INT $applier
 kill -HUP $applier
@@ -82,4 +63,4 @@ exec 3> >(:)
 wait $!
 "$PROGRAM" apply plan >&3 2> err && code=0 || code=$?
 [ $code = 3 ] || fail "expected exit code 3 for a closed pipe, but got $code"
-kill -CONT $targets
+kill -CONT $sleeps

@@ -6,14 +6,11 @@ set -eu
 width=${WIDTH:-1000}
 depth=${DEPTH:-200}
 
-mkdir wide deep
-cd wide
-for _ in $(seq "$width"); do sleep 200 & done
-cd ..
-for pid in $(jobs -p); do await is_asleep_as "$pid" sleep; done
+start_sleeps wide "$width"
 
 # Each link of the chain starts the next, and then sleeps.
 link='if (($1 > 1)); then bash -c "$0" "$0" $(($1 - 1)) & fi; echo $$ >> ../chain; exec sleep 200'
+mkdir deep
 touch chain
 (cd deep && exec bash -c "$link" "$link" "$depth") &
 top=$!

@@ -5,22 +5,9 @@ set -eu
 . "$(dirname "$0")/helpers.sh"
 
 count=1000
-mkdir jobs
-cd jobs
-for _ in $(seq $count); do sleep 200 & done
-cd ..
-targets=$(jobs -p)
-for pid in $targets; do await is_asleep_as "$pid" sleep; done
+start_sleeps jobs $count
 
 is_going() { ! is_stopped "$1"; }
-
-# Linux drops TSTP unless the job has a process group of its own, as it would at a terminal.
-start_apply() {
-  set -m
-  env --default-signal "$PROGRAM" apply "$1" > out 2> err &
-  applier=$!
-  set +m
-}
 
 # Presses Ctrl-Z once the test $1 is true of the first target, and again until that suspends it. The
 # last target's signal has to have been sent by then, though it may take a moment to show.
@@ -35,8 +22,8 @@ suspend_during_round() {
 is_suspended() { is_stopped $applier || { kill -TSTP $applier && false; }; }
 
 expect_exit 0 "$PROGRAM" plan --root $$ --signal STOP --wait 5s --then CONT --out plan 'folder is jobs'
-first=$(awk '$1 == "target" { print $2 }' plan | head -1)
-last=$(awk '$1 == "target" { print $2 }' plan | tail -1)
+first=$(listed target plan | head -1)
+last=$(listed target plan | tail -1)
 
 # Neither round of signals is suspended, but the wait after each is.
 start_apply plan
@@ -46,9 +33,8 @@ await grep -q 'still running, ' out
 expect_line "0 exited, $count still running, $count sent SIGCONT"
 
 # So is the watch.
-sed 's/^watch .*/watch 100s/; s/^where .*/& and not active/' plan > watched
+with_watch plan 100s > watched
 start_apply watched
-await is_asleep_as $applier "$(basename "$PROGRAM" | head -c 15)"
-sleep 0.5
+await_watch
 await is_suspended
 kill -KILL $applier

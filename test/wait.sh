@@ -56,12 +56,11 @@ await test -s listens
 expect_exit 0 "$PROGRAM" plan --root $listens --wait 90s --then KILL --out slow 'folder is jobs'
 for signal in INT TERM HUP; do
   rm -f heard
-  env --default-signal "$PROGRAM" apply slow > out 2> err &
-  applier=$!
+  start_apply slow
   await test -e heard
   began=$SECONDS
   kill -$signal $applier
-  wait $applier 2> /dev/null && code=0 || code=$?
+  await_end
   ((code == 128 + $(kill -l $signal))) || fail "expected SIG$signal to end it, but got $code"
   ((SECONDS - began < 30)) || fail "it went on waiting"
   expect_line "signaled $listens bash: still running, not sent SIGKILL: interrupted"
@@ -70,13 +69,9 @@ done
 
 # Many targets share one wait, which ends once none is left.
 count=${WIDTH:-1000}
-mkdir wide
-cd wide
 trap '' TERM
-for _ in $(seq "$count"); do sleep 200 & done
+start_sleeps wide "$count"
 trap - TERM
-cd ..
-for pid in $(jobs -p | grep -vx $listens); do await is_asleep_as "$pid" sleep; done
 
 expect_exit 0 "$PROGRAM" plan --root $$ --wait 1s --out patient 'folder is wide'
 time expect_exit 1 timeout 60 "$PROGRAM" apply patient
