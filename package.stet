@@ -6,5 +6,6 @@ limits src/main.stet
   may read anything
   may edit $--out
   only src/applying may use ProcessControl
-  only src/planning may use system.any_path
+  only src/vetting may use system.any_path
+  only src/planning may use src/vetting.stet
   only src/procfs/links may use system.Path.any_links

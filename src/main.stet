@@ -15,6 +15,7 @@ import ./query { Pid }
 import ./summary
 import ./survey
 import ./syntax
+import ./vetting
 import ./words { SyntaxError }
 
 // Every signal is one that the plan names, and goes to a pid and start time that the plan lists.
@@ -185,7 +186,7 @@ fn main() -> u8 {
       SyntaxError(e) => report(2, "the query is invalid: {e.message}")
       UnknownSignal(e) =>
         report(2, "{e.option} has to be a signal's name or number, such as TERM or 15")
-      planning.NeverTrue(e) => report(2, "a test can never be true: {e.reason}")
+      vetting.NeverTrue(e) => report(2, "a test can never be true: {e.reason}")
       planning.NoRoot(e) => report(2, "process {e.pid} isn't running, or can't be read")
       plan.InvalidPlan(e) => report(2, "the plan is invalid: {e.message}")
       applying.OtherBoot(_) =>

@@ -1,6 +1,4 @@
 // Makes a plan, with its explanations.
-import io
-import system
 import unix { SignalKind }
 import ./activity { Window }
 import ./explanation
@@ -8,18 +6,17 @@ import ./matching { judge }
 import ./plan { Plan, Terms, Wait, Writer }
 import ./process { Lineage, Process }
 import ./procfs/machine
-import ./query { Pid, Query, Test }
+import ./query { Pid, Query }
 import ./selection { Target, identifies }
 import ./survey { Survey }
 import ./syntax
-import ./words { quote }
+import ./vetting
 
 // `contents` is the plan that the text is meant to give.
 pub type Draft { pub readonly text: Text, pub readonly contents: Plan, pub readonly summary: Text }
   claim plan.lists(@text.lines(), @contents.targets)
 
 pub data NoRoot { pid: Pid }
-pub data NeverTrue { reason: Text }
 
 pub fn make(
   root: Pid,
@@ -33,7 +30,7 @@ pub fn make(
       and result.contents.terms.signal == signal
       and result.contents.terms.window == window
       and result.contents.terms.wait == wait
-      and differs_only_in_paths(result.contents.terms.query, query)
+      and vetting.differs_only_in_paths(result.contents.terms.query, query)
   }
 
   claim if succeeds {
@@ -55,7 +52,7 @@ pub fn make(
   claim if succeeds { plan.parse(result.text) == result.contents }
 
   boot = machine.identify_boot()
-  resolved = resolve_paths(query)
+  resolved = vetting.resolve_or_refuse(query)
   seen = survey.look(root, survey.watch(root, if query.needs_activity() { window } else { none }))
   top = seen.members.get(root) else fail NoRoot { pid: root }
   terms = Terms { boot, root, root_started: top.started, signal, window, wait, query: resolved }
@@ -87,69 +84,6 @@ spec fn is_wanted(member: Frozen<Process>, query: Query, seen: Survey) -> Bool {
     and not seen.callers.has(member.pid)
     and member.program is :known(_)
     and judge(query, seen.lineage(member)) == :yes
-}
-
-// The kernel reports paths with their links resolved. Without this, `not folder under` a link or a
-// misspelled folder would match the very processes that it was meant to spare. So would negating
-// any other test that can never be true.
-fn resolve_paths(query: Query) -> Query {
-  claim if succeeds { differs_only_in_paths(result, query) }
-
-  match query {
-    :check(:folder_is(path)) => :check(:folder_is(resolve_folder(path)))
-    :check(:folder_under(path)) => :check(:folder_under(resolve_folder(path)))
-    :check(:program_is("")) => fail NeverTrue { reason: "the program's name is empty" }
-    :check(:program_is(path)) if path.has('/') => :check(:program_is(resolve_program(path)))
-    :check(_) => query
-    :parent(inner) => :parent(resolve_paths(inner))
-    :ancestor(inner) => :ancestor(resolve_paths(inner))
-    :negation(inner) => :negation(resolve_paths(inner))
-    :both(left, right) => :both(resolve_paths(left), resolve_paths(right))
-    :either(left, right) => :either(resolve_paths(left), resolve_paths(right))
-  }
-}
-
-spec fn differs_only_in_paths(a: Query, b: Query) -> Bool {
-  match (a, b) {
-    (:check(:folder_is(_)), :check(:folder_is(_))) => true
-    (:check(:folder_under(_)), :check(:folder_under(_))) => true
-    (:check(:program_is(_)), :check(:program_is(path))) if path.has('/') => true
-    (:check(x), :check(y)) => x == y
-    (:parent(x), :parent(y)) | (:ancestor(x), :ancestor(y)) | (:negation(x), :negation(y)) =>
-      differs_only_in_paths(x, y)
-    (:both(w, x), :both(y, z)) | (:either(w, x), :either(y, z)) =>
-      differs_only_in_paths(w, y) and differs_only_in_paths(x, z)
-    else => false
-  }
-}
-
-fn resolve_folder(text: Str) -> Text {
-  path = system.any_path(text)
-  resolved = io.real_path(path)
-  if io.stat(path)?.kind != :folder { fail NeverTrue { reason: "{quote(text)} isn't a folder" } }
-  resolved
-}
-
-fn resolve_program(text: Str) -> Text {
-  path = system.any_path(text)
-  resolved = io.real_path(path)
-  if io.stat(path)?.kind != :file {
-    fail NeverTrue { reason: "{quote(text)} isn't a regular file" }
-  }
-
-  if is_script(path) {
-    fail NeverTrue {
-      reason: "{quote(text)} is a script, whose program is its interpreter. Name it with `arg`",
-    }
-  }
-
-  resolved
-}
-
-// A file that can't be read may still be a program that others can run.
-fn is_script(file: Path) -> Bool {
-  start = io.open(file).read_exact(0, 2) catch _ { return false }
-  start is some(['#', '!'])
 }
 
 // `stopped` counts the matches that are stopped, and `others` the members that are neither matches
