@@ -8,7 +8,7 @@ import unix { SignalKind }
 import ./activity { Window }
 import ./process { Program }
 import ./query { Pid, Query }
-import ./selection { Target, TargetPid }
+import ./selection { Target, TargetPid, are_distinct }
 import ./syntax
 import ./words { SyntaxError, is_one_line, quote }
 
@@ -145,12 +145,7 @@ pub fn parse(bytes: [u8]) -> Plan {
     bytes.utf8() is some(text) and lists(text.lines(), result.targets)
   }
 
-  // No process is signaled twice.
-  claim if succeeds {
-    every later in 0..result.targets.size {
-      every at in 0..later { result.targets[at].pid != result.targets[later].pid }
-    }
-  }
+  claim if succeeds { are_distinct(result.targets) }  // So no process is signaled twice.
 
   text = bytes.utf8() else fail InvalidPlan { message: "it isn't UTF-8 text" }
   lines = without_comments(text.lines())
@@ -182,15 +177,19 @@ fn without_comments(all: [Str]) -> List<Line> {
   lines
 }
 
+// A header opens with the first line, `boot`, `root`, `signal` and `watch`. Any `wait` and `then`
+// come next, and `where` ends it.
+const opening_size = 5
+
 // Also returns how many lines the header has.
 fn parse_terms(lines: [Line]) -> (Terms, Size) {
   claim if succeeds {
-    6 <= result.1 <= lines.size
+    opening_size < result.1 <= lines.size
       and lines[1].text.starts_with("boot ")
       and lines[2].text.starts_with("root ")
       and lines[3].text.starts_with("signal ")
       and lines[4].text.starts_with("watch ")
-      and (every at in 5..result.1 - 1 {
+      and (every at in opening_size..result.1 - 1 {
         lines[at].text.starts_with("wait ") or lines[at].text.starts_with("then ")
       })
       and lines[result.1 - 1].text.starts_with("where ")
@@ -201,8 +200,9 @@ fn parse_terms(lines: [Line]) -> (Terms, Size) {
   (pid, started) = root.read("root", "PID started TICKS", parse_root)
   first_signal = signal.read_signal("signal")
   window = watch.read_time("watch")
-  (wait, wait_size) = parse_wait(lines[5..])
-  query = parse_query(lines.get(5 + wait_size) else fail cut_short())
+  (wait, wait_size) = parse_wait(lines[opening_size..])
+  where_at = opening_size + wait_size
+  query = parse_query(lines.get(where_at) else fail cut_short())
   terms = Terms {
     boot: boot_id,
     root: pid,
@@ -213,7 +213,7 @@ fn parse_terms(lines: [Line]) -> (Terms, Size) {
     query,
   }
 
-  (terms, 6 + wait_size)
+  (terms, where_at + 1)
 }
 
 fn cut_short() -> InvalidPlan { InvalidPlan { message: "it ends before its `where` line" } }
@@ -221,10 +221,10 @@ fn cut_short() -> InvalidPlan { InvalidPlan { message: "it ends before its `wher
 // Reads any wait that the lines begin with, and also returns how many of them it takes.
 fn parse_wait(lines: [Line]) -> (Wait?, Size) {
   match lines {
-    [wait, then, ..] if wait.text.starts_with("wait") and then.text.starts_with("then") =>
+    [wait, then, ..] if wait.is_meant_as("wait") and then.is_meant_as("then") =>
       (Wait { time: wait.read_time("wait"), then: then.read_signal("then") }, 2)
-    [wait, ..] if wait.text.starts_with("wait") => (Wait { time: wait.read_time("wait") }, 1)
-    [then, ..] if then.text.starts_with("then") =>
+    [wait, ..] if wait.is_meant_as("wait") => (Wait { time: wait.read_time("wait") }, 1)
+    [then, ..] if then.is_meant_as("then") =>
       fail then.invalid("`then` needs a `wait` line before it")
     else => (none, 0)
   }
@@ -252,11 +252,7 @@ fn parse_targets(lines: [Line]) -> List<Target> {
     }
   }
 
-  claim if succeeds {
-    every later in 0..result.size {
-      every at in 0..later { result[at].pid != result[later].pid }
-    }
-  }
+  claim if succeeds { are_distinct(result) }
 
   var targets = List<Target>(), pids = Set<Int>()
   for line in lines {
@@ -293,6 +289,10 @@ fn parse_target(fields: [Str]) -> Target? {
 }
 
 data Line { number: Int, text: Str }
+
+// This leaves out the space after the keyword, so that a bare `wait` is refused for lacking its
+// time, and not for standing where the `where` line should.
+fn Line.is_meant_as(self, keyword: Str) -> Bool { @text.starts_with(keyword) }
 
 // Converts the words that follow the keyword. `form` describes them, for an error.
 fn Line.read<T: Owned>(self, keyword: Str, form: Str, convert: fn([Str]) -> T?) -> T {
