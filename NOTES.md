@@ -37,8 +37,8 @@
 - A process that /proc lists but won't describe is left out of the tree, with all below it, and the
   plan says how many there were. One that /proc hides altogether (`hidepid=2`) isn't counted, and as
   a target it's reported as `changed`.
-- A process isn't found in the tree if one above it, even the root, has exited or is exiting when the
-  tree is read.
+- If the root has exited, every entry that's still running has left the tree. A process also isn't
+  found in it if one above it exits while the tree is being read.
 - A process is stopped if all its threads that haven't ended are. So it isn't if a debugger holds only
   some, or if one can't be read.
 - Both commands refuse a /proc that belongs to another pid namespace.
@@ -54,8 +54,7 @@
 ### Applying
 - Signals go in the plan's order, which has parents first. Parentage and activity are read once,
   before the first signal, so that ending a parent doesn't spare its children.
-- A process whose name has changed counts as running another program, and so does one that no longer
-  shows a stack, as it's in an exec.
+- A target that no longer shows a stack is in an exec, and so counts as running another program.
 - A process is `gone` once its main thread is exiting and every other is exiting or being killed, so a
   zombie is gone. So is one whose pid another process takes between the start of its check and its
   signal.

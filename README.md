@@ -1,20 +1,41 @@
 # sigplan
 
-Selects Linux processes by their properties, writes a plan for you to review, and later signals only
-those that are still the same and still match.
+sigplan is for stopping Linux processes without killing the wrong one. You describe the processes by
+their properties, such as their age, folder or arguments, and it writes a plan that explains each
+match and each near miss. Once you've reviewed the plan, it signals only the listed processes that are
+still the same and still match.
 
-Build it with `stet release -o out/sigplan`, and put out/ on your PATH. Then try it in a shell:
+## A first run
 
+Build it in this folder, and put it on your PATH:
+
+    stet release -o out/sigplan
+    export PATH="$PWD/out:$PATH"
+
+These commands start two sleeps under your shell, plan to end just one, show the plan and apply it:
+
+    cd "$(mktemp -d)"
     sleep 300 & sleep 3000 &
-    sigplan plan --root $$ --out nap.plan 'program is sleep and arg is 300 and not active'
+    sigplan plan --root $$ --out nap.plan 'program is sleep and arg is 300'
     cat nap.plan
     sigplan apply nap.plan
 
+The last command prints a report like this one, with your own pid:
+
+    signaled 812 sleep
+    SIGTERM: 1 signaled, 0 gone, 0 changed
+
+`sleep 3000` is still running, since part of a word never matches. End it with `kill $!`.
+
+The next three sections explain each step. Before you rely on `not` to spare a process, also read the
+[limits](#limits).
+
 ## Planning
 
-`sigplan plan --root PID QUERY` looks at that process and all below it, and signals nothing.
+`sigplan plan --root PID QUERY` looks at a tree, which is that process and all below it. It signals
+nothing.
 
-| Option | |
+| Option | What it does |
 |-|-|
 | `--out FILE` | Saves the plan in a new file that only you can read. Without it, the plan is printed. |
 | `--signal NAME` | The signal to plan, such as `HUP` or `9`. It's `TERM` by default. |
@@ -25,7 +46,7 @@ Build it with `stet release -o out/sigplan`, and put out/ on your PATH. Then try
 The query is one argument. It joins these tests with parentheses, `not`, `and` and `or`, which bind
 in that order. Quote a value that has spaces or any of `()<>"'`.
 
-| Test | True if |
+| Test | It's true of a process if |
 |-|-|
 | `age > 2h`, `age < 30s` | It started that long ago. |
 | `folder is DIR`, `folder under DIR` | Its working folder is DIR, or for `under`, DIR or below it. |
@@ -41,44 +62,26 @@ in that order. Quote a value that has spaces or any of `()<>"'`.
 A test of something that can't be read, such as another user's folder, is *unknown*, and so is its
 negation. `unknown or yes` is yes, and `unknown and no` is no. Only yes is a match.
 
-`plan` refuses these tests wherever they stand, since they can never be true and their negations would
-match everything. Links are followed first.
-- A path that leads nowhere.
-- `folder is` or `folder under` with something that isn't a folder.
-- `program is PATH` with something that isn't a regular file, or with a file that begins `#!`. A file
-  that can't be read is accepted.
-- `program is ""`.
+`plan` refuses a test that can never be true, wherever it stands, since its negation would match
+everything. So once links are followed, these have to hold:
+- A path has to lead somewhere.
+- `folder is` and `folder under` need a folder.
+- `program is PATH` needs a regular file that doesn't begin `#!`. A file that can't be read is
+  accepted.
+- `program is NAME` needs a name that isn't empty.
 
 A process can choose its name, so that never makes `program is` match. But where its file has another
 name, `program is NAME` is unknown if NAME is the name that the plan shows for it, if the first word
 of its command line is NAME or ends with `/NAME`, or if its command line can't be read. So
-`not program is python3` spares a process that was started as python3, though it runs python3.11.
+`not program is python3` spares a process that runs python3.11, for as long as it goes by python3. It
+also spares a script by its name, if that's run directly and names its interpreter, as with
+`#!/bin/bash`.
 
-That also spares a script that's run directly and names its interpreter, as with `#!/bin/bash`,
-since the kernel names the process after it. But `not program is backup.sh` **doesn't spare** a
-script that begins `#!/usr/bin/env bash`, one that's run as `bash backup.sh`, or one whose name is
-over 15 bytes, where the kernel cuts it. Spare those with `arg`, as in `not arg like *backup.sh`.
-
-### After an upgrade
-
-Linux shows a deleted or replaced program as `/usr/sbin/web (deleted)`, and so do a plan's comments.
-Such a process is `stale`, and `program is` judges the path without that ending. So `program is web`
-chooses old and new workers alike, even if the upgrade comes before `apply` or during its wait, and
-`program is web and stale` chooses just the old ones. Ask for a removed program by its name.
-
-**The path isn't looked up again, even for a process in a container.** So `program is /usr/sbin/web`
-also matches a stale process whose /usr/sbin/web was its container's, and never yours.
-
-- A file that was only renamed isn't stale, and has its new path. So if an upgrade renames web to
-  web.old and then deletes that, the program is web.old.
-- A file that's really named `web (deleted)` keeps that whole name, and isn't stale until it's
-  deleted. A deleted web with a hard link of just that name looks the same.
-- A program that's run from memory (`memfd_create`) is stale, with the path `/memfd:LABEL`. If the
-  label has a slash, the path is unknown, since a process could choose `x/web` to pass for web.
-- A stale path is read from /proc/PID/maps. It's unknown if it has a line break or `\012`, which look
-  alike there, or if the process has unmapped its file or has mapped it under two names.
-- It's also unknown if the file has another hard link, and you may not search the folder that it was
-  in, since the ending could then be part of its name.
+After an upgrade, Linux shows a deleted or replaced program as `/usr/sbin/web (deleted)`, and so do a
+plan's comments. Such a process is `stale`, and `program is` judges the path without that ending. So
+`program is web` chooses old and new workers alike, even if the upgrade comes before `apply` or during
+its wait, and `program is web and stale` chooses just the old ones. Ask for a removed program by its
+name.
 
 ## Reviewing
 
@@ -92,15 +95,17 @@ The plan is plain text. After the query, it has an entry for each match and each
     #   parent   790 bash
     #   yes      program is sleep  (it runs /usr/bin/sleep)
     #   yes      arg is 300  (it has sleep 300)
-    #   yes      not active  (it didn't run in 1s)
 
     # near miss 813 sleep: it would match if one test came out differently
     #   ...
     #   no       arg is 300  (it has sleep 3000)
 
-To spare a process, delete its `target` line or put `#` before it. A near miss is never signaled.
-It's a process that's one test away, or whose answer is unknown, or that matches but is spared:
-process 1, those that sigplan is running under, and any whose program can't be read.
+To spare a process, delete its `target` line or put `#` before it.
+
+A near miss is never signaled. It's a process that would match if one test came out differently, so
+with a query of one test, every process that fails it is one. So is a process whose answer is unknown,
+or that matches but has to be spared. sigplan spares process 1, the processes that it's running under,
+and any whose program can't be read.
 
 An entry that's stopped, by a signal or a debugger, has one more comment after its `age`:
 
@@ -116,9 +121,10 @@ and `where`. You can edit, add or strike out either, but `then` needs `wait`.
 
 ## Applying
 
-`sigplan apply PLAN` checks each target afresh, and prints a line for it:
+`sigplan apply PLAN` checks each target afresh, and signals it if it passes. Once it has finished, it
+prints a line for each, which begins with one of these words:
 
-| | |
+| Word | What it means |
 |-|-|
 | `signaled` | The signal was sent. Unless the plan has a `wait`, sigplan doesn't see what it does. |
 | `gone` | It has exited, or is exiting. |
@@ -129,30 +135,18 @@ and `where`. You can edit, add or strike out either, but `then` needs `wait`.
 The exit code is 1 if any entry was `changed` or `failed`, or is still running after a wait, 2 for a
 mistake or an error before any signal, 3 if output was lost, and otherwise 0.
 
-A process whose main thread has ended still runs while any other thread does. Where Linux doesn't
-show whether it's exiting, sigplan looks again for about 50 ms, and then takes it to be exiting just
-if its main thread was killed. An exec by another thread kills the main one too, so one that stalls
-for that long is `gone`. And a process that its main thread ends can be `changed`, if another thread
-stalls in the instant of taking its kill.
-
-A target that has done an exec is running another program, even if the file and the name are the
-same, as when one script execs another. One that has only rewritten its command line is not. sigplan
-tells by `stack`, the address at which the process's stack begins, which Linux picks at random in
-each exec. It can miss an exec if that address repeats, which is rare unless address randomization
-is off (`setarch -R`, a debugger, or `kernel.randomize_va_space=0`). Then the file and the name
-decide. So they do if the `target` line has no `stack`, because an earlier version wrote it or the
-kernel showed none.
+A target is running another program if the kernel's name for it or its file's device and inode have
+changed, or if it has done an exec, as when one script execs another. sigplan tells an exec by `stack`,
+the address at which the process's stack begins, which Linux picks at random each time. Deleting or
+upgrading the file is no change of program, and nor is rewriting just the command line.
 
 Once it has read the plan, `apply` answers INT (Ctrl-C), TERM or HUP by starting no further entry and
 printing the whole report. It then ends by that signal. During the watch, that leaves every entry
-untried. A second Ctrl-C may still lose the report, and so may a stuck reader, which is given 5 s.
+untried.
 
 Ctrl-Z suspends the watch and the waits. It's **ignored** while either signal is being sent, and
 while the tree is being read for the first, so it never comes between an entry's check and its
-signal. STOP can still come between them, and so can TTIN and TTOU, which sigplan doesn't catch.
-
-From Linux 5.3, a signal can't reach a process that reuses the pid after the check. But Linux can't
-check and signal in one step, so a process that execs in the instant between them still gets it.
+signal.
 
 ### Waiting and following up
 
@@ -186,16 +180,18 @@ target that it keeps from the second signal has the reason `interrupted`.
 
 ## What's proved, and what's only tested
 
+The compiler proves the rules in the first list for every input. The proofs take what the kernel
+returns as given.
+
 ### Proved
 
-Matching:
+**Matching**
 - Each test, and `and`, `or`, `not`, `parent` and `ancestor`, answers as described above for what
   was read. What `*` and `?` match is left to the glob library, and is only tested.
 - Part of a name never matches: `arg`, `program` and `folder` compare whole words and names, so
   /srv/app-old isn't under /srv/app. That includes `arg like`, if its pattern has no `*`, `?` or
   `\`.
-- Whether `program is` matches depends only on the path that was read for the process's file. Another
-  hard link to that file is another path, so negating one doesn't spare the other.
+- Whether `program is` matches depends only on the path that was read for the process's file.
 - `not program is NAME` never matches a process that goes by NAME, or whose command line can't be
   read.
 - `program is` gives the same answer for a path whether or not it's stale. A stale path is one that
@@ -204,20 +200,20 @@ Matching:
 - A folder, program or command line that couldn't be read is unknown. A command line is cut into
   words at its NULs and nowhere else.
 
-The tree:
+**The tree**
 - Every process in the tree but the root has its parent in the tree, and that parent is no younger.
   `parent` and `ancestor` follow those parents, as far as the root.
 - The processes that sigplan is running under are spared, up to the first that can't be read.
 - Each process that's left out because it can't be read is counted. Showing that count in the plan is
   only tested.
 
-Planning:
+**Planning**
 - Making a plan signals nothing.
 - The plan that's saved or printed has a `target` line for each process that was found in the tree,
   matches and needn't be spared, and for no other. Nothing in a name, a folder or an argument can
   add such a line or hide one.
 
-Applying:
+**Applying**
 - The entries are just the file's `target` lines that weren't struck out, in order, and each has the
   pid that its line shows. No pid is there twice.
 - Every signal goes to a pid and start time that the plan lists, and a target's first is the plan's
@@ -237,12 +233,14 @@ Applying:
   means that its file, name or `stack` differs, so it's also said of a process that renamed itself.
 - After reading a process, sigplan checks again whether it's gone. One that's missing from /proc is
   only `gone` if the kernel agrees.
+- A `gone` process had disappeared or lost its pid to another, or its main thread had begun to exit.
+  That its other threads are ending too is only tested.
 - If the report is printed and there was no interrupt, the exit code is 1 if an entry was `changed`
   or `failed` or the wait left something running, and otherwise 0.
 - The only error that can follow a signal is lost output. A crash isn't ruled out, and would lose the
   report.
 
-Waiting and following up:
+**Waiting and following up**
 - A second signal is the one that was read as the plan's `then`. It goes only to a target that was
   sent the first, at most once, and only when the whole wait has passed since the last first signal.
 - Every target that outlasts the wait is checked for it, and is tried if it passes, unless sigplan
@@ -255,10 +253,6 @@ Waiting and following up:
   same deadline.
 - A plan without `wait` has no wait and no second signal.
 
-**`gone` doesn't mean that a process has finished exiting.** What's proved is that it had disappeared,
-or that its main thread had begun to exit. That its other threads are ending too is only tested.
-Without a `wait`, it may still hold its memory and its ports for a moment after `apply` returns.
-
 ### Checked on every run
 
 Before a plan is saved or printed, it's read back, and has to give the same query, signals, wait,
@@ -266,27 +260,96 @@ root and targets that were meant.
 
 ### Only tested
 
-The proofs take what the kernel returns as given, and stop at these jobs:
-- Reading a signal's name and a query's text, resolving its paths, and refusing tests that can never
-  be true. Resolving is proved to change nothing else.
-- Reading a plan's header, with its `wait` and `then`, and the start time and program in a `target`
+The proofs stop at these jobs, so only tests show that sigplan does them correctly:
+- It reads a signal's name and a query's text, resolves the query's paths, and refuses tests that can
+  never be true. Resolving is proved to change nothing else.
+- It reads a plan's header, with its `wait` and `then`, and the start time and program in a `target`
   line.
-- Choosing the files in /proc, reading the fields of a stat file, and working out age and activity.
-- Noticing that a program has been deleted, telling Linux's ending from part of a name, and finding
-  the program's line among the mappings. So that a match outlasts an upgrade rests on tests too.
-- Telling an exec by the stack's address, which rests on what Linux does.
-- Telling whether a process that has several threads is exiting, or has finished. They can't all be
+- It chooses the files in /proc, reads the fields of a stat file, and works out age and activity.
+- It notices that a program has been deleted, tells Linux's ending from part of a name, and finds the
+  program's line among the mappings. So that a match outlasts an upgrade rests on tests too.
+- It tells an exec by the stack's address, which rests on what Linux does.
+- It tells whether a process that has several threads is exiting, or has finished. They can't all be
   read at one instant, so those that are seen have to make up the kernel's own count of them.
-- Finding every process. The search of a listing is proved to miss no descendant, but making that
+- It finds every process. The search of a listing is proved to miss no descendant, but making that
   listing and then reading each descendant are only tested.
-- Ending a wait promptly, and reporting a target that has exited as such.
-- That Ctrl-Z is really ignored, that it's also ignored while the tree is read, and that it suspends
-  the watch and the waits.
-- Catching an interrupt, cutting the watch short, and ending by the signal.
-- Finding near misses and stopped processes, and the wording of a plan's comments and of the report's reasons and totals,
-  and of what a line says about the second signal.
+- It ends a wait promptly, and reports a target that has exited as such.
+- It really ignores Ctrl-Z, also while the tree is read, and lets it suspend the watch and the waits.
+- It catches an interrupt, cuts the watch short, and ends by the signal.
+- It finds near misses and stopped processes. It words a plan's comments, the report's reasons and
+  totals, and what a line says about the second signal.
 
-The tests use a fake /proc. One compares both commands with a plain model, on generated trees,
-queries and changes, and others make each read fail, or make an exit, an upgrade, an interrupt or
-Ctrl-Z come before each read. The scripts in test/ use real processes, and threads.sh needs a C
-compiler. Denied access, `hidepid` and containers are only tested on the fake.
+`stet prove` runs the proofs, and `stet test --scripts` runs the tests. Most tests use a fake /proc.
+Those in src/end_to_end/ compare both commands with a plain model, on generated trees, queries and
+changes. They also make reads fail, and make an exit, an upgrade, an interrupt or Ctrl-Z come before
+each read. The scripts in test/ use real processes, and threads.sh needs a C compiler. Denied access,
+`hidepid` and containers are only tested on the fake.
+
+## Limits
+
+### A negation may not spare what you meant
+Look at the plan's targets, since each of these leaves a process among them:
+- `not program is NAME` stops sparing a process that was started through a link called NAME once it
+  retitles itself, as servers often do.
+- `not program is backup.sh` doesn't spare a script that begins `#!/usr/bin/env bash`, one that's run
+  as `bash backup.sh`, or one whose name is over 15 bytes, where the kernel cuts it. Spare those with
+  `arg`, as in `not arg like *backup.sh`.
+- `not program is ./job.py` is accepted if that script has no `#!`, but doesn't spare
+  `python3 job.py`.
+- `not program is sleep` doesn't spare a sleep that's run through the loader, ld-linux, since that is
+  then its program.
+- `not program is bin/web` doesn't spare old workers once bin/web is a link that leads to a new
+  version.
+- Another hard link to a file is another path, so negating one doesn't spare the other.
+- `not arg is --keep` doesn't spare a process that has rewritten its command line as the one word
+  `worker --keep`.
+- Brackets in `arg like` are literal, so `not arg like worker[12]` doesn't spare worker1.
+
+### Programs and their paths
+- `program is /usr/bin/rbash` matches any bash, since rbash is a link to it.
+- A stale path isn't looked up again, even for a process in a container. So `program is /usr/sbin/web`
+  also matches a stale process whose /usr/sbin/web was its container's, and never yours.
+- A file that was only renamed isn't stale, and has its new path. So if an upgrade renames web to
+  web.old and then deletes that, the program is web.old.
+- A file that's really named `web (deleted)` keeps that whole name, and isn't stale until it's
+  deleted. A deleted web with a hard link of just that name looks the same.
+- A program that's run from memory (`memfd_create`) is stale, with the path `/memfd:LABEL`. If the
+  label has a slash, the path is unknown, since a process could choose `x/web` to pass for web.
+- A stale path is read from /proc/PID/maps. It's unknown if it has a line break or `\012`, which look
+  alike there, or if the process has unmapped its file or has mapped it under two names.
+- A deleted program that has another hard link is unknown if you may not search the folder that it was
+  in, since the ending could then be part of its name. It's also unknown if its path has `..` next to a
+  backslash.
+
+### Plans
+- A process is left out of the tree while its parent, or any process above it, is exiting. The plan
+  doesn't say so, and `apply` reports such a target as `changed`.
+- The processes that sigplan is running under are spared only up to the first that can't be read, so
+  one above that can be a target.
+- A plan also says `access was denied` of a process whose main thread has ended, though more privilege
+  wouldn't help.
+- A query that has one `ancestor` inside another takes about 9 s to plan on a chain of 1,000 processes.
+- Command lines are never shortened, so 1,000 forks with 5,000 arguments make a plan of 100 MB.
+
+### Telling that a target has changed or gone
+- sigplan can miss an exec if the stack's address repeats, which is rare unless address randomization
+  is off (`setarch -R`, a debugger, or `kernel.randomize_va_space=0`). Then the file and the name
+  decide. So they do if the `target` line has no `stack`, because an earlier version wrote it or the
+  kernel showed none.
+- A process that renames itself is taken to be running another program. So a worker that does that on
+  TERM gets no second signal.
+- From Linux 5.3, a signal can't reach a process that reuses the pid after the check. But Linux can't
+  check and signal in one step, so a process that execs in the instant between them still gets it.
+- STOP can suspend sigplan between an entry's check and its signal. So can TTIN and TTOU, which it
+  doesn't catch.
+- `gone` doesn't mean that a process has finished exiting. Without a `wait`, it may still hold its
+  memory and its ports for a moment after `apply` returns.
+- A process whose main thread has ended still runs while any other thread does. Where Linux doesn't
+  show whether it's exiting, sigplan looks again for about 50 ms, and then takes it to be exiting just
+  if its main thread was killed. An exec by another thread kills the main one too, so one that stalls
+  for that long is `gone`. And a process that its main thread ends can be `changed`, if another thread
+  stalls in the instant of taking its kill.
+
+### Losing the report
+- QUIT (Ctrl-Backslash) loses the report, even if signals have been sent.
+- After an interrupt, a second Ctrl-C may lose it too, and so may a stuck reader, which is given 5 s.
